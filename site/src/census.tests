@@ -1,0 +1,54 @@
+import ./rates { Survival }
+import ./samples { herd_of, simple_rates }
+
+const varied_rates = Rates {
+  survival: [
+    Survival { cows: 50, bulls: 40, harsh_toll: 50 },
+    Survival { cows: 80, bulls: 60, harsh_toll: 25 },
+    Survival { cows: 100, bulls: 50, harsh_toll: 20 },
+    Survival { cows: 50, bulls: 25, harsh_toll: 100 },
+  ],
+  adult_births: 50,
+  elder_births: 20,
+  births_lost_when_harsh: 50,
+  calf_limit: 120,
+}
+
+const mixed_herd = herd_of([(0, 20, 20), (2, 20, 20), (3, 20, 20), (11, 20, 20), (15, 3, 1)])
+
+test "in a mild year, each stage and sex has its own rates" {
+  census = next_census(mixed_herd, varied_rates, 1, :mild)
+
+  // Half of 36 adult cows and a fifth of 10 elders make 20 calves.
+  expect census.herd == herd_of([(0, 10, 10), (1, 10, 8), (3, 16, 12), (4, 20, 10), (12, 10, 5)])
+  expect census.deaths == herd_of([(0, 10, 12), (2, 4, 8), (3, 0, 10), (11, 10, 15), (15, 3, 1)])
+}
+
+test "a harsh winter takes its toll of those who would have lived, and of the births" {
+  census = next_census(mixed_herd, varied_rates, 1, :harsh)
+
+  // Half of 28 adult cows would calve, and half of those do.
+  expect census.herd == herd_of([(0, 4, 3), (1, 5, 4), (3, 12, 9), (4, 16, 8)])
+}
+
+test "cows calve from the age of three, and as elders from eleven" {
+  for (age, calves) in [(1, 0), (2, 10), (9, 10), (10, 0)] {
+    expect next_census(herd_of([(age, 20, 1), (5, 0, 1)]), simple_rates, 1, :mild).births.size()
+      == calves
+  }
+}
+
+test "no calves are born without a bull of two or more" {
+  expect next_census(herd_of([(5, 20, 0), (1, 0, 9)]), simple_rates, 1, :mild).births.size() == 0
+  expect next_census(herd_of([(5, 20, 0), (2, 0, 1)]), simple_rates, 1, :mild).births.size() == 10
+}
+
+test "the grass limits the births" {
+  rates = Rates { ..simple_rates, calf_limit: 7 }
+  expect next_census(herd_of([(5, 60, 1)]), rates, 2, :mild).births == Group { cows: 3, bulls: 4 }
+}
+
+test "over the years, a lone animal dies about as often as its rate says" {
+  lived = List.filled_by(last_year, i => survivors(1, 9000, luck(i + 1, 5, :cow))).sum()
+  expect 35 <= lived <= 37
+}

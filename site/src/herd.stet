@@ -1,0 +1,25 @@
+// A herd, counted by age and sex.
+
+pub const oldest_age = 15
+pub const age_count = oldest_age + 1
+
+// Every animal gets a figure of its own, and this many fit on one side of the pyramid.
+pub const most_in_a_row = 60
+
+pub type Age = Int where 0 <= it <= oldest_age
+pub type Count = Int where 0 <= it <= most_in_a_row, "Enter a whole number from 0 to 60."
+pub type Sex = cow | bull
+
+// The animals of one age.
+pub data Group { cows: Count = 0, bulls: Count = 0 }
+
+pub fn Group.size(self) -> Int { @cows + @bulls }
+
+pub fn Group.count(self, sex: Sex) -> Count {
+  if sex is :cow { @cows } else { @bulls }
+}
+
+// A group's position is its age, so the calves come first.
+pub data Herd { groups: [Group; age_count] = [Group {}; age_count] }
+
+pub fn Herd.size(self) -> Int { @groups.sum(group => group.size()) }
