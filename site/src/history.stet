@@ -1,0 +1,89 @@
+// A herd's forty years under a choice of harsh winters, beside the same herd in mild ones.
+import ./census { Census, Year, last_year, next_census }
+import ./herd { Age, Group, Herd }
+import ./rates { Rates, Weather }
+
+// All that a guide enters.
+pub data Plan { herd: Herd, rates: Rates }
+
+// Winter N comes just before the summer of year N, so year 0 has none.
+pub type Winter = Int where 1 <= it <= last_year
+
+pub data Winters { harsh: List<Winter> = [] }
+
+pub fn Winters.weather(self, year: Year) -> Weather {
+  if @harsh.any(winter => winter == year) { :harsh } else { :mild }
+}
+
+pub fn Winters.without(self, winter: Winter) -> Winters {
+  claim every year: Year {
+    result.weather(year) == if year == winter { :mild } else { @weather(year) }
+  }
+
+  Winters { harsh: @harsh.filter(other => other != winter) }
+}
+
+pub fn Winters.plus(self, winter: Winter) -> Winters {
+  claim every year: Year {
+    result.weather(year) == if year == winter { :harsh } else { @weather(year) }
+  }
+
+  Winters { harsh: @without(winter).harsh + [winter] }
+}
+
+// What the herd is in a given year. The claims about notches are stated in terms of this.
+pub spec fn herd_in(plan: Plan, winters: Winters, year: Year) -> Herd {
+  if year == 0 { return plan.herd }
+  next_census(herd_in(plan, winters, year - 1), plan.rates, year, winters.weather(year)).herd
+}
+
+// Returns a census for each year.
+pub fn project(plan: Plan, winters: Winters) -> List<Census> {
+  claim result.size == last_year + 1 and result[0] == Census { herd: plan.herd }
+  claim every year in 1..=last_year { result[year].follows(result[year - 1].herd) }
+  claim every year in 0..=last_year { result[year].herd == herd_in(plan, winters, year) }
+
+  var years: List<Census> = [Census { herd: plan.herd }]
+  for year in 1..=last_year {
+    years.push(next_census(years[year - 1].herd, plan.rates, year, winters.weather(year)))
+  }
+
+  years
+}
+
+// Every count that the page shows comes from one of these.
+pub type History {
+  pub readonly plan: Plan,
+  pub readonly winters: Winters,
+  pub readonly actual: List<Census>,
+  pub readonly mild: List<Census>,
+}
+  claim @actual.size == last_year + 1 and @mild.size == last_year + 1
+  claim every year in 1..=last_year { @actual[year].follows(@actual[year - 1].herd) }
+  claim every year in 1..=last_year { @mild[year].follows(@mild[year - 1].herd) }
+  claim every year in 0..=last_year { @actual[year].herd == herd_in(@plan, @winters, year) }
+  claim every year in 0..=last_year { @mild[year].herd == herd_in(@plan, Winters {}, year) }
+
+pub fn History.new(plan: Plan, winters: Winters) -> History {
+  claim result.plan == plan and result.winters == winters
+
+  History { plan, winters, actual: project(plan, winters), mild: project(plan, Winters {}) }
+}
+
+// One age group in one year.
+pub data Spot { year: Year, age: Age }
+
+// This is negative for the older animals of the first herd.
+pub fn Spot.birth_year(self) -> Int { @year - @age }
+
+// Where the generation born in `birth_year` is in `year`, if it's in the pyramid then.
+pub fn generation_in(birth_year: Int, year: Year) -> Spot? {
+  Spot { year, age: try Age.of(year - birth_year) }
+}
+
+pub fn History.group(self, spot: Spot) -> Group { @actual[spot.year].herd.groups[spot.age] }
+
+pub fn History.mild_group(self, spot: Spot) -> Group { @mild[spot.year].herd.groups[spot.age] }
+
+// An age group has a notch if this is above zero.
+pub fn History.missing(self, spot: Spot) -> Int { @mild_group(spot).size() - @group(spot).size() }
