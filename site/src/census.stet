@@ -23,24 +23,45 @@ pub spec fn Census.follows(self, last: Herd) -> Bool {
 pub fn next_census(last: Herd, rates: Rates, year: Year, weather: Weather) -> Census {
   claim result.follows(last)
 
-  var herd = Herd {}, deaths = Herd {}
+  (older, deaths) = pass_winter(last, rates, year, weather)
+  calves = if has_sire(last) { calves_born(older, rates, year, weather) } else { 0 }
+  births = split_by_sex(calves, year)
+  var herd = older
+  herd.groups[0] = births
+  Census { herd, births, deaths }
+}
+
+// Returns the survivors, each a year older, and the dead.
+fn pass_winter(last: Herd, rates: Rates, year: Year, weather: Weather) -> (Herd, Herd) {
+  claim Census { herd: result.0, deaths: result.1 }.follows(last)
+  claim every age in 0..oldest_age {
+    result.0.groups[age + 1] == surviving_group(last.groups[age], age, rates, year, weather)
+  }
+
+  var older = Herd {}, deaths = Herd {}
   for age in 0..oldest_age {
-    invariant herd.size() + deaths.size() == last.groups[..age].sum(group => group.size())
-    invariant herd.groups[0] == Group {}
+    invariant older.size() + deaths.size() == last.groups[..age].sum(group => group.size())
+    invariant older.groups[0] == Group {}
 
     group = last.groups[age]
-    cows = survivors(group.cows, rates.chance_to_live(age, :cow, weather), luck(year, age, :cow))
-    bulls =
-      survivors(group.bulls, rates.chance_to_live(age, :bull, weather), luck(year, age, :bull))
-    herd.groups[age + 1] = Group { cows, bulls }
-    deaths.groups[age] = Group { cows: group.cows - cows, bulls: group.bulls - bulls }
+    left = surviving_group(group, age, rates, year, weather)
+    older.groups[age + 1] = left
+    deaths.groups[age] = Group { cows: group.cows - left.cows, bulls: group.bulls - left.bulls }
   }
 
   deaths.groups[oldest_age] = last.groups[oldest_age]
-  calves = if has_sire(last) { calves_born(herd, rates, year, weather) } else { 0 }
-  births = split_by_sex(calves, year)
-  herd.groups[0] = births
-  Census { herd, births, deaths }
+  (older, deaths)
+}
+
+fn surviving_group(group: Group, age: Age, rates: Rates, year: Year, weather: Weather) -> Group {
+  Group {
+    cows: survivors(group.cows, rates.chance_to_live(age, :cow, weather), luck(year, age, :cow)),
+    bulls: survivors(
+      group.bulls,
+      rates.chance_to_live(age, :bull, weather),
+      luck(year, age, :bull),
+    ),
+  }
 }
 
 type Luck = Int where 0 <= it < 100
@@ -71,12 +92,24 @@ fn calves_born(mothers: Herd, rates: Rates, year: Year, weather: Weather) -> Cal
 
 // In hundredths of a calf.
 fn expected_calves(mothers: Herd, rates: Rates) -> Size {
+  claim result == expected_below(mothers, rates, age_count)
+
   var total = 0
   for age in 0..age_count {
+    invariant total == expected_below(mothers, rates, age)
+
     total += mothers.groups[age].cows * rates.chance_to_calve(age)
   }
 
   total
+}
+
+spec fn expected_below(mothers: Herd, rates: Rates, age: Size) -> Int {
+  require age <= age_count
+
+  if age == 0 { return 0 }
+  expected_below(mothers, rates, age - 1)
+    + mothers.groups[age - 1].cows * rates.chance_to_calve(age - 1)
 }
 
 // An odd calf is female in odd years, and male in even ones.
@@ -85,4 +118,50 @@ fn split_by_sex(calves: CalfLimit, year: Year) -> Group {
 
   cows = (calves + year % 2) / 2
   Group { cows, bulls: calves - cows }
+}
+
+// A herd that's no smaller, in weather that's no worse, is still no smaller a year later.
+pub proof fn milder_year_leaves_more(
+  small: Herd,
+  large: Herd,
+  rates: Rates,
+  year: Year,
+  worse: Weather,
+  better: Weather,
+) {
+  require small.fits_in(large) and (better == :mild or worse == :harsh)
+  claim next_census(small, rates, year, worse).herd
+    .fits_in(next_census(large, rates, year, better).herd)
+
+  fewer = pass_winter(small, rates, year, worse).0
+  more = pass_winter(large, rates, year, better).0
+  prove every age in 0..oldest_age { fewer.groups[age + 1].fits_in(more.groups[age + 1]) } by {
+    more_survive(small.groups[age], large.groups[age], age, rates, year, worse, better)
+  }
+
+  prove fewer.fits_in(more)
+  more_mothers_expect_more(fewer, more, rates, age_count)
+  prove calves_born(fewer, rates, year, worse) <= calves_born(more, rates, year, better)
+  prove has_sire(large) or not has_sire(small)
+}
+
+proof fn more_survive(
+  small: Group,
+  large: Group,
+  age: Age,
+  rates: Rates,
+  year: Year,
+  worse: Weather,
+  better: Weather,
+) {
+  require small.fits_in(large) and (better == :mild or worse == :harsh)
+  claim surviving_group(small, age, rates, year, worse)
+    .fits_in(surviving_group(large, age, rates, year, better))
+}
+
+proof fn more_mothers_expect_more(fewer: Herd, more: Herd, rates: Rates, age: Size) {
+  require fewer.fits_in(more) and age <= age_count
+  claim expected_below(fewer, rates, age) <= expected_below(more, rates, age)
+
+  if age > 0 { more_mothers_expect_more(fewer, more, rates, age - 1) }
 }

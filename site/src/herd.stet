@@ -23,3 +23,12 @@ pub fn Group.count(self, sex: Sex) -> Count {
 pub data Herd { groups: [Group; age_count] = [Group {}; age_count] }
 
 pub fn Herd.size(self) -> Int { @groups.sum(group => group.size()) }
+
+// Whether `other` has at least as many cows, and as many bulls.
+pub spec fn Group.fits_in(self, other: Group) -> Bool {
+  @cows <= other.cows and @bulls <= other.bulls
+}
+
+pub spec fn Herd.fits_in(self, other: Herd) -> Bool {
+  every age in 0..age_count { @groups[age].fits_in(other.groups[age]) }
+}
