@@ -1,0 +1,46 @@
+// Where the pyramid's rows and animals go on a canvas, in CSS pixels.
+import ./herd { Sex, age_count }
+import ./history { History }
+
+// The ages are written in an aisle between the cows and the bulls.
+pub const half_aisle = 17.0
+
+const room_for_counts = 28.0
+
+// `columns` is how many animals each side of a row has room for.
+pub data Layout { width: F64, height: F64, columns: Int }
+
+// The scale is set by the mild years, so it stays put as time passes and winters are added.
+pub fn columns_for(history: History) -> Int {
+  var widest = 1
+  for census in history.mild {
+    for group in census.herd.groups { widest = max(widest, max(group.cows, group.bulls)) }
+  }
+
+  widest
+}
+
+pub fn Layout.center(self) -> F64 { @width / 2.0 }
+
+pub fn Layout.row_height(self) -> F64 { @height * 0.8 / F64(age_count) }
+
+// The line that an age group stands on. `level` is its age, or between two as it climbs.
+pub fn Layout.ground(self, level: F64) -> F64 { @height * 0.89 - level * @row_height() }
+
+// The room that each animal takes up in its row.
+pub fn Layout.spacing(self) -> F64 {
+  room = max(@center() - half_aisle - room_for_counts, 1.0)
+  min(room / F64(@columns), @row_height() * 1.3)
+}
+
+// The edge of a bar of `count` animals. Cows stand on the left, and bulls on the right.
+pub fn Layout.edge(self, sex: Sex, count: F64) -> F64 {
+  @center() + direction(sex) * (half_aisle + count * @spacing())
+}
+
+// The length of a grown bull. Neighbors overlap a little, as they do in a herd.
+pub fn Layout.figure_width(self) -> F64 { min(@row_height() * 1.3, max(@spacing() * 1.5, 19.0)) }
+
+pub fn direction(sex: Sex) -> F64 {
+  if sex is :cow { -1.0 } else { 1.0 }
+}

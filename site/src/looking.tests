@@ -1,0 +1,42 @@
+// Helpers for page tests, which read the canvases back by their pixels.
+import test_tabs { BrowserTab, TestColor, css, open_blank_tab, wait }
+
+pub const pyramid = css("#pyramid")
+
+const cow_ledge = TestColor { r: 0xb5, g: 0x56, b: 0x2f, a: 255 }
+const bull_ledge = TestColor { r: 0x55, g: 0x70, b: 0x3f, a: 255 }
+const notch_ledge = TestColor { r: 0x1f, g: 0x66, b: 0xa3, a: 255 }
+
+// Opens the page, and waits for the herd to take its places.
+pub fn open_exhibit() -> BrowserTab {
+  tab = open_blank_tab()
+  tab.set_frame_rate(4)
+  tab.visit("/")
+  wait(6s)
+  tab
+}
+
+// A point on the ledge under an animal, in a pyramid whose widest row is 22. `place` counts from
+// the aisle, starting at 1 for the bulls and at -1 for the cows.
+pub fn ledge_point(width: F64, height: F64, age: Int, place: Int) -> (F64, F64) {
+  spacing = (width / 2.0 - 45.0) / 22.0
+  x = width / 2.0 + F64(place).sign() * (17.0 + (F64(place.abs()) - 0.5) * spacing)
+  (x, height * (0.89 - 0.05 * F64(age)) + 1.5)
+}
+
+pub data DrawnRow { cows: Int, bulls: Int, missing: Int = 0 }
+
+pub fn drawn_row(tab: BrowserTab, age: Int) -> DrawnRow {
+  box = tab.bounding_box(pyramid)
+  var colors = List<TestColor>()
+  for place in -22..=22 {
+    (x, y) = ledge_point(box.width, box.height, age, place)
+    colors.push(tab.color_at(pyramid, x, y))
+  }
+
+  DrawnRow {
+    cows: colors.count(color => color == cow_ledge),
+    bulls: colors.count(color => color == bull_ledge),
+    missing: colors.count(color => color == notch_ledge),
+  }
+}

@@ -1,0 +1,43 @@
+// Draws the chart that the animals stand in: its bars, ages and counts.
+import browser
+import ./herd { Sex, age_count }
+import ./layout { Layout, direction }
+import ./scene { Bar }
+import ./surface { paper, write }
+
+table ledge_color(sex: Sex) -> Str {
+  :cow  => "#b5562f"
+  :bull => "#55703f"
+}
+
+pub fn draw_axis(pen: CanvasRenderingContext2D, layout: Layout) {
+  top = layout.ground(F64(age_count)) + 4.0
+  pen.fill_style = "#7a5a36"
+  pen.begin_path()
+  pen.round_rect(layout.center() - 10.0, top, 20, layout.ground(0.0) - top + 3.0, [10])
+  pen.fill()
+  for age in 0..age_count {
+    write(
+      pen,
+      "{age}",
+      layout.center(),
+      layout.ground(F64(age)) - layout.row_height() * 0.35,
+      color: paper,
+    )
+  }
+
+  y = layout.ground(0.0) + 16.0
+  write(pen, "← FEMALES", layout.center() - 72.0, y)
+  write(pen, "AGE", layout.center(), y)
+  write(pen, "MALES →", layout.center() + 64.0, y)
+}
+
+pub fn draw_bar(pen: CanvasRenderingContext2D, layout: Layout, bar: Bar) {
+  ground = layout.ground(F64(bar.age))
+  (start, end) = (layout.edge(bar.sex, 0.0), layout.edge(bar.sex, F64(bar.count)))
+  pen.fill_style = "rgb(255 248 225 / 0.45)"
+  pen.fill_rect(start, ground, end - start, 5.0 - layout.row_height())
+  pen.fill_style = ledge_color(bar.sex)
+  pen.fill_rect(start, ground, end - start, 3)
+  write(pen, "{bar.count}", end + direction(bar.sex) * 16.0, ground - layout.row_height() * 0.35)
+}

@@ -1,0 +1,47 @@
+// The main canvas, where the herd stands.
+import browser
+import ./exhibit
+import ./layout { Layout }
+import ./prairie { draw_prairie }
+import ./pyramid { draw_axis, draw_bar }
+import ./scene
+import ./sprites { Sprites }
+import ./surface { fit }
+
+pub view Stage() {
+  <section class="stage">
+    <canvas
+      id="pyramid"
+      role="img"
+      aria-label="The herd, standing in an age pyramid"
+      on.mount={await animate(element)}
+    ></canvas>
+  </section>
+}
+
+fn animate(canvas: HTMLCanvasElement) {
+  pen = canvas.get_context("2d") else return
+  var sprite_size = (1.0, 1.0)
+  var sprites = Sprites(1.0, 1.0)
+  loop {
+    now = await Window.next_frame()
+    surface = fit(pen)
+    layout = Layout { width: surface.width, height: surface.height, columns: exhibit.columns }
+    if sprite_size != (layout.figure_width(), surface.pixel_ratio) {
+      sprite_size = (layout.figure_width(), surface.pixel_ratio)
+      sprites = Sprites(layout.figure_width(), surface.pixel_ratio)
+    }
+
+    draw(pen, layout, sprites, now / 1000.0)
+  }
+}
+
+fn draw(pen: CanvasRenderingContext2D, layout: Layout, sprites: Sprites, seconds: F64) {
+  bars = scene.bars(exhibit.history, 0)
+  draw_prairie(pen, layout, 0.0, seconds)
+  draw_axis(pen, layout)
+  for bar in bars { draw_bar(pen, layout, bar) }
+  for bar in bars {
+    for figure in bar.figures(layout) { sprites.draw(pen, figure) }
+  }
+}

@@ -1,0 +1,41 @@
+// What the page's canvases share.
+import browser
+
+pub const ink = "#33261a"
+pub const paper = "#fffaf0"
+pub const frost = "#1f66a3"
+
+// A canvas's size in CSS pixels, and how many of the screen's pixels there are to each.
+pub data Surface { width: F64, height: F64, pixel_ratio: F64 }
+
+// Gives the canvas one pixel for each of the screen's, and sets its pen to draw in CSS pixels.
+pub fn fit(pen: CanvasRenderingContext2D) -> Surface {
+  canvas = pen.canvas
+  (width, height) = (F64(canvas.client_width), F64(canvas.client_height))
+  pixel_ratio = window.device_pixel_ratio
+  across = (width * pixel_ratio).round().to_int_clamped(1, 16_000)
+  down = (height * pixel_ratio).round().to_int_clamped(1, 16_000)
+  if canvas.width != across or canvas.height != down {
+    canvas.width = across
+    canvas.height = down
+  }
+
+  pen.set_transform(pixel_ratio, 0, 0, pixel_ratio, 0, 0)
+  Surface { width, height, pixel_ratio }
+}
+
+// Writes a label whose middle is at `x` and `y`.
+pub fn write(
+  pen: CanvasRenderingContext2D,
+  text: Str,
+  x: F64,
+  y: F64,
+  color: Str = ink,
+  size: Int = 11,
+) {
+  pen.font = "600 {size}px system-ui, sans-serif"
+  pen.text_align = :center
+  pen.text_baseline = :middle
+  pen.fill_style = color
+  pen.fill_text(text, x, y)
+}
