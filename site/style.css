@@ -34,3 +34,15 @@ body { background: var(--paper) }
 
 .stage { grid-area: stage; position: relative }
 .stage canvas { position: absolute; width: 100%; height: 100% }
+
+.stage hgroup { position: absolute; top: 0.8rem; left: 1.2rem; pointer-events: none }
+.stage h2 { font-size: clamp(1.5rem, 3.4vw, 3.2rem); line-height: 1.1; font-variant-numeric: lining-nums }
+
+.story {
+  grid-area: story;
+  display: flex;
+  flex-direction: column;
+  gap: 0.75rem;
+  min-height: 0;
+  padding: 0 1.25rem 0.75rem;
+}

@@ -1,4 +1,6 @@
+import ./ledger { Ledger }
 import ./stage { Stage }
+import ./timeline { Timeline }
 
 view Page() {
   <main class="exhibit light">
@@ -7,5 +9,9 @@ view Page() {
       <p>"One hard winter leaves a notch that a bison herd carries for years."</p>
     </header>
     <Stage/>
+    <Timeline/>
+    <aside class="story">
+      <Ledger/>
+    </aside>
   </main>
 }

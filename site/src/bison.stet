@@ -2,7 +2,7 @@
 import browser
 import ./herd { Sex }
 import ./rates { Stage }
-import ./scene { Pose }
+import ./figures { Pose }
 
 type Pen = OffscreenCanvasRenderingContext2D
 

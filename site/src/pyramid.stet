@@ -33,11 +33,14 @@ pub fn draw_axis(pen: CanvasRenderingContext2D, layout: Layout) {
 }
 
 pub fn draw_bar(pen: CanvasRenderingContext2D, layout: Layout, bar: Bar) {
-  ground = layout.ground(F64(bar.age))
-  (start, end) = (layout.edge(bar.sex, 0.0), layout.edge(bar.sex, F64(bar.count)))
+  ground = layout.ground(bar.level())
+  (start, end) = (layout.edge(bar.sex, 0.0), layout.edge(bar.sex, bar.length()))
   pen.fill_style = "rgb(255 248 225 / 0.45)"
   pen.fill_rect(start, ground, end - start, 5.0 - layout.row_height())
   pen.fill_style = ledge_color(bar.sex)
   pen.fill_rect(start, ground, end - start, 3)
-  write(pen, "{bar.count}", end + direction(bar.sex) * 16.0, ground - layout.row_height() * 0.35)
+  if bar.length() >= 0.5 {
+    x = end + direction(bar.sex) * 16.0
+    write(pen, bar.length().to_fixed(0), x, ground - layout.row_height() * 0.35)
+  }
 }

@@ -1,44 +1,52 @@
-// Turns a history into the bars and figures of one frame. It knows nothing about the canvas.
-import ./census { Year }
-import ./herd { Age, Sex, age_count }
-import ./history { History, Spot }
-import ./layout { Layout }
-import ./rates { Stage, stage_of }
+// Turns a history into the bars and figures of one frame. Nothing is kept from frame to frame, so
+// the picture can't drift from the counts, however time is wound back and forth.
+import ./census { Year, last_year }
+import ./herd { Sex, age_count }
+import ./history { History, generation_in }
+import ./motion { ease, mix }
 
-pub type Pose = standing | grazing | left_step | right_step
+// A moment in the year that leads up to the summer of `year`. Its `progress` is 1 on arrival.
+pub data Season { year: Year, progress: F64 = 1.0 }
 
-// `x` and `y` are between its feet. A ghost is an animal that only the mild years have.
-pub data Figure {
-  x: F64,
-  y: F64,
-  stage: Stage,
-  sex: Sex,
-  faces_left: Bool,
-  pose: Pose = :standing,
-  is_ghost: Bool = false,
-  opacity: F64 = 1.0,
+pub fn Season.at(time: F64) -> Season {
+  year = time.ceil().to_int_clamped(0, last_year)
+  Season { year, progress: time - F64(year - 1) }
 }
 
-// The cows or the bulls of one generation.
-pub data Bar { age: Age, sex: Sex, count: Int }
+// These three run from 0 to 1, one after another.
+pub fn Season.dying(self) -> F64 { ease(@progress, 0.1, 0.4) }
+pub fn Season.climbing(self) -> F64 { ease(@progress, 0.4, 0.9) }
+pub fn Season.calving(self) -> F64 { ease(@progress, 0.6, 1.0) }
 
-pub fn bars(history: History, year: Year) -> List<Bar> {
+// The cows or the bulls of one generation, which is `age` in the season's summer. Those who die of
+// old age have a bar too, one above the oldest.
+pub data Bar { season: Season, age: Int, sex: Sex, before: Int, after: Int }
+
+// The bars are in the order to draw them, from the top down.
+pub fn bars(history: History, season: Season) -> List<Bar> {
   var found = List<Bar>()
-  for age in reverse 0..age_count {
+  for age in reverse 0..=age_count {
+    birth_year = season.year - age
     for sex in Sex.all {
-      found.push(Bar { age, sex, count: history.group(Spot { year, age }).count(sex) })
+      before = tally(history, birth_year, season.year - 1, sex)
+      after = tally(history, birth_year, season.year, sex)
+      found.push(Bar { season, age, sex, before, after })
     }
   }
 
   found
 }
 
-pub fn Bar.figures(self, layout: Layout) -> List<Figure> {
-  List.filled_by(@count, place => Figure {
-    x: layout.edge(@sex, F64(place) + 0.5),
-    y: layout.ground(F64(@age)),
-    stage: stage_of(@age),
-    sex: @sex,
-    faces_left: @sex is :bull,
-  })
+fn tally(history: History, birth_year: Int, year: Int, sex: Sex) -> Int {
+  spot = generation_in(birth_year, Year.of(year) else return 0) else return 0
+  history.group(spot).count(sex)
 }
+
+// How far the bar has gone from `before` to `after`.
+pub fn Bar.change(self) -> F64 {
+  if @age == 0 { @season.calving() } else { @season.dying() }
+}
+
+pub fn Bar.level(self) -> F64 { F64(@age - 1) + @season.climbing() }
+
+pub fn Bar.length(self) -> F64 { mix(F64(@before), F64(@after), @change()) }

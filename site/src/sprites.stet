@@ -3,7 +3,7 @@ import browser
 import ./bison { draw_bison }
 import ./herd { Sex }
 import ./rates { Stage }
-import ./scene { Figure, Pose }
+import ./figures { Figure, Pose }
 
 // A cell is this much wider than its bison, whose feet are this far down it.
 const cell_scale = 1.1

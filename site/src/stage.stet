@@ -1,6 +1,8 @@
 // The main canvas, where the herd stands.
 import browser
+import ./clock
 import ./exhibit
+import ./figures { figures }
 import ./layout { Layout }
 import ./prairie { draw_prairie }
 import ./pyramid { draw_axis, draw_bar }
@@ -16,6 +18,7 @@ pub view Stage() {
       aria-label="The herd, standing in an age pyramid"
       on.mount={await animate(element)}
     ></canvas>
+    <hgroup><h2>"Year {clock.year}"</h2></hgroup>
   </section>
 }
 
@@ -24,7 +27,7 @@ fn animate(canvas: HTMLCanvasElement) {
   var sprite_size = (1.0, 1.0)
   var sprites = Sprites(1.0, 1.0)
   loop {
-    now = await Window.next_frame()
+    _ = await Window.next_frame()
     surface = fit(pen)
     layout = Layout { width: surface.width, height: surface.height, columns: exhibit.columns }
     if sprite_size != (layout.figure_width(), surface.pixel_ratio) {
@@ -32,16 +35,14 @@ fn animate(canvas: HTMLCanvasElement) {
       sprites = Sprites(layout.figure_width(), surface.pixel_ratio)
     }
 
-    draw(pen, layout, sprites, now / 1000.0)
+    draw(pen, layout, sprites, clock.seconds)
   }
 }
 
 fn draw(pen: CanvasRenderingContext2D, layout: Layout, sprites: Sprites, seconds: F64) {
-  bars = scene.bars(exhibit.history, 0)
+  bars = scene.bars(exhibit.history, clock.season)
   draw_prairie(pen, layout, 0.0, seconds)
   draw_axis(pen, layout)
   for bar in bars { draw_bar(pen, layout, bar) }
-  for bar in bars {
-    for figure in bar.figures(layout) { sprites.draw(pen, figure) }
-  }
+  for figure in figures(bars, layout, seconds) { sprites.draw(pen, figure) }
 }

@@ -1,0 +1,23 @@
+import ./census { Year }
+import ./herd { age_count }
+import ./history { History, Plan, Spot, Winters }
+import ./layout { columns_for }
+import ./scene { Season, bars }
+
+test "at rest, each animal has one figure, in its own row and on the canvas" (
+  plan: Plan,
+  winters: Winters,
+  year: Year,
+) {
+  history = History(plan, winters)
+  layout = Layout { width: 360.0, height: 480.0, columns: columns_for(history) }
+  drawn = figures(bars(history, Season.at(F64(year))), layout, 0.0)
+  expect drawn.size == history.actual[year].herd.size()
+  expect drawn.all(figure => figure.opacity == 1.0 and 20.0 < figure.x < 340.0)
+  for age in 0..age_count {
+    row = drawn.filter(figure => figure.y == layout.ground(F64(age)))
+    group = history.group(Spot { year, age })
+    expect row.count(figure => figure.x < 180.0) == group.cows
+    expect row.count(figure => figure.x > 180.0) == group.bulls
+  }
+}
