@@ -35,8 +35,9 @@ body { background: var(--paper) }
 .stage { grid-area: stage; position: relative }
 .stage canvas { position: absolute; width: 100%; height: 100% }
 
+.stage > button { position: absolute; top: 0.9rem; right: 1rem; border-color: transparent; background: rgb(255 250 240 / 0.7) }
 .stage hgroup { position: absolute; top: 0.8rem; left: 1.2rem; pointer-events: none }
-.stage h2 { font-size: clamp(1.5rem, 3.4vw, 3.2rem); line-height: 1.1; font-variant-numeric: lining-nums }
+.stage h2 { font-family: var(--font-heading); font-size: clamp(1.5rem, 3.4vw, 3.2rem); line-height: 1.1; font-variant-numeric: lining-nums }
 
 .story {
   grid-area: story;

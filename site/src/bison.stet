@@ -35,9 +35,9 @@ table coat_of(stage: Stage, sex: Sex) -> Coat {
 }
 
 table size_of(stage: Stage, sex: Sex) -> F64 {
-  :calf  | _     => 0.62
-  :young | _     => 0.76
-  _      | :cow  => 0.87
+  :calf  | _     => 0.7
+  :young | _     => 0.8
+  _      | :cow  => 0.9
   _      | :bull => 1.0
 }
 

@@ -4,15 +4,22 @@ import ./exhibit
 import ./playhead { Playhead }
 import ./scene { Season }
 
+const seconds_to_gather = 4.5
+
 var playhead = Playhead()
 var elapsed = 0.0
 var is_still = false
+pub var is_grazing = false
+
+// This starts below zero, so that the herd is seen on the prairie before it sets out.
+var walked = -0.15
 
 pub live year = @playhead.year
 pub live is_playing = @playhead.is_playing
 
 // Someone who has asked for less motion sees only the summers, and nothing sways or drifts.
 pub live season = if @is_still { Season { year: @year } } else { Season.at(@playhead.time) }
+pub live gathered = if @is_still { F64(Int(not @is_grazing)) } else { @walked }
 pub live seconds = if @is_still { 0.0 } else { @elapsed }
 
 task run {
@@ -25,9 +32,13 @@ task run {
     passed = min(now - last_frame, 250.0) / 1000.0
     last_frame = now
     @elapsed += passed
+    stride = passed / seconds_to_gather
+    @walked = if @is_grazing { max(@walked - stride, 0.0) } else { min(@walked + stride, 1.0) }
     @playhead.tick(passed, exhibit.history.winters)
   }
 }
+
+pub fn graze_or_gather() { @is_grazing = not @is_grazing }
 
 pub fn play_or_pause() {
   if @is_playing { @playhead.pause() } else { @playhead.play() }

@@ -1,7 +1,7 @@
 // Where each animal is in a frame, and what it's doing.
 import ./herd { Sex, oldest_age }
 import ./layout { Layout }
-import ./motion { mix, scatter }
+import ./motion { ease, mix, scatter }
 import ./rates { Stage, stage_of }
 import ./scene { Bar }
 
@@ -19,17 +19,20 @@ pub data Figure {
   opacity: F64 = 1.0,
 }
 
-// `seconds` is a clock that keeps legs and heads moving.
-pub fn figures(bars: [Bar], layout: Layout, seconds: F64) -> List<Figure> {
+// `gathered` runs from 0, with the herd out on the prairie, to 1, with every animal in its place.
+// `seconds` is a clock that keeps legs and heads moving. The farthest figures come first.
+pub fn figures(bars: [Bar], layout: Layout, gathered: F64, seconds: F64) -> List<Figure> {
   var found = List<Figure>()
   for bar in bars {
     for place in 0..max(bar.before, bar.after) {
       opacity = fade(place < bar.before, place < bar.after, bar.change())
-      if opacity > 0.0 {
-        found.push(Figure { ..in_row(bar, place, layout, seconds), opacity })
-      }
+      if opacity == 0.0 { continue }
+      figure = Figure { ..in_row(bar, place, layout, seconds), opacity }
+      found.push(walk_in(figure, identity(bar, place), layout, gathered, seconds))
     }
   }
+
+  found.sort_with((a, b) => a.y < b.y)
 
   found
 }
@@ -57,6 +60,31 @@ fn in_row(bar: Bar, place: Int, layout: Layout, seconds: F64) -> Figure {
       resting(animal, seconds)
     },
   }
+}
+
+// Moves a figure back along its way from the prairie. Each animal sets out in its own time.
+fn walk_in(placed: Figure, animal: Int, layout: Layout, gathered: F64, seconds: F64) -> Figure {
+  delay = scatter(animal, 2) * 0.39
+  progress = ease(gathered, delay, delay + 0.6)
+  if progress == 1.0 { return placed }
+  (x, y) = pasture(animal, layout)
+  Figure {
+    ..placed,
+    x: mix(x, placed.x, progress),
+    y: mix(y, placed.y, progress),
+    faces_left: placed.x < x,
+    pose: if progress > 0.0 { walking(animal, seconds) } else { resting(animal, seconds) },
+  }
+}
+
+// Where an animal grazes. The hill narrows toward the top, and so does the herd.
+fn pasture(animal: Int, layout: Layout) -> (F64, F64) {
+  depth = scatter(animal, 3).pow(0.7)
+  spread = mix(0.45, 0.97, ease(depth, 0.0, 0.6))
+  (
+    layout.center() + (scatter(animal, 4) - 0.5) * spread * layout.width,
+    layout.height * mix(0.35, 0.99, depth),
+  )
 }
 
 fn walking(animal: Int, seconds: F64) -> Pose {

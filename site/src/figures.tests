@@ -2,6 +2,7 @@ import ./census { Year }
 import ./herd { age_count }
 import ./history { History, Plan, Spot, Winters }
 import ./layout { columns_for }
+import ./presets { Preset }
 import ./scene { Season, bars }
 
 test "at rest, each animal has one figure, in its own row and on the canvas" (
@@ -11,7 +12,7 @@ test "at rest, each animal has one figure, in its own row and on the canvas" (
 ) {
   history = History(plan, winters)
   layout = Layout { width: 360.0, height: 480.0, columns: columns_for(history) }
-  drawn = figures(bars(history, Season.at(F64(year))), layout, 0.0)
+  drawn = figures(bars(history, Season.at(F64(year))), layout, 1.0, 0.0)
   expect drawn.size == history.actual[year].herd.size()
   expect drawn.all(figure => figure.opacity == 1.0 and 20.0 < figure.x < 340.0)
   for age in 0..age_count {
@@ -20,4 +21,14 @@ test "at rest, each animal has one figure, in its own row and on the canvas" (
     expect row.count(figure => figure.x < 180.0) == group.cows
     expect row.count(figure => figure.x > 180.0) == group.bulls
   }
+}
+
+test "the whole herd starts out on the prairie, and walks from there" {
+  history = History(Preset.settled.plan(), Winters {})
+  layout = Layout { width: 900.0, height: 600.0, columns: 22 }
+  rows = bars(history, Season { year: 0 })
+  grazing = figures(rows, layout, 0.0, 0.0)
+  expect grazing.size == 317 and grazing.all(figure => figure.y > 200.0)
+  expect not grazing.any(figure => figure.pose is :left_step)
+  expect figures(rows, layout, 0.5, 0.0).any(figure => figure.pose is :left_step)
 }

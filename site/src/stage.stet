@@ -4,6 +4,7 @@ import ./clock
 import ./exhibit
 import ./figures { figures }
 import ./layout { Layout }
+import ./motion { ease }
 import ./prairie { draw_prairie }
 import ./pyramid { draw_axis, draw_bar }
 import ./scene
@@ -19,6 +20,9 @@ pub view Stage() {
       on.mount={await animate(element)}
     ></canvas>
     <hgroup><h2>"Year {clock.year}"</h2></hgroup>
+    <button class="small" on.click={clock.graze_or_gather()}>
+      if clock.is_grazing { "Gather the herd" } else { "Let them graze" }
+    </button>
   </section>
 }
 
@@ -42,7 +46,9 @@ fn animate(canvas: HTMLCanvasElement) {
 fn draw(pen: CanvasRenderingContext2D, layout: Layout, sprites: Sprites, seconds: F64) {
   bars = scene.bars(exhibit.history, clock.season)
   draw_prairie(pen, layout, 0.0, seconds)
+  pen.global_alpha = ease(clock.gathered, 0.45, 0.95)
   draw_axis(pen, layout)
   for bar in bars { draw_bar(pen, layout, bar) }
-  for figure in figures(bars, layout, seconds) { sprites.draw(pen, figure) }
+  pen.global_alpha = 1
+  for figure in figures(bars, layout, clock.gathered, seconds) { sprites.draw(pen, figure) }
 }

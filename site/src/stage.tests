@@ -1,4 +1,4 @@
-import test_tabs
+import test_tabs { open_blank_tab, wait }
 import ./looking { DrawnRow, drawn_row, open_exhibit }
 
 with test_tabs
@@ -8,4 +8,22 @@ test "the pyramid has calves at the bottom, elders on top, and cows on the left"
   expect drawn_row(tab, 0) == DrawnRow { cows: 22, bulls: 22 }
   expect drawn_row(tab, 5) == DrawnRow { cows: 13, bulls: 11 }
   expect drawn_row(tab, 15) == DrawnRow { cows: 2, bulls: 1 }
+}
+
+test "the herd can go out to graze, and be called back even before it gets there" {
+  tab = open_exhibit()
+  tab.click("Let them graze")
+  wait(3s)
+  expect drawn_row(tab, 5) == DrawnRow { cows: 0, bulls: 0 }
+  tab.click("Gather the herd")
+  wait(4s)
+  expect drawn_row(tab, 5) == DrawnRow { cows: 13, bulls: 11 }
+}
+
+test "with reduced motion, the herd is in its places at once" {
+  tab = open_blank_tab()
+  tab.set_reduced_motion(true)
+  tab.visit("/")
+  wait(100ms)
+  expect drawn_row(tab, 5) == DrawnRow { cows: 13, bulls: 11 }
 }
