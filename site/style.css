@@ -38,6 +38,7 @@ body { background: var(--paper) }
 .stage > button { position: absolute; top: 0.9rem; right: 1rem; border-color: transparent; background: rgb(255 250 240 / 0.7) }
 .stage hgroup { position: absolute; top: 0.8rem; left: 1.2rem; pointer-events: none }
 .stage h2 { font-family: var(--font-heading); font-size: clamp(1.5rem, 3.4vw, 3.2rem); line-height: 1.1; font-variant-numeric: lining-nums }
+.stage hgroup p { margin: 0; color: var(--ink) }
 
 .story {
   grid-area: story;
@@ -47,3 +48,7 @@ body { background: var(--paper) }
   min-height: 0;
   padding: 0 1.25rem 0.75rem;
 }
+
+.winter-controls { display: grid; grid-template-columns: 1fr auto; gap: 0.5rem }
+.winter-controls button { min-height: 2.6rem }
+.winter-controls .primary { font-size: 1rem; font-weight: 600 }

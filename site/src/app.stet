@@ -1,3 +1,6 @@
+import widgets/toasts
+import widgets/tooltips
+import ./controls { WinterControls }
 import ./ledger { Ledger }
 import ./stage { Stage }
 import ./timeline { Timeline }
@@ -11,7 +14,10 @@ view Page() {
     <Stage/>
     <Timeline/>
     <aside class="story">
+      <WinterControls/>
       <Ledger/>
     </aside>
+    <toasts.ToastList/>
+    <tooltips.Tooltips/>
   </main>
 }

@@ -1,6 +1,7 @@
 // The page's passing time.
 import ./census { Year }
 import ./exhibit
+import ./history { Winter }
 import ./playhead { Playhead }
 import ./scene { Season }
 
@@ -34,7 +35,7 @@ task run {
     @elapsed += passed
     stride = passed / seconds_to_gather
     @walked = if @is_grazing { max(@walked - stride, 0.0) } else { min(@walked + stride, 1.0) }
-    @playhead.tick(passed, exhibit.history.winters)
+    @playhead.tick(passed, exhibit.winters)
   }
 }
 
@@ -42,6 +43,14 @@ pub fn graze_or_gather() { @is_grazing = not @is_grazing }
 
 pub fn play_or_pause() {
   if @is_playing { @playhead.pause() } else { @playhead.play() }
+}
+
+// Makes the coming winter harsh, and plays on through it.
+pub fn send_winter() {
+  exhibit.add_winter(Winter.of(@year + 1) else return)
+  @is_grazing = false
+  @playhead.play()
+  @playhead.step()
 }
 
 pub fn next_year() {

@@ -24,11 +24,16 @@ pub data Figure {
 pub fn figures(bars: [Bar], layout: Layout, gathered: F64, seconds: F64) -> List<Figure> {
   var found = List<Figure>()
   for bar in bars {
-    for place in 0..max(bar.before, bar.after) {
-      opacity = fade(place < bar.before, place < bar.after, bar.change())
-      if opacity == 0.0 { continue }
-      figure = Figure { ..in_row(bar, place, layout, seconds), opacity }
-      found.push(walk_in(figure, identity(bar, place), layout, gathered, seconds))
+    for place in 0..max(bar.before.mild, bar.after.mild) {
+      figure = in_row(bar, place, layout, seconds)
+      if figure.opacity > 0.0 {
+        found.push(walk_in(figure, identity(bar, place), layout, gathered, seconds))
+      }
+
+      opacity = presence(bar, place, is_ghost: true) * chart_opacity(gathered)
+      if opacity > 0.0 {
+        found.push(Figure { ..figure, pose: :standing, is_ghost: true, opacity })
+      }
     }
   }
 
@@ -37,8 +42,12 @@ pub fn figures(bars: [Bar], layout: Layout, gathered: F64, seconds: F64) -> List
   found
 }
 
-fn fade(was_there: Bool, is_there: Bool, progress: F64) -> F64 {
-  mix(F64(Int(was_there)), F64(Int(is_there)), progress)
+// The bars and the ghosts appear as the herd arrives.
+pub fn chart_opacity(gathered: F64) -> F64 { ease(gathered, 0.45, 0.95) }
+
+fn presence(bar: Bar, place: Int, is_ghost: Bool = false) -> F64 {
+  (was_there, is_there) = (bar.before.fills(place, is_ghost), bar.after.fills(place, is_ghost))
+  mix(F64(Int(was_there)), F64(Int(is_there)), bar.change())
 }
 
 // A number that an animal keeps all its life.
@@ -53,6 +62,7 @@ fn in_row(bar: Bar, place: Int, layout: Layout, seconds: F64) -> Figure {
     y: layout.ground(bar.level()),
     stage: stage_of(bar.level().round().to_int_clamped(0, oldest_age)),
     sex: bar.sex,
+    opacity: presence(bar, place),
     faces_left: bar.sex is :bull,
     pose: if 0.0 < bar.season.climbing() < 1.0 {
       walking(animal, seconds)

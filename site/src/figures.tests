@@ -5,7 +5,7 @@ import ./layout { columns_for }
 import ./presets { Preset }
 import ./scene { Season, bars }
 
-test "at rest, each animal has one figure, in its own row and on the canvas" (
+test "at rest, each living or missing animal has one figure, in its own row" (
   plan: Plan,
   winters: Winters,
   year: Year,
@@ -13,10 +13,12 @@ test "at rest, each animal has one figure, in its own row and on the canvas" (
   history = History(plan, winters)
   layout = Layout { width: 360.0, height: 480.0, columns: columns_for(history) }
   drawn = figures(bars(history, Season.at(F64(year))), layout, 1.0, 0.0)
-  expect drawn.size == history.actual[year].herd.size()
+  expect drawn.size == history.mild[year].herd.size()
   expect drawn.all(figure => figure.opacity == 1.0 and 20.0 < figure.x < 340.0)
   for age in 0..age_count {
-    row = drawn.filter(figure => figure.y == layout.ground(F64(age)))
+    whole_row = drawn.filter(figure => figure.y == layout.ground(F64(age)))
+    expect whole_row.count(figure => figure.is_ghost) == history.missing(Spot { year, age })
+    row = whole_row.filter(figure => not figure.is_ghost)
     group = history.group(Spot { year, age })
     expect row.count(figure => figure.x < 180.0) == group.cows
     expect row.count(figure => figure.x > 180.0) == group.bulls

@@ -17,6 +17,19 @@ pub fn draw_prairie(pen: CanvasRenderingContext2D, layout: Layout, snow: F64, se
   draw_grass(pen, layout, snow, seconds)
 }
 
+pub fn draw_snowfall(pen: CanvasRenderingContext2D, layout: Layout, snow: F64, seconds: F64) {
+  if snow == 0.0 { return }
+  pen.fill_style = "rgb(255 255 255 / {snow * 0.9})"
+  for flake in 0..420 {
+    nearness = mix(0.3, 1.0, scatter(flake, 5))
+    x = (layout.width * scatter(flake, 6) + seconds * 330.0 * nearness).floor_mod(layout.width)
+    y = (layout.height * scatter(flake, 7) + seconds * 190.0 * nearness).floor_mod(layout.height)
+    pen.begin_path()
+    pen.ellipse(x, y, nearness * 4.2, nearness * 2.2, 0.5, 0, tau)
+    pen.fill()
+  }
+}
+
 fn seasonal(summer: Rgb, winter: Rgb, snow: F64) -> Text {
   red = mix(F64(summer.0), F64(winter.0), snow)
   green = mix(F64(summer.1), F64(winter.1), snow)

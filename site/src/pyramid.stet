@@ -3,7 +3,7 @@ import browser
 import ./herd { Sex, age_count }
 import ./layout { Layout, direction }
 import ./scene { Bar }
-import ./surface { paper, write }
+import ./surface { fill_box, frost, paper, write }
 
 table ledge_color(sex: Sex) -> Str {
   :cow  => "#b5562f"
@@ -33,14 +33,16 @@ pub fn draw_axis(pen: CanvasRenderingContext2D, layout: Layout) {
 }
 
 pub fn draw_bar(pen: CanvasRenderingContext2D, layout: Layout, bar: Bar) {
-  ground = layout.ground(bar.level())
-  (start, end) = (layout.edge(bar.sex, 0.0), layout.edge(bar.sex, bar.length()))
-  pen.fill_style = "rgb(255 248 225 / 0.45)"
-  pen.fill_rect(start, ground, end - start, 5.0 - layout.row_height())
-  pen.fill_style = ledge_color(bar.sex)
-  pen.fill_rect(start, ground, end - start, 3)
-  if bar.length() >= 0.5 {
-    x = end + direction(bar.sex) * 16.0
+  (ground, height) = (layout.ground(bar.level()), layout.row_height() - 5.0)
+  start = layout.edge(bar.sex, 0.0)
+  end = layout.edge(bar.sex, bar.length())
+  mild_end = layout.edge(bar.sex, bar.mild_length())
+  fill_box(pen, start, ground, end - start, -height, "rgb(255 248 225 / 0.45)")
+  fill_box(pen, start, ground, end - start, 3.0, ledge_color(bar.sex))
+  fill_box(pen, end, ground, mild_end - end, -height, "#bcdcf3")
+  fill_box(pen, end, ground, mild_end - end, 3.0, frost)
+  if bar.mild_length() >= 0.5 {
+    x = mild_end + direction(bar.sex) * 16.0
     write(pen, bar.length().to_fixed(0), x, ground - layout.row_height() * 0.35)
   }
 }

@@ -2,7 +2,7 @@
 // the picture can't drift from the counts, however time is wound back and forth.
 import ./census { Year, last_year }
 import ./herd { Sex, age_count }
-import ./history { History, generation_in }
+import ./history { History, Winters, generation_in }
 import ./motion { ease, mix }
 
 // A moment in the year that leads up to the summer of `year`. Its `progress` is 1 on arrival.
@@ -18,9 +18,23 @@ pub fn Season.dying(self) -> F64 { ease(@progress, 0.1, 0.4) }
 pub fn Season.climbing(self) -> F64 { ease(@progress, 0.4, 0.9) }
 pub fn Season.calving(self) -> F64 { ease(@progress, 0.6, 1.0) }
 
+// How deep the snow lies, from 0 to 1.
+pub fn Season.snow(self, winters: Winters) -> F64 {
+  if winters.weather(@year) is :mild { return 0.0 }
+  ease(@progress, 0.0, 0.12) - ease(@progress, 0.5, 0.85)
+}
+
+// How many animals there are, and how many there would be after only mild years.
+pub data Tally { alive: Int = 0, mild: Int = 0 }
+
+// The living stand nearest the aisle, and the ghosts of the missing beyond them.
+pub fn Tally.fills(self, place: Int, is_ghost: Bool) -> Bool {
+  if is_ghost { @alive <= place < @mild } else { place < @alive }
+}
+
 // The cows or the bulls of one generation, which is `age` in the season's summer. Those who die of
 // old age have a bar too, one above the oldest.
-pub data Bar { season: Season, age: Int, sex: Sex, before: Int, after: Int }
+pub data Bar { season: Season, age: Int, sex: Sex, before: Tally, after: Tally }
 
 // The bars are in the order to draw them, from the top down.
 pub fn bars(history: History, season: Season) -> List<Bar> {
@@ -37,9 +51,9 @@ pub fn bars(history: History, season: Season) -> List<Bar> {
   found
 }
 
-fn tally(history: History, birth_year: Int, year: Int, sex: Sex) -> Int {
-  spot = generation_in(birth_year, Year.of(year) else return 0) else return 0
-  history.group(spot).count(sex)
+fn tally(history: History, birth_year: Int, year: Int, sex: Sex) -> Tally {
+  spot = generation_in(birth_year, Year.of(year) else return Tally {}) else return Tally {}
+  Tally { alive: history.group(spot).count(sex), mild: history.mild_group(spot).count(sex) }
 }
 
 // How far the bar has gone from `before` to `after`.
@@ -49,4 +63,6 @@ pub fn Bar.change(self) -> F64 {
 
 pub fn Bar.level(self) -> F64 { F64(@age - 1) + @season.climbing() }
 
-pub fn Bar.length(self) -> F64 { mix(F64(@before), F64(@after), @change()) }
+pub fn Bar.length(self) -> F64 { mix(F64(@before.alive), F64(@after.alive), @change()) }
+
+pub fn Bar.mild_length(self) -> F64 { mix(F64(@before.mild), F64(@after.mild), @change()) }

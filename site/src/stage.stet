@@ -2,16 +2,18 @@
 import browser
 import ./clock
 import ./exhibit
-import ./figures { figures }
+import ./figures { chart_opacity, figures }
 import ./layout { Layout }
-import ./motion { ease }
-import ./prairie { draw_prairie }
+import ./prairie { draw_prairie, draw_snowfall }
 import ./pyramid { draw_axis, draw_bar }
 import ./scene
 import ./sprites { Sprites }
 import ./surface { fit }
 
 pub view Stage() {
+  live weather = exhibit.winters.weather(clock.year)
+  live subtitle = if clock.year == 0 { "The first count" } else { "After a {@weather.name} winter" }
+
   <section class="stage">
     <canvas
       id="pyramid"
@@ -19,7 +21,7 @@ pub view Stage() {
       aria-label="The herd, standing in an age pyramid"
       on.mount={await animate(element)}
     ></canvas>
-    <hgroup><h2>"Year {clock.year}"</h2></hgroup>
+    <hgroup><h2>"Year {clock.year}"</h2><p>{@subtitle}</p></hgroup>
     <button class="small" on.click={clock.graze_or_gather()}>
       if clock.is_grazing { "Gather the herd" } else { "Let them graze" }
     </button>
@@ -45,10 +47,12 @@ fn animate(canvas: HTMLCanvasElement) {
 
 fn draw(pen: CanvasRenderingContext2D, layout: Layout, sprites: Sprites, seconds: F64) {
   bars = scene.bars(exhibit.history, clock.season)
-  draw_prairie(pen, layout, 0.0, seconds)
-  pen.global_alpha = ease(clock.gathered, 0.45, 0.95)
+  snow = clock.season.snow(exhibit.winters)
+  draw_prairie(pen, layout, snow, seconds)
+  pen.global_alpha = chart_opacity(clock.gathered)
   draw_axis(pen, layout)
   for bar in bars { draw_bar(pen, layout, bar) }
   pen.global_alpha = 1
   for figure in figures(bars, layout, clock.gathered, seconds) { sprites.draw(pen, figure) }
+  draw_snowfall(pen, layout, snow, seconds)
 }

@@ -24,6 +24,18 @@ pub fn fit(pen: CanvasRenderingContext2D) -> Surface {
   Surface { width, height, pixel_ratio }
 }
 
+pub fn fill_box(
+  pen: CanvasRenderingContext2D,
+  x: F64,
+  y: F64,
+  width: F64,
+  height: F64,
+  color: Str,
+) {
+  pen.fill_style = color
+  pen.fill_rect(x, y, width, height)
+}
+
 // Writes a label whose middle is at `x` and `y`.
 pub fn write(
   pen: CanvasRenderingContext2D,

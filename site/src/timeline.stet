@@ -2,9 +2,12 @@
 import icons { Icon }
 import ./census { last_year }
 import ./clock
+import ./exhibit
 
 pub view Timeline() {
   <section class="timeline" aria-label="Timeline">
+    <p class="caption winters-caption">"Harsh winters"</p>
+    <WinterSwitches/>
     <Transport/>
     <input
       type="range"
@@ -15,6 +18,23 @@ pub view Timeline() {
       on.input={clock.jump_to(value)}
     />
   </section>
+}
+
+view WinterSwitches() {
+  <div class="winters" role="group" aria-label="Harsh winters">
+    for winter in 1..=last_year {
+      is_harsh = exhibit.winters.weather(winter) is :harsh
+      <button
+        class="plain"
+        aria-label="Winter {winter}"
+        aria-pressed={is_harsh}
+        data-tip="Make winter {winter} {if is_harsh { "mild" } else { "harsh" }}"
+        on.click={if is_harsh { exhibit.remove_winter(winter) } else { exhibit.add_winter(winter) }}
+      >
+        if is_harsh { <Icon name={icons.snowflake}/> } else { "{winter}" }
+      </button>
+    }
+  </div>
 }
 
 view Transport() {

@@ -1,0 +1,54 @@
+import test_tabs { css, wait }
+import ./looking { DrawnRow, drawn_row, open_exhibit, pyramid }
+
+with test_tabs
+
+const harsh_winters = css(".winters [aria-pressed=true]")
+
+test "a harsh winter brings snow, and leaves a notch that climbs the pyramid" {
+  tab = open_exhibit()
+  expect tab.color_at(pyramid, 5.0, 5.0).g > 200
+  tab.click("Send a harsh winter")
+  wait(1s)
+  expect tab.color_at(pyramid, 5.0, 5.0).g < 170
+  tab.click("Pause")
+  wait(4s)
+  expect tab.texts(css(".stage hgroup")) == ["Year 1 After a harsh winter"]
+
+  // A fifth of the usual 44 calves are born.
+  expect drawn_row(tab, 0) == DrawnRow { cows: 5, bulls: 4, missing: 35 }
+  tab.click("Next year")
+  wait(2s)
+  expect drawn_row(tab, 0) == DrawnRow { cows: 22, bulls: 22 }
+  expect drawn_row(tab, 1) == DrawnRow { cows: 4, bulls: 3, missing: 28 }
+}
+
+test "a winter's switch makes it harsh, and then mild again" {
+  tab = open_exhibit()
+  tab.type("Year", "1")
+  tab.click("Winter 1")
+  wait(1s)
+  expect drawn_row(tab, 0).missing == 35
+  tab.click("Winter 1")
+  wait(1s)
+  expect drawn_row(tab, 0).missing == 0
+}
+
+test "sending twice sends two winters in a row, and none can follow the last year" {
+  tab = open_exhibit()
+  tab.type("Year", "38")
+  tab.click("Send a harsh winter")
+  tab.click("Send a harsh winter")
+  expect tab.count(harsh_winters) == 2 and tab.attribute("Winter 40", "aria-pressed") == "true"
+  expect tab.is_disabled("Send a harsh winter")
+}
+
+test "starting over can be undone, without losing a winter that was added since" {
+  tab = open_exhibit()
+  tab.click("Send a harsh winter")
+  tab.click("Start over")
+  expect tab.count(harsh_winters) == 0 and tab.is_visible("Year 0")
+  tab.click("Winter 9")
+  tab.click("Undo")
+  expect tab.count(harsh_winters) == 2 and tab.is_visible("Year 1")
+}
