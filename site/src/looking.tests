@@ -40,3 +40,16 @@ pub fn drawn_row(tab: BrowserTab, age: Int) -> DrawnRow {
     missing: colors.count(color => color == notch_ledge),
   }
 }
+
+pub const chart = css("#chart")
+
+// The middle of an age group's cell on the chart of all the years.
+pub fn cell_point(tab: BrowserTab, year: Int, age: Int) -> (F64, F64) {
+  box = tab.bounding_box(chart)
+  ((F64(year) + 0.5) * box.width / 41.0, (15.5 - F64(age)) * box.height * 0.68 / 16.0)
+}
+
+pub fn cell_color(tab: BrowserTab, year: Int, age: Int) -> TestColor {
+  (x, y) = cell_point(tab, year, age)
+  tab.color_at(chart, x, y)
+}

@@ -1,18 +1,21 @@
 .timeline {
   grid-area: timeline;
   display: grid;
-  grid-template-columns: 6.25rem minmax(0, 1fr);
+  grid-template-columns: 8.5rem minmax(0, 1fr);
   gap: 0 0.75rem;
-  padding: 0.5rem 1rem 0.75rem;
+  padding: 0.5rem 1rem;
   background: var(--parchment);
 }
 
-.transport { display: grid; grid-template-columns: 1fr 1fr; gap: 0.3rem; align-content: center }
-.transport .play { grid-column: span 2; border-color: var(--ink); color: var(--paper); background: var(--ink) }
+.transport { display: grid; grid-template-columns: 1fr 1.7rem 1.7rem; gap: 0.2rem }
+.transport button { padding: 0 }
+.transport .play { border-color: var(--ink); color: var(--paper); background: var(--ink) }
 
-input { width: 100%; margin: 0; accent-color: var(--ink) }
+input { width: 100%; margin: 0; align-self: center }
 
 .caption { margin: 0; font-size: 0.8rem; font-weight: 600; color: var(--faded-ink) }
+.chart-caption { display: grid; grid-template-rows: 7fr 3fr; align-items: center }
+.chart-caption small { display: block; font-size: 0.75rem; font-weight: 400 }
 .winters-caption { align-self: center; color: var(--frost) }
 
 /* Year 0 has a column but no winter. */

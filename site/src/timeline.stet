@@ -1,6 +1,7 @@
 // The controls for moving through the years.
 import icons { Icon }
 import ./census { last_year }
+import ./chart { Chart }
 import ./clock
 import ./exhibit
 
@@ -8,6 +9,11 @@ pub view Timeline() {
   <section class="timeline" aria-label="Timeline">
     <p class="caption winters-caption">"Harsh winters"</p>
     <WinterSwitches/>
+    <div class="caption chart-caption" aria-hidden="true">
+      <span>"Every generation" <small>"climbs from age 0 to 15. Blue is missing."</small></span>
+      <span>"Calves born"</span>
+    </div>
+    <Chart/>
     <Transport/>
     <input
       type="range"

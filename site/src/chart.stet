@@ -1,0 +1,79 @@
+// All forty years at once. A generation runs diagonally up it, so a notch shows as a blue streak.
+import browser
+import ./census { last_year }
+import ./chart_grid { Grid }
+import ./clock
+import ./exhibit
+import ./herd { age_count }
+import ./history { History, Spot }
+import ./motion { mix }
+import ./surface { fill_box, fit, ink }
+
+pub view Chart() {
+  <canvas
+    id="chart"
+    role="img"
+    aria-label="Every age group and the births in each year, with the missing in blue"
+    on.mount={await animate(element)}
+    on.click={clock.jump_to(grid_under(event).year_at(event.x))}
+  ></canvas>
+}
+
+fn grid_under(event: PointerEvent) -> Grid { Grid { width: event.width, height: event.height } }
+
+fn animate(canvas: HTMLCanvasElement) {
+  pen = canvas.get_context("2d") else return
+  loop {
+    _ = await Window.next_frame()
+    surface = fit(pen)
+    grid = Grid { width: surface.width, height: surface.height }
+    pen.clear_rect(0, 0, grid.width, grid.height)
+    draw_cells(pen, grid, exhibit.history)
+    draw_births(pen, grid, exhibit.history)
+    draw_cursor(pen, grid, F64(clock.season.year - 1) + clock.season.progress)
+  }
+}
+
+fn draw_cells(pen: CanvasRenderingContext2D, grid: Grid, history: History) {
+  (width, height) = (grid.column_width() - 1.5, grid.cell_height() - 0.6)
+  for year in 0..=last_year {
+    for age in 0..age_count {
+      color = cell_color(history, Spot { year, age })
+      fill_box(
+        pen,
+        grid.x(F64(year)) - width / 2.0,
+        grid.y(age) - height / 2.0,
+        width,
+        height,
+        color,
+      )
+    }
+  }
+}
+
+// The larger the share of a group that's missing, the deeper its blue.
+fn cell_color(history: History, spot: Spot) -> Text {
+  (missing, whole) = (history.missing(spot), history.mild_group(spot).size())
+  if whole == 0 { return "#efe4cc" }
+  if missing == 0 { return "#e0cb9b" }
+  "hsl(208 66% {mix(84.0, 32.0, F64(missing) / F64(whole)).round()}%)"
+}
+
+fn draw_births(pen: CanvasRenderingContext2D, grid: Grid, history: History) {
+  most = history.mild.map(census => census.births.size()).max() else return
+  per_calf = grid.tallest_birth_bar() / F64(max(most, 1))
+  width = grid.column_width() - 1.5
+  for year in 1..=last_year {
+    left = grid.x(F64(year)) - width / 2.0
+    (born, usual) = (history.actual[year].births.size(), history.mild[year].births.size())
+    fill_box(pen, left, grid.height, width, -per_calf * F64(usual), "#8fc0e8")
+    fill_box(pen, left, grid.height, width, -per_calf * F64(born), "#cf7a3c")
+  }
+}
+
+fn draw_cursor(pen: CanvasRenderingContext2D, grid: Grid, year: F64) {
+  width = grid.column_width() - 1.0
+  pen.stroke_style = ink
+  pen.line_width = 1.5
+  pen.stroke_rect(grid.x(year) - width / 2.0, 0.75, width, grid.height - 1.5)
+}

@@ -1,0 +1,38 @@
+import test_tabs { BrowserTab, wait }
+import ./looking { cell_point, open_exhibit }
+
+with test_tabs
+
+fn is_notched(tab: BrowserTab, year: Int, age: Int) -> Bool {
+  color = looking.cell_color(tab, year, age)
+  color.b > color.r
+}
+
+// Whether a year's bar of births reaches this share of the tallest.
+fn births_reach(tab: BrowserTab, year: Int, share: F64) -> Bool {
+  y = tab.bounding_box(looking.chart).height * (1.0 - 0.27 * share)
+  color = tab.color_at(looking.chart, cell_point(tab, year, 0).0, y)
+  color.r > color.b
+}
+
+test "a winter leaves a diagonal streak, and a dip in births that echoes" {
+  tab = open_exhibit()
+  tab.click("Winter 1")
+  wait(1s)
+  for age in 0..=8 {
+    expect is_notched(tab, 1 + age, age) and not is_notched(tab, 2 + age, age)
+  }
+
+  expect births_reach(tab, 1, 0.1) and not births_reach(tab, 1, 0.3)
+  expect births_reach(tab, 2, 0.92)
+  expect births_reach(tab, 4, 0.7) and not births_reach(tab, 4, 0.92)
+}
+
+test "a click on the chart goes to that year" {
+  tab = open_exhibit()
+  (x, y) = cell_point(tab, 27, 8)
+  tab.point_at(looking.chart, x, y)
+  tab.pointer_down()
+  tab.pointer_up()
+  expect tab.is_visible("Year 27")
+}
