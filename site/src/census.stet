@@ -3,6 +3,7 @@ import ./herd { Age, Count, Group, Herd, Sex, age_count, oldest_age }
 import ./rates { CalfLimit, Rates, Weather, share_spared }
 
 pub const last_year = 40
+pub const youngest_sire = 2
 
 pub type Year = Int where 0 <= it <= last_year
 
@@ -79,8 +80,8 @@ fn survivors(count: Count, chance: Int, luck: Luck) -> Count {
   (count * chance + luck * 100) / 10_000
 }
 
-// Calves are fathered the summer before they're born, by a bull of two or more.
-fn has_sire(herd: Herd) -> Bool { herd.groups[2..].any(group => group.bulls > 0) }
+// Calves are fathered the summer before they're born.
+pub fn has_sire(herd: Herd) -> Bool { herd.groups[youngest_sire..].any(group => group.bulls > 0) }
 
 fn calves_born(mothers: Herd, rates: Rates, year: Year, weather: Weather) -> CalfLimit {
   claim result <= rates.calf_limit

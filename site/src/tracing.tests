@@ -1,0 +1,48 @@
+import ./history { Plan, Winters }
+import ./presets { Preset }
+import ./samples { herd_of, simple_rates }
+
+const founders = Plan { herd: herd_of([(3, 40, 4)]), rates: simple_rates }
+
+fn threads_at(plan: Plan, winter: Winter, year: Year, age: Age) -> List<(Harm, List<(Int, Int)>)> {
+  found = trace_back(History(plan, Winters { harsh: [winter] }), Spot { year, age })
+  found.threads.map(
+    thread => (thread.harm, thread.trail.map(spot => (Int(spot.year), Int(spot.age))))
+  )
+}
+
+test "a notch leads back to the winter that killed them, or that came before their birth" {
+  expect threads_at(founders, 2, 6, 5) == [(:killed(0), [(6, 5), (2, 1)])]
+  expect threads_at(founders, 2, 6, 4) == [(:unborn, [(6, 4), (2, 0)])]
+}
+
+test "an echo leads back through the missing mothers" {
+  expect threads_at(founders, 1, 6, 2) == [(:too_few_mothers(10), [(6, 2), (4, 0), (4, 3), (1, 0)])]
+}
+
+test "if the winter killed the only bull, the trail leads through him" {
+  plan = Plan { herd: herd_of([(3, 40, 0), (0, 0, 1)]), rates: simple_rates }
+  expect threads_at(plan, 1, 4, 1) == [(:no_father, [(4, 1), (3, 0), (2, 2), (1, 1)])]
+}
+
+fn check_trails(history: History, year: Year) {
+  for age in 0..age_count {
+    for thread in trace_back(history, Spot { year, age }).threads {
+      expect thread.trail.last()?.year == thread.winter
+      if thread.harm is :too_few_mothers(missing) { expect missing > 0 }
+      for spot in thread.trail {
+        expect causes(history, spot).any(cause => cause.winter == thread.winter)
+      }
+    }
+  }
+}
+
+test "every turn of a trail is at a notch that's blamed on the same winter" (
+  plan: Plan,
+  preset: Preset,
+  harsh: [Winter; 3],
+  year: Year,
+) {
+  check_trails(History(plan, Winters { harsh }), year)
+  check_trails(History(preset.plan(), Winters { harsh }), year)
+}
