@@ -52,3 +52,5 @@ body { background: var(--paper) }
 .winter-controls { display: grid; grid-template-columns: 1fr auto; gap: 0.5rem }
 .winter-controls button { min-height: 2.6rem }
 .winter-controls .primary { font-size: 1rem; font-weight: 600 }
+
+.notes { flex: 1; min-height: 0; margin: 0 -0.25rem; padding: 0 0.25rem; overflow-y: auto; font-size: 0.95rem; outline: none }

@@ -1,9 +1,11 @@
 import widgets/toasts
 import widgets/tooltips
 import ./controls { WinterControls }
+import ./focus
 import ./ledger { Ledger }
 import ./stage { Stage }
 import ./timeline { Timeline }
+import ./trace_card { TraceCard }
 
 view Page() {
   <main class="exhibit light">
@@ -16,6 +18,9 @@ view Page() {
     <aside class="story">
       <WinterControls/>
       <Ledger/>
+      <div class="notes" tabindex="-1">
+        if focus.traced is some(traced) { <TraceCard traced={traced}/> }
+      </div>
     </aside>
     <toasts.ToastList/>
     <tooltips.Tooltips/>

@@ -1,4 +1,3 @@
-import ./herd { Age }
 import ./rates { Rates, Survival }
 import ./samples { herd_of, simple_rates }
 

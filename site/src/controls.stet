@@ -4,6 +4,7 @@ import widgets/toasts
 import ./census { last_year }
 import ./clock
 import ./exhibit
+import ./focus
 
 pub view WinterControls() {
   <div class="winter-controls">
@@ -22,6 +23,7 @@ action start_over() {
 
   (cleared, year) = (exhibit.winters, clock.year)
   exhibit.clear_winters()
+  focus.let_go()
   clock.jump_to(0)
   if cleared.harsh.is_empty() { return }
   if await toasts.show_with_button("Every winter is mild again.", "Undo") {

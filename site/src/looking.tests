@@ -53,3 +53,22 @@ pub fn cell_color(tab: BrowserTab, year: Int, age: Int) -> TestColor {
   (x, y) = cell_point(tab, year, age)
   tab.color_at(chart, x, y)
 }
+
+pub fn point_at_row(tab: BrowserTab, age: Int, place: Int) {
+  box = tab.bounding_box(pyramid)
+  (x, y) = ledge_point(box.width, box.height, age, place)
+  tab.point_at(pyramid, x, y - 10.0)
+}
+
+pub fn press(tab: BrowserTab) {
+  tab.pointer_down()
+  tab.pointer_up()
+}
+
+pub fn open_at(year: Int, harsh: [Int]) -> BrowserTab {
+  tab = open_exhibit()
+  for winter in harsh { tab.click("Winter {winter}") }
+  tab.type("Year", "{year}")
+  wait(1s)
+  tab
+}

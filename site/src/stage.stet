@@ -3,6 +3,7 @@ import browser
 import ./clock
 import ./exhibit
 import ./figures { chart_opacity, figures }
+import ./focus { Pointer }
 import ./layout { Layout }
 import ./prairie { draw_prairie, draw_snowfall }
 import ./pyramid { draw_axis, draw_bar }
@@ -19,13 +20,22 @@ pub view Stage() {
       id="pyramid"
       role="img"
       aria-label="The herd, standing in an age pyramid"
+      class.over-notch={focus.hovered is not none}
       on.mount={await animate(element)}
+      on.pointermove={focus.point(place_under(event))}
+      on.pointerleave={focus.point(:away)}
+      on.pointerup={if event.button == 0 { focus.press(place_under(event)) }}
     ></canvas>
     <hgroup><h2>"Year {clock.year}"</h2><p>{@subtitle}</p></hgroup>
     <button class="small" on.click={clock.graze_or_gather()}>
       if clock.is_grazing { "Gather the herd" } else { "Let them graze" }
     </button>
   </section>
+}
+
+fn place_under(event: PointerEvent) -> Pointer {
+  layout = Layout { width: event.width, height: event.height, columns: exhibit.columns }
+  :on_row(layout.age_at(event.y) else return :away, layout.reach_at(event.x))
 }
 
 fn animate(canvas: HTMLCanvasElement) {

@@ -1,0 +1,55 @@
+// The notch that's being traced. It's the one under the pointer, or else the one that's followed.
+import ./clock
+import ./exhibit
+import ./herd { Age }
+import ./history { Spot, generation_in }
+import ./tracing { trace_back }
+
+// `reach` is how many animals out from the aisle the pointer is. The place is kept, and not the
+// notch, since the years may pass under a pointer that's standing still.
+pub type Pointer = away | on_row(age: Age, reach: F64) | on_chart(Spot)
+
+var pointer = Pointer.away
+var followed_birth_year: Int? = none
+
+pub live hovered = notch_at(spot_under(@pointer))
+
+pub live followed = if @followed_birth_year is some(born) {
+  notch_at(generation_in(born, clock.year))
+} else {
+  none
+}
+
+live spot = if @hovered is not none { @hovered } else { @followed }
+pub live traced = @spot.map(found => trace_back(exhibit.history, found))
+
+fn spot_under(place: Pointer) -> Spot? {
+  match place {
+    :away => none
+    :on_chart(cell) => cell
+    :on_row(age, reach) => {
+      row = Spot { year: clock.year, age }
+      whole = exhibit.history.mild_group(row)
+      if clock.is_grazing or reach > F64(max(whole.cows, whole.bulls) + 2) { none } else { row }
+    }
+  }
+}
+
+fn notch_at(place: Spot?) -> Spot? {
+  if exhibit.history.missing(try place) > 0 { place } else { none }
+}
+
+pub fn point(place: Pointer) { @pointer = place }
+
+pub fn follow(notch: Spot) { @followed_birth_year = notch.birth_year() }
+
+// A press on the notch that's being followed lets it go, as does one where there's no notch.
+pub fn press(place: Pointer) {
+  if notch_at(spot_under(place)) is some(notch) and notch != @followed {
+    follow(notch)
+  } else {
+    let_go()
+  }
+}
+
+pub fn let_go() { @followed_birth_year = none }
