@@ -4,10 +4,11 @@ import ./census { last_year }
 import ./chart_grid { Grid }
 import ./clock
 import ./exhibit
+import ./focus
 import ./herd { age_count }
 import ./history { History, Spot }
 import ./motion { mix }
-import ./surface { fill_box, fit, ink }
+import ./surface { draw_trail, fill_box, fit, ink }
 
 pub view Chart() {
   <canvas
@@ -15,11 +16,20 @@ pub view Chart() {
     role="img"
     aria-label="Every age group and the births in each year, with the missing in blue"
     on.mount={await animate(element)}
-    on.click={clock.jump_to(grid_under(event).year_at(event.x))}
+    on.pointermove={focus.point(:on_chart(spot_under(event)))}
+    on.pointerleave={focus.point(:away)}
+    on.pointerup={if event.button == 0 { visit(spot_under(event)) }}
   ></canvas>
 }
 
-fn grid_under(event: PointerEvent) -> Grid { Grid { width: event.width, height: event.height } }
+fn spot_under(event: PointerEvent) -> Spot {
+  Grid { width: event.width, height: event.height }.spot_at(event.x, event.y)
+}
+
+fn visit(spot: Spot) {
+  focus.press(:on_chart(spot))
+  clock.jump_to(spot.year)
+}
 
 fn animate(canvas: HTMLCanvasElement) {
   pen = canvas.get_context("2d") else return
@@ -31,6 +41,11 @@ fn animate(canvas: HTMLCanvasElement) {
     draw_cells(pen, grid, exhibit.history)
     draw_births(pen, grid, exhibit.history)
     draw_cursor(pen, grid, F64(clock.season.year - 1) + clock.season.progress)
+    if focus.traced is some(traced) {
+      for thread in traced.threads {
+        draw_trail(pen, thread.trail.map(spot => (grid.x(F64(spot.year)), grid.y(spot.age))), 3.0)
+      }
+    }
   }
 }
 

@@ -1,7 +1,8 @@
 // Where things go on the chart of all the years. It has a column for each year, with a cell for
 // each age and a bar for the births below them.
 import ./census { Year, last_year }
-import ./herd { Age, age_count }
+import ./herd { Age, age_count, oldest_age }
+import ./history { Spot }
 
 pub data Grid { width: F64, height: F64 }
 
@@ -17,4 +18,10 @@ pub fn Grid.y(self, age: Age) -> F64 { (F64(age_count - age) - 0.5) * @cell_heig
 
 pub fn Grid.year_at(self, x: F64) -> Year {
   (x / @column_width()).floor().to_int_clamped(0, last_year)
+}
+
+// A bar of births counts as that year's calves.
+pub fn Grid.spot_at(self, x: F64, y: F64) -> Spot {
+  rows_down = (y / @cell_height()).floor().to_int_clamped(0, oldest_age)
+  Spot { year: @year_at(x), age: oldest_age - rows_down }
 }

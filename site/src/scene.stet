@@ -18,6 +18,9 @@ pub fn Season.dying(self) -> F64 { ease(@progress, 0.1, 0.4) }
 pub fn Season.climbing(self) -> F64 { ease(@progress, 0.4, 0.9) }
 pub fn Season.calving(self) -> F64 { ease(@progress, 0.6, 1.0) }
 
+// The row that a generation is on, or a fraction as it climbs from one to the next.
+pub fn Season.level_of(self, birth_year: Int) -> F64 { F64(@year - birth_year - 1) + @climbing() }
+
 // How deep the snow lies, from 0 to 1.
 pub fn Season.snow(self, winters: Winters) -> F64 {
   if winters.weather(@year) is :mild { return 0.0 }
@@ -61,7 +64,7 @@ pub fn Bar.change(self) -> F64 {
   if @age == 0 { @season.calving() } else { @season.dying() }
 }
 
-pub fn Bar.level(self) -> F64 { F64(@age - 1) + @season.climbing() }
+pub fn Bar.level(self) -> F64 { @season.level_of(@season.year - @age) }
 
 pub fn Bar.length(self) -> F64 { mix(F64(@before.alive), F64(@after.alive), @change()) }
 

@@ -8,6 +8,7 @@ import ./layout { Layout }
 import ./prairie { draw_prairie, draw_snowfall }
 import ./pyramid { draw_axis, draw_bar }
 import ./scene
+import ./spotlight { draw_spotlight }
 import ./sprites { Sprites }
 import ./surface { fit }
 
@@ -64,5 +65,9 @@ fn draw(pen: CanvasRenderingContext2D, layout: Layout, sprites: Sprites, seconds
   for bar in bars { draw_bar(pen, layout, bar) }
   pen.global_alpha = 1
   for figure in figures(bars, layout, clock.gathered, seconds) { sprites.draw(pen, figure) }
+  if focus.traced is some(traced) and traced.spot.year == clock.year and clock.gathered > 0.7 {
+    draw_spotlight(pen, layout, exhibit.history, clock.season, traced)
+  }
+
   draw_snowfall(pen, layout, snow, seconds)
 }

@@ -1,9 +1,12 @@
 // What the page's canvases share.
 import browser
+import math { tau }
 
 pub const ink = "#33261a"
 pub const paper = "#fffaf0"
 pub const frost = "#1f66a3"
+
+pub type Point = (F64, F64)
 
 // A canvas's size in CSS pixels, and how many of the screen's pixels there are to each.
 pub data Surface { width: F64, height: F64, pixel_ratio: F64 }
@@ -45,9 +48,31 @@ pub fn write(
   color: Str = ink,
   size: Int = 11,
 ) {
-  pen.font = "600 {size}px system-ui, sans-serif"
+  set_font(pen, size)
   pen.text_align = :center
   pen.text_baseline = :middle
   pen.fill_style = color
   pen.fill_text(text, x, y)
+}
+
+pub fn set_font(pen: CanvasRenderingContext2D, size: Int) {
+  pen.font = "600 {size}px system-ui, sans-serif"
+}
+
+// A line with a dot at each point. It has a pale edge, so that it shows on any color.
+pub fn draw_trail(pen: CanvasRenderingContext2D, points: [Point], dot_radius: F64) {
+  pen.line_join = :round
+  for (color, edge) in [(paper, 1.5), (ink, 0.0)] {
+    pen.stroke_style = color
+    pen.fill_style = color
+    pen.line_width = 2.0 + 2.0 * edge
+    pen.begin_path()
+    for (x, y) in points { pen.line_to(x, y) }
+    pen.stroke()
+    for (x, y) in points {
+      pen.begin_path()
+      pen.arc(x, y, dot_radius + edge, 0, tau)
+      pen.fill()
+    }
+  }
 }

@@ -1,0 +1,79 @@
+// Picks out the notch that's being traced on the pyramid, and the way that it came.
+import browser
+import ./herd { Sex, age_count }
+import ./history { History, Spot }
+import ./layout { Layout }
+import ./scene { Season }
+import ./surface { Point, draw_trail, frost, ink, paper, set_font, write }
+import ./tracing { Trace }
+
+pub fn draw_spotlight(
+  pen: CanvasRenderingContext2D,
+  layout: Layout,
+  history: History,
+  season: Season,
+  traced: Trace,
+) {
+  level = season.level_of(traced.spot.birth_year())
+  parents = parents_level(traced, season)
+  dim_all_but(pen, layout, if parents is some(other) { [level, other] } else { [level] })
+  if parents is some(other) {
+    draw_tag(
+      pen,
+      layout,
+      "their missing parents",
+      (layout.width * 0.12, middle_of(layout, other)),
+      ink,
+    )
+  }
+
+  footprints = traced.life.filter(spot => history.missing(spot) > 0)
+  first = footprints.first() else return
+  sex = if history.group(traced.spot).bulls < history.mild_group(traced.spot).bulls {
+    Sex.bull
+  } else {
+    Sex.cow
+  }
+
+  points = footprints.map(spot => gap_in(layout, history, spot, sex, min(F64(spot.age), level)))
+  draw_trail(pen, points, 4.5)
+  below_row = layout.ground(min(F64(first.age), level)) + 16.0
+  draw_tag(pen, layout, "opened in year {first.year}", (points[0].0, below_row), frost)
+}
+
+// The row of the parents that the most harmful winter took, while they're still in the pyramid.
+fn parents_level(traced: Trace, season: Season) -> F64? {
+  worst = try traced.threads.max_by(thread => thread.gain)
+  born = (try worst.parents()).birth_year()
+  if season.year - born < age_count { season.level_of(born) } else { none }
+}
+
+fn middle_of(layout: Layout, level: F64) -> F64 { layout.ground(level) - layout.row_height() * 0.4 }
+
+// The middle of the gap that the generation had at `spot`.
+fn gap_in(layout: Layout, history: History, spot: Spot, sex: Sex, level: F64) -> Point {
+  both = history.group(spot).count(sex) + history.mild_group(spot).count(sex)
+  (layout.edge(sex, F64(both) / 2.0), middle_of(layout, level))
+}
+
+fn dim_all_but(pen: CanvasRenderingContext2D, layout: Layout, levels: [F64]) {
+  pen.fill_style = "rgb(255 250 240 / 0.52)"
+  pen.begin_path()
+  pen.rect(0, 0, layout.width, layout.height)
+  for level in levels {
+    pen.rect(0, layout.ground(level) + 4.0, layout.width, -layout.row_height())
+  }
+
+  pen.fill(:evenodd)
+}
+
+fn draw_tag(pen: CanvasRenderingContext2D, layout: Layout, text: Str, at: Point, color: Str) {
+  set_font(pen, 12)
+  half = pen.measure_text(text).width / 2.0 + 9.0
+  x = max(min(at.0, layout.width - half - 4.0), half + 4.0)
+  pen.fill_style = color
+  pen.begin_path()
+  pen.round_rect(x - half, at.1 - 11.0, half * 2.0, 22, [11])
+  pen.fill()
+  write(pen, text, x, at.1, color: paper, size: 12)
+}
