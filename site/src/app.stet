@@ -1,6 +1,7 @@
 import widgets/toasts
 import widgets/tooltips
 import ./controls { WinterControls }
+import ./field_notes { FieldNotes }
 import ./focus
 import ./ledger { Ledger }
 import ./stage { Stage }
@@ -19,7 +20,7 @@ view Page() {
       <WinterControls/>
       <Ledger/>
       <div class="notes" tabindex="-1">
-        if focus.traced is some(traced) { <TraceCard traced={traced}/> }
+        if focus.traced is some(traced) { <TraceCard traced={traced}/> } else { <FieldNotes/> }
       </div>
     </aside>
     <toasts.ToastList/>

@@ -1,0 +1,84 @@
+// Says what's happening this year, and what to try next.
+import ./census { Year }
+import ./clock
+import ./exhibit
+import ./focus
+import ./herd { age_count }
+import ./history { History, Spot }
+
+data Note { title: Text, body: Text }
+
+pub view FieldNotes() {
+  live note = note_for(exhibit.history, clock.year)
+  live rows = List.filled_by(age_count, age => Spot { year: clock.year, age })
+  live notches = @rows.filter(spot => exhibit.history.missing(spot) > 0)
+  live missing = @notches.sum(spot => exhibit.history.missing(spot))
+
+  <article class="field-notes">
+    <h2>{@note.title}</h2>
+    <p>{@note.body}</p>
+    if @missing > 0 {
+      <p class="shortfall">
+        "With only mild winters there would be {exhibit.history.mild[clock.year].herd.size()} bison. "
+        "The pale figures are the " <b>"{@missing} missing"</b> "."
+      </p>
+      <p class="hint">"Point at a notch to trace it back, or pick one:"</p>
+      <div class="notches">
+        for spot in @notches key spot.age {
+          <button class="small" aria-label="Trace age {spot.age}" on.click={focus.follow(spot)}>
+            "Age {spot.age} " <b>"−{exhibit.history.missing(spot)}"</b>
+          </button>
+        }
+      </div>
+    }
+  </article>
+}
+
+fn note_for(history: History, year: Year) -> Note {
+  size = history.actual[year].herd.size()
+  shortfall = history.mild[year].herd.size() - size
+  unborn = history.missing(Spot { year, age: 0 })
+  if size == 0 {
+    Note { title: "The prairie is empty", body: "There are no bison in this herd now." }
+  } else if shortfall == 0 {
+    note_for_whole_herd(history, year)
+  } else if history.winters.weather(year) is :harsh {
+    Note {
+      title: "The snow was deep",
+      body: "Spring comes, but a generation can never gain animals back. Watch the gaps climb.",
+    }
+  } else if unborn > 0 {
+    Note {
+      title: "An echo in the births",
+      body: "This winter was mild, yet the herd is {unborn.with_noun("calf", "calves")} short. "
+        + "The animals who would have been their parents are missing.",
+    }
+  } else {
+    Note {
+      title: "The notch climbs",
+      body: "No calves are missing this spring. Every survivor is a year older, "
+        + "and the gaps have moved up with them.",
+    }
+  }
+}
+
+fn note_for_whole_herd(history: History, year: Year) -> Note {
+  if history.winters.harsh.filter(winter => winter > year).min() is some(next) {
+    Note {
+      title: "Winter {next} will be harsh",
+      body: "Nothing is missing now. Play the years to see what it does.",
+    }
+  } else if history.winters.harsh.is_empty() {
+    Note {
+      title: "Every figure is one bison",
+      body: "Red calves stand at the bottom, and gray elders on top. "
+        + "Each year the survivors climb one row. Send a harsh winter, or pick some on the "
+        + "timeline, and see how long the herd remembers.",
+    }
+  } else {
+    Note {
+      title: "No notch is left",
+      body: "The herd is just as it would be if every winter had been mild.",
+    }
+  }
+}
