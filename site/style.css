@@ -54,3 +54,6 @@ body { background: var(--paper) }
 .winter-controls .primary { font-size: 1rem; font-weight: 600 }
 
 .notes { flex: 1; min-height: 0; margin: 0 -0.25rem; padding: 0 0.25rem; overflow-y: auto; font-size: 0.95rem; outline: none }
+
+.guide-tools { display: flex; flex-wrap: wrap; justify-content: space-between; padding-top: 0.5rem; border-top: 1px solid var(--rule) }
+.guide-tools button { padding-inline: 0.35rem }

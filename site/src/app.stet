@@ -3,6 +3,7 @@ import widgets/tooltips
 import ./controls { WinterControls }
 import ./field_notes { FieldNotes }
 import ./focus
+import ./guide_tools { GuideTools }
 import ./ledger { Ledger }
 import ./stage { Stage }
 import ./timeline { Timeline }
@@ -22,6 +23,7 @@ view Page() {
       <div class="notes" tabindex="-1">
         if focus.traced is some(traced) { <TraceCard traced={traced}/> } else { <FieldNotes/> }
       </div>
+      <GuideTools/>
     </aside>
     <toasts.ToastList/>
     <tooltips.Tooltips/>

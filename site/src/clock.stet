@@ -7,13 +7,14 @@ import ./scene { Season }
 
 const seconds_to_gather = 4.5
 
+// The walk starts below zero, so that the herd is first seen grazing.
+const before_setting_out = -0.15
+
 var playhead = Playhead()
 var elapsed = 0.0
 var is_still = false
 pub var is_grazing = false
-
-// This starts below zero, so that the herd is seen on the prairie before it sets out.
-var walked = -0.15
+var walked = before_setting_out
 
 pub live year = @playhead.year
 pub live is_playing = @playhead.is_playing
@@ -37,6 +38,12 @@ task run {
     @walked = if @is_grazing { max(@walked - stride, 0.0) } else { min(@walked + stride, 1.0) }
     @playhead.tick(passed, exhibit.winters)
   }
+}
+
+pub fn begin_again() {
+  @playhead = Playhead()
+  @is_grazing = false
+  @walked = before_setting_out
 }
 
 pub fn graze_or_gather() { @is_grazing = not @is_grazing }

@@ -1,4 +1,5 @@
 // A herd, counted by age and sex.
+import json { Json }
 
 pub const oldest_age = 15
 pub const age_count = oldest_age + 1
@@ -11,7 +12,7 @@ pub type Count = Int where 0 <= it <= most_in_a_row, "Enter a whole number from 
 pub type Sex = cow | bull
 
 // The animals of one age.
-pub data Group { cows: Count = 0, bulls: Count = 0 }
+pub data Group is Json { cows: Count = 0, bulls: Count = 0 }
 
 pub fn Group.size(self) -> Int { @cows + @bulls }
 
@@ -20,7 +21,7 @@ pub fn Group.count(self, sex: Sex) -> Count {
 }
 
 // A group's position is its age, so the calves come first.
-pub data Herd { groups: [Group; age_count] = [Group {}; age_count] }
+pub data Herd is Json { groups: [Group; age_count] = [Group {}; age_count] }
 
 pub fn Herd.size(self) -> Int { @groups.sum(group => group.size()) }
 

@@ -1,10 +1,11 @@
 // A herd's forty years under a choice of harsh winters, beside the same herd in mild ones.
+import json { Json }
 import ./census { Census, Year, last_year, next_census }
 import ./herd { Age, Group, Herd }
 import ./rates { Rates, Weather }
 
 // All that a guide enters.
-pub data Plan { herd: Herd, rates: Rates }
+pub data Plan is Json { herd: Herd, rates: Rates }
 
 // Winter N comes just before the summer of year N, so year 0 has none.
 pub type Winter = Int where 1 <= it <= last_year

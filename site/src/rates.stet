@@ -1,4 +1,5 @@
 // The birth and survival rates that a guide enters.
+import json { Json }
 import ./herd { Age, Sex, most_in_a_row }
 
 pub type Percent = Int where 0 <= it <= 100, "Enter a whole number from 0 to 100."
@@ -21,9 +22,9 @@ pub table stage_of(age: Age) -> Stage {
 
 // `cows` and `bulls` are the shares that live through a mild winter. A harsh winter kills
 // `harsh_toll` of those as well.
-pub data Survival { cows: Percent, bulls: Percent, harsh_toll: Percent }
+pub data Survival is Json { cows: Percent, bulls: Percent, harsh_toll: Percent }
 
-pub data Rates {
+pub data Rates is Json {
   survival: [Survival; 4],  // There's one for each stage.
   adult_births: Percent,
   elder_births: Percent,

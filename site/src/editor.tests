@@ -1,0 +1,88 @@
+import test_tabs { css, wait }
+import ./looking { DrawnRow, drawn_row, open_at, open_exhibit }
+
+with test_tabs
+
+const sum = css(".ledger dd")
+
+test "a guide's herd walks in at year 0, and is still there after a reload" {
+  tab = open_at(7, [])
+  tab.click("Edit herd")
+  tab.type("Females aged 15", "9")
+  tab.type("Males aged 15", "4")
+  tab.click("Gather this herd")
+  wait(6s)
+  expect tab.is_visible("Year 0") and drawn_row(tab, 15) == DrawnRow { cows: 9, bulls: 4 }
+  tab.reload()
+  expect tab.texts(sum) == ["177", "+ 150", "= 327"]
+}
+
+test "each rate that's entered has its effect" {
+  tab = open_exhibit()
+  tab.click("Edit herd")
+  tab.click("Newly released")
+  for age in 0..=5 {
+    tab.type("Females aged {age}", "0")
+    tab.type("Males aged {age}", "0")
+  }
+
+  expect tab.is_visible("A herd needs at least one bison.") and tab.is_disabled("Gather this herd")
+  for (field, entry) in [
+    ("Females aged 4", "50"),
+    ("Males aged 4", "20"),
+    ("Females aged 10", "25"),
+    ("Adults: females who survive", "80"),
+    ("Adults: males who survive", "50"),
+    ("Adults: a harsh winter kills", "50"),
+    ("Percent of adult cows who calve", "90"),
+    ("Percent of elder cows who calve", "20"),
+    ("Most calves the grass can feed", "33"),
+    ("Percent of births lost to a harsh winter", "25"),
+  ] {
+    tab.type(field, entry)
+  }
+
+  // Of 40 adults and 20 elders, 36 and 4 would calve if there were grass enough.
+  expect tab.has_text(css(".outlook"), "95 bison. In mild years they'd have 33 calves next spring")
+  tab.click("Gather this herd")
+  tab.click("Next year")
+  expect tab.texts(sum) == ["95", "+ 33", "− 25", "= 103"]
+
+  // Half as many live, and a quarter of their 20 calves are lost.
+  tab.click("Winter 1")
+  expect tab.texts(sum) == ["95", "+ 15", "− 60", "= 50"]
+}
+
+test "an entry that isn't a whole number in range stops the form" {
+  tab = open_exhibit()
+  tab.click("Edit herd")
+  for entry in ["2.5", "-1", "61", "many", ""] {
+    tab.type("Males aged 3", entry)
+    tab.click("Gather this herd")
+    expect tab.is_visible("Your herd") and tab.value("Males aged 3") == entry
+  }
+
+  tab.click("A settled herd")
+  expect tab.value("Males aged 3") == "14"
+  tab.click("Gather this herd")
+  expect not tab.is_visible("Your herd")
+}
+
+test "a canceled edit leaves no trace" {
+  tab = open_exhibit()
+  tab.click("Edit herd")
+  tab.type("Females aged 0", "1")
+  tab.click("Cancel")
+  expect tab.texts(sum) == ["170", "+ 147", "= 317"]
+  tab.click("Edit herd")
+  expect tab.value("Females aged 0") == "22"
+}
+
+test "a herd that can't be saved is shown all the same" {
+  tab = open_exhibit()
+  tab.set_storage_full(true)
+  tab.click("Edit herd")
+  tab.click("Newly released")
+  tab.click("Gather this herd")
+  expect tab.texts(sum) == ["26", "+ 12", "= 38"]
+}
