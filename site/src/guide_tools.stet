@@ -1,12 +1,14 @@
 // The buttons at the foot of the page, and the dialogs that they open.
 import icons { Icon }
+import widgets/dialog
 import ./clock
 import ./editor { Editor }
 import ./exhibit
 import ./focus
 import ./history { Plan }
+import ./year_table { YearTable }
 
-type Tool = editor
+type Tool = editor | years
 
 pub view GuideTools() {
   var open: Tool? = none
@@ -22,6 +24,9 @@ pub view GuideTools() {
     <button class="ghost small" on.click={@open = :editor}>
       <Icon name={icons.pencil}/>"Edit herd"
     </button>
+    <button class="ghost small" on.click={@open = :years}>
+      <Icon name={icons.list_ordered}/>"All years"
+    </button>
   </footer>
   match @open {
     some(:editor) => <Editor
@@ -29,6 +34,21 @@ pub view GuideTools() {
       on.save={gather(value)}
       on.close={@open = none}
     />
+    some(:years) => <Reading title="The herd, year by year" on.close={@open = none}>
+      <YearTable/>
+    </Reading>
     none => {}
   }
+}
+
+view Reading(title: Str, on.close, children: view()) {
+  <dialog.Dialog class="reading" aria-label={title} on.close={on.close()}>
+    <header>
+      <h2>{title}</h2>
+      <button class="ghost icon" aria-label="Close" on.click={on.close()}>
+        <Icon name={icons.x}/>
+      </button>
+    </header>
+    children()
+  </dialog.Dialog>
 }
