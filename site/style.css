@@ -62,3 +62,6 @@ body { background: var(--paper) }
 .reading > header { display: flex; align-items: center; justify-content: space-between }
 .reading h2 { margin: 0; font: 700 1.6rem var(--font-heading) }
 tr:has(.harsh-year) { --row-background: var(--ice) }
+
+.about h3 { margin: 0.9rem 0 0.2rem }
+.about p { margin: 0 }

@@ -4,13 +4,14 @@ import ./controls { WinterControls }
 import ./field_notes { FieldNotes }
 import ./focus
 import ./guide_tools { GuideTools }
+import ./keys
 import ./ledger { Ledger }
 import ./stage { Stage }
 import ./timeline { Timeline }
 import ./trace_card { TraceCard }
 
 view Page() {
-  <main class="exhibit light">
+  <main class="exhibit light" on.keydown={keys.press(event)}>
     <header class="masthead">
       <h1>"A Herd Through Time"</h1>
       <p>"One hard winter leaves a notch that a bison herd carries for years."</p>

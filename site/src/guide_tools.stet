@@ -1,6 +1,7 @@
 // The buttons at the foot of the page, and the dialogs that they open.
 import icons { Icon }
 import widgets/dialog
+import ./about { About }
 import ./clock
 import ./editor { Editor }
 import ./exhibit
@@ -8,7 +9,7 @@ import ./focus
 import ./history { Plan }
 import ./year_table { YearTable }
 
-type Tool = editor | years
+type Tool = editor | years | about
 
 pub view GuideTools() {
   var open: Tool? = none
@@ -27,6 +28,7 @@ pub view GuideTools() {
     <button class="ghost small" on.click={@open = :years}>
       <Icon name={icons.list_ordered}/>"All years"
     </button>
+    <button class="ghost small" on.click={@open = :about}><Icon name={icons.info}/>"How it works"</button>
   </footer>
   match @open {
     some(:editor) => <Editor
@@ -37,6 +39,7 @@ pub view GuideTools() {
     some(:years) => <Reading title="The herd, year by year" on.close={@open = none}>
       <YearTable/>
     </Reading>
+    some(:about) => <Reading title="How the herd works" on.close={@open = none}><About/></Reading>
     none => {}
   }
 }

@@ -1,0 +1,28 @@
+// How the herd's years are worked out, in a visitor's words.
+import widgets/shortcuts
+import ./keys
+
+pub view About() {
+  <div class="about">
+    <h3>"A year in the herd"</h3>
+    <p>
+      "Winter comes first, and some animals die. Every survivor grows one year older. "
+      "In spring the cows aged three and up give birth, as far as the grass allows, "
+      "and in summer the herd is counted."
+    </p>
+    <h3>"Notches and echoes"</h3>
+    <p>
+      "The same herd also lives through forty mild winters. Wherever yours has fewer animals, pale "
+      "figures stand in for the missing. When the missing females would have been old enough to "
+      "calve, their calves may be missing too. That's the echo."
+    </p>
+    <h3>"Which winter is to blame?"</h3>
+    <p>
+      "The years are run again with one harsh winter taken away. If the age group comes out "
+      "larger, that winter is blamed. There are no dice, so nothing else can make the difference. "
+      "The herds and their rates are imaginary."
+    </p>
+    <h3>"Keys"</h3>
+    <shortcuts.Sheet commands={keys.commands}/>
+  </div>
+}

@@ -1,0 +1,29 @@
+import test_tabs { css }
+import ./looking { open_exhibit }
+
+with test_tabs
+
+test "the keys send a winter, move through the years and let a notch go" {
+  tab = open_exhibit()
+  for key in ["left", "w", "p", "right", "right", "left"] { tab.press(key) }
+  expect tab.is_visible("Year 2") and tab.is_visible("Play")
+  tab.click("Trace age 1")
+  expect tab.count(css(".trace")) == 1
+  tab.press("escape")
+  expect tab.count(css(".trace")) == 0
+}
+
+test "an arrow on the slider moves just one year" {
+  tab = open_exhibit()
+  tab.press_in("Year", "right")
+  expect tab.is_visible("Year 1") and tab.value("Year") == "1"
+}
+
+test "the keys do nothing behind a dialog" {
+  tab = open_exhibit()
+  tab.click("How it works")
+  expect tab.is_visible("Make the next winter harsh")
+  tab.press("w")
+  tab.press("escape")
+  expect tab.is_visible("Year 0") and not tab.is_visible("Make the next winter harsh")
+}
