@@ -65,3 +65,18 @@ tr:has(.harsh-year) { --row-background: var(--ice) }
 
 .about h3 { margin: 0.9rem 0 0.2rem }
 .about p { margin: 0 }
+
+/* In one column, what a visitor needs while watching goes first, just under the pyramid. */
+@media (max-width: 60rem) {
+  .exhibit { grid-template: none / 8.5rem minmax(0, 1fr); gap: 0.6rem; height: auto; padding: 0.75rem 1rem }
+  .masthead, .stage, .winter-controls, .ledger, .notes, .guide-tools { grid-area: auto / span 2 }
+  .masthead { padding: 0 }
+  .stage { height: clamp(24rem, 105vw, 36rem); margin-inline: -1rem }
+  .stage hgroup { top: 0.3rem; left: 1rem }
+  .stage hgroup p { font-size: 0.75rem }
+  .story { display: contents }
+  .guide-tools { order: 2 }
+
+  /* A fixed height keeps the chart below from moving under the pointer. */
+  .notes { height: 21rem }
+}

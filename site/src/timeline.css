@@ -37,3 +37,18 @@ input { width: 100%; margin: 0; align-self: center }
 
 .winters button:hover { border-color: var(--frost); background: var(--ice) }
 .winters button[aria-pressed="true"] { border-color: var(--frost); color: white; background: var(--frost) }
+
+/* Where forty numbers would crowd one row, only every fifth is written. */
+@media (60rem < width <= 76rem) {
+  .winters button:not(:nth-child(5n), [aria-pressed="true"]) { font-size: 0 }
+}
+
+@media (max-width: 60rem) {
+  .timeline { display: contents }
+  .timeline > :global(canvas), .caption, .winters { grid-column: span 2; order: 1 }
+  .chart-caption { display: block }
+  .chart-caption span:last-child::after { content: " are along the bottom."; font-weight: 400 }
+  .winters { grid-template-columns: repeat(10, minmax(0, 1fr)); gap: 3px 1px }
+  .winters button:first-child { grid-column: auto }
+  .winters button { height: 2.1rem; font-size: 0.8rem }
+}

@@ -1,0 +1,39 @@
+import test_tabs { css }
+import ./looking { ledge_point, open_at, open_exhibit, pyramid }
+
+with test_tabs
+
+const heading = css(".trace h2")
+
+test "on a phone the page fits, and a tap traces a notch until it's tapped again" {
+  tab = open_at(1, [1])
+  tab.resize(360, 740)
+  expect not tab.overflows_horizontally(css("html"))
+  box = tab.bounding_box(pyramid)
+  (x, y) = ledge_point(box.width, box.height, 0, 10)
+  tab.finger_down(pyramid, x, y - 8.0)
+  tab.finger_up()
+  expect tab.texts(heading) == ["35 missing at age 0"]
+  tab.finger_down(pyramid, x, y - 8.0)
+  tab.finger_up()
+  expect tab.count(heading) == 0
+
+  // A touch that turns into a scroll chooses nothing.
+  tab.finger_down(pyramid, x, y - 8.0)
+  tab.cancel_touch()
+  expect tab.count(heading) == 0
+  tab.click("Edit herd")
+  expect not tab.overflows_horizontally(css("dialog"))
+}
+
+test "a saved herd that's damaged gives way to the settled one" {
+  tab = open_exhibit()
+  tab.store(:local, "plan", `{"herd":{"groups":[{"cows":-4}]}}`)
+  tab.reload()
+  expect tab.texts(css(".ledger dd")) == ["170", "+ 147", "= 317"]
+}
+
+test "random use never breaks the page" {
+  set_time_limit(120s)
+  open_at(9, [2, 3, 8]).run_random_steps(40)
+}
