@@ -14,6 +14,10 @@
   --rust: #a8481f;
 }
 
+@media (width >= 100rem) and (height >= 55rem) {
+  :root { font-size: 120% }
+}
+
 body { background: var(--paper) }
 
 .exhibit {
@@ -29,7 +33,7 @@ body { background: var(--paper) }
 }
 
 .masthead { grid-area: masthead; padding: 1.1rem 1.25rem 0.75rem }
-.masthead h1 { font-size: 1.85rem; line-height: 1.1 }
+.masthead h1 { margin: 0; font-size: 1.85rem; line-height: 1.1 }
 .masthead p { margin-top: 0.35rem; color: var(--faded-ink) }
 
 .stage { grid-area: stage; position: relative }

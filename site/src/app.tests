@@ -1,4 +1,8 @@
-import test_tabs { css }
+import json
+import test_tabs { css, wait }
+import ./herd { Group, Herd }
+import ./history { Plan }
+import ./samples { simple_rates }
 import ./looking { ledge_point, open_at, open_exhibit, pyramid }
 
 with test_tabs
@@ -36,4 +40,15 @@ test "a saved herd that's damaged gives way to the settled one" {
 test "random use never breaks the page" {
   set_time_limit(120s)
   open_at(9, [2, 3, 8]).run_random_steps(40)
+}
+
+test "the largest herd that can be entered plays through a harsh winter" {
+  set_time_limit(120s)
+  tab = open_exhibit()
+  largest = Herd { groups: [Group { cows: 60, bulls: 60 }; 16] }
+  tab.store(:local, "plan", json.encode(Plan { herd: largest, rates: simple_rates }))
+  tab.click("Send a harsh winter")
+  expect tab.texts(css(".ledger dd")) == ["1920", "+ 0", "− 240", "= 1680"]
+  wait(6s)
+  expect tab.texts(css(".ledger dd")) == ["1680", "+ 120", "− 120", "= 1680"]
 }

@@ -2,7 +2,7 @@
 import ./clock
 import ./exhibit
 import ./herd { Age }
-import ./history { Spot, generation_in }
+import ./history { Spot, Winter, generation_in }
 import ./tracing { trace_back }
 
 // `reach` is how many animals out from the aisle the pointer is. The place is kept, and not the
@@ -50,6 +50,12 @@ pub fn press(place: Pointer) {
   } else {
     let_go()
   }
+}
+
+// If this closes the notch it's let go, or a later winter would bring its card back unasked.
+pub fn make_mild(winter: Winter) {
+  exhibit.remove_winter(winter)
+  if @followed is none { let_go() }
 }
 
 pub fn let_go() { @followed_birth_year = none }

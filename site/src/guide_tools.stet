@@ -28,7 +28,9 @@ pub view GuideTools() {
     <button class="ghost small" on.click={@open = :years}>
       <Icon name={icons.list_ordered}/>"All years"
     </button>
-    <button class="ghost small" on.click={@open = :about}><Icon name={icons.info}/>"How it works"</button>
+    <button class="ghost small" on.click={@open = :about}>
+      <Icon name={icons.info}/>"How it works"
+    </button>
   </footer>
   match @open {
     some(:editor) => <Editor

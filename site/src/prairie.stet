@@ -47,7 +47,7 @@ fn draw_sky(pen: CanvasRenderingContext2D, layout: Layout, snow: F64) {
   for (radius, opacity) in [(0.11, 0.18), (0.075, 0.3), (0.048, 1.0)] {
     pen.fill_style = "rgb(255 248 222 / {opacity * (1.0 - snow)})"
     pen.begin_path()
-    pen.arc(layout.width * 0.9, layout.height * 0.31, layout.height * radius, 0, tau)
+    pen.arc(layout.width * 0.9, layout.height * 0.25, layout.height * radius, 0, tau)
     pen.fill()
   }
 }
@@ -97,14 +97,21 @@ fn draw_hill(pen: CanvasRenderingContext2D, layout: Layout, snow: F64) {
   pen.begin_path()
   pen.move_to(0, height * 0.66)
   pen.bezier_curve_to(
-    width * 0.2,
+    width * 0.16,
     height * 0.52,
-    width * 0.3,
+    width * 0.2,
     height * 0.055,
     width * 0.5,
     height * 0.055,
   )
-  pen.bezier_curve_to(width * 0.7, height * 0.055, width * 0.8, height * 0.54, width, height * 0.68)
+  pen.bezier_curve_to(
+    width * 0.8,
+    height * 0.055,
+    width * 0.84,
+    height * 0.54,
+    width,
+    height * 0.68,
+  )
   pen.line_to(width, height)
   pen.line_to(0, height)
   pen.fill()

@@ -42,7 +42,7 @@ pub fn draw_bar(pen: CanvasRenderingContext2D, layout: Layout, bar: Bar) {
   fill_box(pen, end, ground, mild_end - end, -height, "#bcdcf3")
   fill_box(pen, end, ground, mild_end - end, 3.0, frost)
   if bar.mild_length() >= 0.5 {
-    x = mild_end + direction(bar.sex) * 16.0
+    x = mild_end + direction(bar.sex) * (11.0 + layout.figure_width() * 0.17)
     write(pen, bar.length().to_fixed(0), x, ground - layout.row_height() * 0.35)
   }
 }

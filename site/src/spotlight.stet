@@ -1,7 +1,7 @@
 // Picks out the notch that's being traced on the pyramid, and the way that it came.
 import browser
-import ./herd { Sex, age_count }
-import ./history { History, Spot }
+import ./herd { Sex }
+import ./history { History, Spot, generation_in }
 import ./layout { Layout }
 import ./scene { Season }
 import ./surface { Point, draw_trail, frost, ink, paper, set_font, write }
@@ -15,37 +15,46 @@ pub fn draw_spotlight(
   traced: Trace,
 ) {
   level = season.level_of(traced.spot.birth_year())
-  parents = parents_level(traced, season)
-  dim_all_but(pen, layout, if parents is some(other) { [level, other] } else { [level] })
-  if parents is some(other) {
+  if missing_parents(traced) is some(parents) and history.missing(parents) > 0 {
+    above = season.level_of(parents.birth_year())
+    dim_all_but(pen, layout, [level, above])
     draw_tag(
       pen,
       layout,
-      "their missing parents",
-      (layout.width * 0.12, middle_of(layout, other)),
+      "↓ their missing parents",
+      gap_in(layout, history, parents, :cow, above + 1.0),
       ink,
     )
+  } else {
+    dim_all_but(pen, layout, [level])
   }
 
+  draw_footprints(pen, layout, history, traced, level)
+}
+
+// Marks where the notch was in each earlier year. `level` is how high it has climbed.
+fn draw_footprints(
+  pen: CanvasRenderingContext2D,
+  layout: Layout,
+  history: History,
+  traced: Trace,
+  level: F64,
+) {
   footprints = traced.life.filter(spot => history.missing(spot) > 0)
   first = footprints.first() else return
-  sex = if history.group(traced.spot).bulls < history.mild_group(traced.spot).bulls {
-    Sex.bull
-  } else {
-    Sex.cow
-  }
-
+  lacks_bulls = history.group(traced.spot).bulls < history.mild_group(traced.spot).bulls
+  sex = if lacks_bulls { Sex.bull } else { Sex.cow }
   points = footprints.map(spot => gap_in(layout, history, spot, sex, min(F64(spot.age), level)))
   draw_trail(pen, points, 4.5)
   below_row = layout.ground(min(F64(first.age), level)) + 16.0
   draw_tag(pen, layout, "opened in year {first.year}", (points[0].0, below_row), frost)
 }
 
-// The row of the parents that the most harmful winter took, while they're still in the pyramid.
-fn parents_level(traced: Trace, season: Season) -> F64? {
-  worst = try traced.threads.max_by(thread => thread.gain)
-  born = (try worst.parents()).birth_year()
-  if season.year - born < age_count { season.level_of(born) } else { none }
+// The generation that the strongest echo comes from, while it's still in the pyramid.
+fn missing_parents(traced: Trace) -> Spot? {
+  echoes = traced.threads.filter(thread => thread.parents() is not none)
+  strongest = try echoes.max_by(thread => thread.gain)
+  generation_in((try strongest.parents()).birth_year(), traced.spot.year)
 }
 
 fn middle_of(layout: Layout, level: F64) -> F64 { layout.ground(level) - layout.row_height() * 0.4 }

@@ -65,7 +65,7 @@ view Blame(thread: Thread, born: Int, can_remove: Bool) {
         <button
           class="link"
           aria-label="Make it mild: winter {thread.winter}"
-          on.click={exhibit.remove_winter(thread.winter)}
+          on.click={focus.make_mild(thread.winter)}
         >
           "Make it mild"
         </button>

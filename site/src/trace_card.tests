@@ -47,6 +47,8 @@ test "a notch that's clicked is followed as it climbs, until its winter is made 
   expect tab.texts(heading) == ["28 missing at age 1"]
   tab.click("Make it mild: winter 1")
   expect tab.count(heading) == 0 and tab.attribute("Winter 1", "aria-pressed") == "false"
+  tab.click("Winter 1")
+  expect tab.count(heading) == 0
 }
 
 test "two winters each get their own share, and the card says that those don't add up" {

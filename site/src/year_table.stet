@@ -1,6 +1,6 @@
 // Every year's sum in one table, for anyone who wants to check it.
-import extra/data_table
 import fields
+import extra/data_table
 import ./census { last_year }
 import ./exhibit
 import ./history { History, Winter }
@@ -8,7 +8,16 @@ import ./rates { Weather }
 
 const column_width = 104
 
-pub data YearRow { year: Int, winter: Weather, last: Int, born: Int, died: Int, herd: Int, mild: Int }
+pub data YearRow {
+  year: Int,
+  winter: Weather,
+  last: Int,
+  born: Int,
+  died: Int,
+  herd: Int,
+  mild: Int,
+}
+
 pub YearRow is fields.Fields
 
 fn row_for(history: History, year: Winter) -> YearRow {
@@ -27,8 +36,8 @@ fn row_for(history: History, year: Winter) -> YearRow {
 pub view YearTable() {
   live rows = List.filled_by(last_year, i => row_for(exhibit.history, i + 1))
   live columns = [
-    data_table.column("year", "Year", width: column_width),
-    data_table.column("winter", "Winter", width: column_width),
+    data_table.column("year", "Year", width: 80),
+    data_table.column("winter", "Winter", width: 128),
     data_table.column("last", "Last year", width: column_width),
     data_table.column("born", "+ Born", width: column_width),
     data_table.column("died", "− Died", width: column_width),
@@ -37,7 +46,12 @@ pub view YearTable() {
   ]
   live years = data_table.table(@rows, row => "{row.year}", @columns, is_paged: false)
 
-  <data_table.Table table={@years} label="The herd in each year" cards={false} style.max-height="65dvh">
+  <data_table.Table
+    table={@years}
+    label="The herd in each year"
+    cards={false}
+    style.max-height="65dvh"
+  >
     view cell(row, field) {
       <span class.harsh-year={row.winter is :harsh}>{@years.cell_text(row, field)}</span>
     }
