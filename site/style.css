@@ -62,6 +62,9 @@ body { background: var(--paper) }
 .guide-tools { display: flex; flex-wrap: wrap; justify-content: space-between; padding-top: 0.5rem; border-top: 1px solid var(--rule) }
 .guide-tools button { padding-inline: 0.35rem }
 
+/* A toast sits above those buttons, and not over them. */
+.toasts { --toasts-inset: auto 1rem 4rem auto }
+
 .reading { width: min(49rem, 100vw - 1rem); max-width: none }
 .reading > header { display: flex; align-items: center; justify-content: space-between }
 .reading h2 { margin: 0; font: 700 1.6rem var(--font-heading) }

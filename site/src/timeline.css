@@ -8,7 +8,7 @@
 }
 
 .transport { display: grid; grid-template-columns: 1fr 1.7rem 1.7rem; gap: 0.2rem }
-.transport button { padding: 0 }
+.transport button { gap: 0.2rem; padding: 0; font-size: 0.82rem }
 .transport .play { border-color: var(--ink); color: var(--paper); background: var(--ink) }
 
 input { width: 100%; margin: 0; align-self: center }
