@@ -97,8 +97,6 @@ fn expected_calves(mothers: Herd, rates: Rates) -> Size {
 
   var total = 0
   for age in 0..age_count {
-    invariant total == expected_below(mothers, rates, age)
-
     total += mothers.groups[age].cows * rates.chance_to_calve(age)
   }
 
@@ -140,7 +138,6 @@ pub proof fn milder_year_leaves_more(
     more_survive(small.groups[age], large.groups[age], age, rates, year, worse, better)
   }
 
-  prove fewer.fits_in(more)
   more_mothers_expect_more(fewer, more, rates, age_count)
   prove calves_born(fewer, rates, year, worse) <= calves_born(more, rates, year, better)
   prove has_sire(large) or not has_sire(small)
