@@ -87,4 +87,10 @@ pub fn History.group(self, spot: Spot) -> Group { @actual[spot.year].herd.groups
 pub fn History.mild_group(self, spot: Spot) -> Group { @mild[spot.year].herd.groups[spot.age] }
 
 // An age group has a notch if this is above zero.
-pub fn History.missing(self, spot: Spot) -> Int { @mild_group(spot).size() - @group(spot).size() }
+pub fn History.missing(self, spot: Spot) -> Int {
+  spec usual = herd_in(@plan, Winters {}, spot.year).groups[spot.age]
+  spec left = herd_in(@plan, @winters, spot.year).groups[spot.age]
+  claim result == usual.cows + usual.bulls - left.cows - left.bulls
+
+  @mild_group(spot).size() - @group(spot).size()
+}
