@@ -1,5 +1,5 @@
 import test_tabs { open_blank_tab, wait }
-import ./looking { DrawnRow, drawn_row, open_exhibit }
+import ./looking { DrawnRow, drawn_row, ledge_point, open_at, open_exhibit }
 
 with test_tabs
 
@@ -26,4 +26,16 @@ test "with reduced motion, the herd is in its places at once" {
   tab.visit("/")
   wait(100ms)
   expect drawn_row(tab, 5) == DrawnRow { cows: 13, bulls: 11 }
+}
+
+test "a red calf stands in each living calf's place, and a pale one in each missing calf's" {
+  tab = open_at(1, [1])
+  box = tab.bounding_box(looking.pyramid)
+  coats = List.filled_by(22, i => {
+    (x, y) = ledge_point(box.width, box.height, 0, i + 1)
+    tab.color_at(looking.pyramid, x, y - 9.0)
+  })
+
+  expect coats[..4].all(coat => coat.r > 160 and coat.g < 140)
+  expect coats[4..].all(coat => coat.r > 215 and coat.b > 245)
 }
