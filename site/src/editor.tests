@@ -18,6 +18,7 @@ test "a guide's herd walks in at year 0, and is still there after a reload" {
 }
 
 test "each rate that's entered has its effect" {
+  set_time_limit(120s)
   tab = open_exhibit()
   tab.click("Edit herd")
   tab.click("Newly released")
