@@ -1,4 +1,7 @@
 // One year in a herd's life: winter kills some, the rest grow a year older, and calves are born.
+import ./called_for {
+  adult_cows, are_calves, are_half_female, are_survivors, elder_cows, has_grown_bull,
+}
 import ./herd { Age, Count, Group, Herd, Sex, age_count, oldest_age }
 import ./rates { CalfLimit, Rates, Weather, share_spared }
 
@@ -21,8 +24,30 @@ pub spec fn Census.follows(self, last: Herd) -> Bool {
     }
 }
 
+// The year's births and deaths are the ones that the rates call for.
+pub spec fn Census.keeps_rates(
+  self,
+  last: Herd,
+  rates: Rates,
+  year: Int,
+  weather: Weather,
+) -> Bool {
+  calves = @births.cows + @births.bulls
+  (if has_grown_bull(last) { are_calves(calves, @herd, rates, weather) } else { calves == 0 })
+    and are_half_female(@births, year)
+    and every age in 0..oldest_age {
+      are_survivors(@herd.groups[age + 1], last.groups[age], age, rates, weather)
+    }
+}
+
 pub fn next_census(last: Herd, rates: Rates, year: Year, weather: Weather) -> Census {
+  claim never panics
   claim result.follows(last)
+  claim result.keeps_rates(last, rates, year, weather)
+
+  // However the fractions round, every calf has grass to eat and a mother of its own.
+  claim result.births.size() <= rates.calf_limit
+  claim result.births.size() <= adult_cows(result.herd) + elder_cows(result.herd)
 
   (older, deaths) = pass_winter(last, rates, year, weather)
   calves = if has_sire(last) { calves_born(older, rates, year, weather) } else { 0 }
@@ -55,6 +80,8 @@ fn pass_winter(last: Herd, rates: Rates, year: Year, weather: Weather) -> (Herd,
 }
 
 fn surviving_group(group: Group, age: Age, rates: Rates, year: Year, weather: Weather) -> Group {
+  claim are_survivors(result, group, age, rates, weather)
+
   Group {
     cows: survivors(group.cows, rates.chance_to_live(age, :cow, weather), luck(year, age, :cow)),
     bulls: survivors(
@@ -85,6 +112,8 @@ pub fn has_sire(herd: Herd) -> Bool { herd.groups[youngest_sire..].any(group => 
 
 fn calves_born(mothers: Herd, rates: Rates, year: Year, weather: Weather) -> CalfLimit {
   claim result <= rates.calf_limit
+  claim result <= adult_cows(mothers) + elder_cows(mothers)
+  claim are_calves(result, mothers, rates, weather)
 
   hundredths = min(expected_calves(mothers, rates), rates.calf_limit * 100)
   spared = share_spared(rates.births_lost_when_harsh, weather)
@@ -94,6 +123,8 @@ fn calves_born(mothers: Herd, rates: Rates, year: Year, weather: Weather) -> Cal
 // In hundredths of a calf.
 fn expected_calves(mothers: Herd, rates: Rates) -> Size {
   claim result == expected_below(mothers, rates, age_count)
+  claim result
+    == adult_cows(mothers) * rates.adult_births + elder_cows(mothers) * rates.elder_births
 
   var total = 0
   for age in 0..age_count {
@@ -117,6 +148,19 @@ fn split_by_sex(calves: CalfLimit, year: Year) -> Group {
 
   cows = (calves + year % 2) / 2
   Group { cows, bulls: calves - cows }
+}
+
+// Fractions round the same way in any weather, so rounding alone never makes a notch.
+pub proof fn harmless_winter_changes_nothing(last: Herd, rates: Rates, year: Year) {
+  require rates.births_lost_when_harsh == 0
+  require every survival in rates.survival { survival.harsh_toll == 0 }
+  claim next_census(last, rates, year, :harsh).herd == next_census(last, rates, year, :mild).herd
+
+  (harsh, mild) =
+    (pass_winter(last, rates, year, :harsh).0, pass_winter(last, rates, year, :mild).0)
+  prove every age in 0..oldest_age { harsh.groups[age + 1] == mild.groups[age + 1] }
+  prove harsh == mild
+  prove calves_born(harsh, rates, year, :harsh) == calves_born(mild, rates, year, :mild)
 }
 
 // A herd that's no smaller, in weather that's no worse, is still no smaller a year later.

@@ -52,3 +52,25 @@ test "over the years, a lone animal dies about as often as its rate says" {
   lived = List.filled_by(last_year, i => survivors(1, 9000, luck(i + 1, 5, :cow))).sum()
   expect 35 <= lived <= 37
 }
+
+// The claims allow a fraction to round either way, so these two check that neither way is favored.
+test "over the years, rounding neither adds survivors nor takes them away" {
+  percent = each(10, 50, 90)
+  survival = Survival { cows: percent, bulls: percent, harsh_toll: 0 }
+  rates = Rates { ..simple_rates, survival: [survival; 4] }
+  pairs = Herd { groups: [Group { cows: 1, bulls: 1 }; age_count] }
+  herds = List.filled_by(40, i => next_census(pairs, rates, i + 1, :mild).herd)
+  for age in 1..age_count {
+    for sex in Sex.all {
+      lived = herds.sum(herd => Int(herd.groups[age].count(sex)))
+      expect (lived - 40 * percent / 100).abs() <= 2
+    }
+  }
+}
+
+test "over the years, a lone cow calves about as often as her rate says" {
+  percent = each(10, 50, 90)
+  rates = Rates { ..simple_rates, adult_births: percent }
+  calves = List.filled_by(40, i => next_census(herd_of([(5, 1, 1)]), rates, i + 1, :mild).births)
+  expect (calves.sum(group => group.size()) - 40 * percent / 100).abs() <= 1
+}

@@ -23,7 +23,12 @@ pub fn Group.count(self, sex: Sex) -> Count {
 // A group's position is its age, so the calves come first.
 pub data Herd is Json { groups: [Group; age_count] = [Group {}; age_count] }
 
-pub fn Herd.size(self) -> Int { @groups.sum(group => group.size()) }
+pub fn Herd.size(self) -> Int {
+  // The year's sum is stated in terms of this, so it has to count every animal once.
+  claim result == @groups.sum(group => group.cows + group.bulls)
+
+  @groups.sum(group => group.size())
+}
 
 // Whether `other` has at least as many cows, and as many bulls.
 pub spec fn Group.fits_in(self, other: Group) -> Bool {

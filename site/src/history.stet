@@ -13,6 +13,8 @@ pub type Winter = Int where 1 <= it <= last_year
 pub data Winters { harsh: List<Winter> = [] }
 
 pub fn Winters.weather(self, year: Year) -> Weather {
+  claim (result == :harsh) == any winter in @harsh { winter == year }
+
   if @harsh.any(winter => winter == year) { :harsh } else { :mild }
 }
 
@@ -42,6 +44,10 @@ pub spec fn herd_in(plan: Plan, winters: Winters, year: Year) -> Herd {
 pub fn project(plan: Plan, winters: Winters) -> List<Census> {
   claim result.size == last_year + 1 and result[0] == Census { herd: plan.herd }
   claim every year in 1..=last_year { result[year].follows(result[year - 1].herd) }
+  claim every year in 1..=last_year {
+    result[year].keeps_rates(result[year - 1].herd, plan.rates, year, winters.weather(year))
+  }
+
   claim every year in 0..=last_year { result[year].herd == herd_in(plan, winters, year) }
 
   var years: List<Census> = [Census { herd: plan.herd }]
@@ -62,10 +68,17 @@ pub type History {
   claim @actual.size == last_year + 1 and @mild.size == last_year + 1
   claim every year in 1..=last_year { @actual[year].follows(@actual[year - 1].herd) }
   claim every year in 1..=last_year { @mild[year].follows(@mild[year - 1].herd) }
+  claim every year in 1..=last_year {
+    @actual[year].keeps_rates(@actual[year - 1].herd, @plan.rates, year, @winters.weather(year))
+  }
+  claim every year in 1..=last_year {
+    @mild[year].keeps_rates(@mild[year - 1].herd, @plan.rates, year, :mild)
+  }
   claim every year in 0..=last_year { @actual[year].herd == herd_in(@plan, @winters, year) }
   claim every year in 0..=last_year { @mild[year].herd == herd_in(@plan, Winters {}, year) }
 
 pub fn History.new(plan: Plan, winters: Winters) -> History {
+  claim never panics
   claim result.plan == plan and result.winters == winters
 
   History { plan, winters, actual: project(plan, winters), mild: project(plan, Winters {}) }
