@@ -14,8 +14,10 @@ spec fn gain_without(history: History, winter: Winter, spot: Spot) -> Int {
     - size_at(history.plan, history.winters, spot)
 }
 
-// Returns the winters to blame, earliest first.
+// Returns the winters to blame.
 pub fn causes(history: History, spot: Spot) -> List<Cause> {
+  claim never panics
+
   // A winter is blamed only if removing it makes the age group larger, by the number that's given.
   claim every cause in result {
     history.winters.weather(cause.winter) == :harsh
@@ -28,6 +30,11 @@ pub fn causes(history: History, spot: Spot) -> List<Cause> {
     if history.winters.weather(winter) == :harsh and gain_without(history, winter, spot) > 0 {
       result.any(cause => cause.winter == winter)
     }
+  }
+
+  // The earliest comes first, and none is blamed twice.
+  claim every later in 0..result.size {
+    every earlier in 0..later { result[earlier].winter < result[later].winter }
   }
 
   var found = List<Cause>()

@@ -1,3 +1,4 @@
+import ./presets { Preset }
 import ./rates { Rates, Survival }
 import ./samples { herd_of, simple_rates }
 
@@ -27,4 +28,9 @@ test "two winters that each halve a group are both blamed, for less than the who
   spot = Spot { year: 2, age: 1 }
   expect history.missing(spot) == 18
   expect causes(history, spot) == [Cause { winter: 1, gain: 6 }, Cause { winter: 2, gain: 6 }]
+}
+
+test "winters are blamed in order and once each, however they were picked" {
+  history = History(Preset.settled.plan(), Winters { harsh: [3, 1, 40, 3, 1] })
+  expect causes(history, Spot { year: 3, age: 2 }).map(cause => Int(cause.winter)) == [1, 3]
 }
