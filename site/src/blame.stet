@@ -1,18 +1,10 @@
 // Which winters a notch is blamed on. Each is tried by running the years again without it.
-import ./census { Year, last_year, milder_year_leaves_more }
-import ./history { History, Plan, Spot, Winter, Winters, herd_in, project }
+import ./census { last_year }
+import ./history { History, Spot, Winter, Winters, project }
+import ./losses { fewer_winters_leave_more, gain_without, no_loss_comes_early }
 
 // Without this winter, the age group would have `gain` more animals.
 pub data Cause { key winter: Winter, gain: Int }
-
-spec fn size_at(plan: Plan, winters: Winters, spot: Spot) -> Int {
-  herd_in(plan, winters, spot.year).groups[spot.age].size()
-}
-
-spec fn gain_without(history: History, winter: Winter, spot: Spot) -> Int {
-  size_at(history.plan, history.winters.without(winter), spot)
-    - size_at(history.plan, history.winters, spot)
-}
 
 // Returns the winters to blame.
 pub fn causes(history: History, spot: Spot) -> List<Cause> {
@@ -65,18 +57,5 @@ pub proof fn blame_is_fair(history: History, spot: Spot, cause: Cause) {
 
   others = history.winters.without(cause.winter)
   fewer_winters_leave_more(history.plan, others, Winters {}, spot.year)
-  if cause.winter > spot.year {
-    fewer_winters_leave_more(history.plan, others, history.winters, spot.year)
-  }
-}
-
-proof fn fewer_winters_leave_more(plan: Plan, more: Winters, fewer: Winters, year: Year) {
-  require every past in 1..=year { fewer.weather(past) == :mild or more.weather(past) == :harsh }
-  claim herd_in(plan, more, year).fits_in(herd_in(plan, fewer, year))
-
-  if year > 0 {
-    fewer_winters_leave_more(plan, more, fewer, year - 1)
-    (small, large) = (herd_in(plan, more, year - 1), herd_in(plan, fewer, year - 1))
-    milder_year_leaves_more(small, large, plan.rates, year, more.weather(year), fewer.weather(year))
-  }
+  no_loss_comes_early(history, cause.winter, spot)
 }

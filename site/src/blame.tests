@@ -1,3 +1,4 @@
+import ./history { Plan }
 import ./presets { Preset }
 import ./rates { Rates, Survival }
 import ./samples { herd_of, simple_rates }

@@ -108,7 +108,11 @@ fn survivors(count: Count, chance: Int, luck: Luck) -> Count {
 }
 
 // Calves are fathered the summer before they're born.
-pub fn has_sire(herd: Herd) -> Bool { herd.groups[youngest_sire..].any(group => group.bulls > 0) }
+pub fn has_sire(herd: Herd) -> Bool {
+  claim result == has_grown_bull(herd)
+
+  herd.groups[youngest_sire..].any(group => group.bulls > 0)
+}
 
 fn calves_born(mothers: Herd, rates: Rates, year: Year, weather: Weather) -> CalfLimit {
   claim result <= rates.calf_limit
@@ -163,6 +167,55 @@ pub proof fn harmless_winter_changes_nothing(last: Herd, rates: Rates, year: Yea
   prove calves_born(harsh, rates, year, :harsh) == calves_born(mild, rates, year, :mild)
 }
 
+// Who survives in one age group doesn't depend on the rest of the herd.
+pub proof fn equal_groups_stay_equal(
+  one: Herd,
+  other: Herd,
+  rates: Rates,
+  year: Year,
+  weather: Weather,
+  age: Age,
+) {
+  require age < oldest_age
+  claim if one.groups[age] == other.groups[age] {
+    next_census(one, rates, year, weather).herd.groups[age + 1]
+      == next_census(other, rates, year, weather).herd.groups[age + 1]
+  }
+}
+
+// In the same weather, one herd only has more calves than another if it had a sire. If both had
+// one, it has more cows of some age that calves.
+pub proof fn more_calves_take_more_parents(
+  one: Herd,
+  other: Herd,
+  rates: Rates,
+  year: Year,
+  weather: Weather,
+) {
+  spec fewer = next_census(one, rates, year, weather).herd
+  spec more = next_census(other, rates, year, weather).herd
+
+  require fewer.groups[0].size() < more.groups[0].size()
+
+  claim has_grown_bull(other)
+  claim if has_grown_bull(one) {
+    any age in 0..age_count {
+      rates.chance_to_calve(age) > 0 and fewer.groups[age].cows < more.groups[age].cows
+    }
+  }
+
+  mothers = pass_winter(one, rates, year, weather).0
+  others = pass_winter(other, rates, year, weather).0
+  prove every age in 1..age_count {
+    fewer.groups[age] == mothers.groups[age] and more.groups[age] == others.groups[age]
+  }
+
+  if has_no_more_mothers(others, mothers, rates) {
+    more_mothers_expect_more(others, mothers, rates, age_count)
+    prove calves_born(others, rates, year, weather) <= calves_born(mothers, rates, year, weather)
+  }
+}
+
 // A herd that's no smaller, in weather that's no worse, is still no smaller a year later.
 pub proof fn milder_year_leaves_more(
   small: Herd,
@@ -201,8 +254,14 @@ proof fn more_survive(
     .fits_in(surviving_group(large, age, rates, year, better))
 }
 
+spec fn has_no_more_mothers(herd: Herd, other: Herd, rates: Rates) -> Bool {
+  every age in 0..age_count {
+    rates.chance_to_calve(age) == 0 or herd.groups[age].cows <= other.groups[age].cows
+  }
+}
+
 proof fn more_mothers_expect_more(fewer: Herd, more: Herd, rates: Rates, age: Size) {
-  require fewer.fits_in(more) and age <= age_count
+  require has_no_more_mothers(fewer, more, rates) and age <= age_count
   claim expected_below(fewer, rates, age) <= expected_below(more, rates, age)
 
   if age > 0 { more_mothers_expect_more(fewer, more, rates, age - 1) }

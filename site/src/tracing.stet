@@ -1,8 +1,10 @@
 // How a blamed winter reached an age group: at first hand, or through parents who were missing.
-import ./blame { causes }
-import ./census { Census, Year, has_sire, youngest_sire }
-import ./herd { Age, age_count }
+import ./blame { Cause, causes }
+import ./called_for { has_grown_bull }
+import ./census { Census, Year, has_sire, last_year, youngest_sire }
+import ./herd { Age, age_count, most_in_a_row }
 import ./history { History, Spot, Winter, generation_in, project }
+import ./losses { actual_herd, gain_without, lost_mothers, lost_to, spared_herd }
 
 pub type Harm = killed(age: Int) | unborn | too_few_mothers(missing: Int) | no_father
 
@@ -13,24 +15,63 @@ pub data Thread { key winter: Winter, gain: Int, harm: Harm, trail: List<Spot> }
 // each winter that's blamed.
 pub data Trace { spot: Spot, life: List<Spot>, threads: List<Thread> }
 
+// Whether the winter took animals at `parents` who could have had the calves of year `born`.
+// They're cows, unless there was no bull.
+spec fn are_lost_parents(history: History, winter: Winter, parents: Spot, born: Year) -> Bool {
+  if born <= winter { return false }
+  if has_grown_bull(actual_herd(history, born - 1)) {
+    parents.year == born and lost_mothers(history, winter, parents) > 0
+  } else {
+    parents.year == born - 1 and parents.age >= 2 and lost_to(history, winter, parents, :bull) > 0
+  }
+}
+
+// A trail's legs take turns. One goes back through a generation's life, and the next from its
+// birth to its lost parents.
+spec fn is_leg(history: History, winter: Winter, from: Spot, to: Spot, number: Int) -> Bool {
+  if number % 2 == 1 {
+    to.year <= from.year and from.year - to.year == from.age - to.age
+  } else {
+    from.age == 0 and are_lost_parents(history, winter, to, from.year)
+  }
+}
+
+// The trail runs from `start` to the winter, by groups that would each be larger without it.
+spec fn is_true_trail(history: History, winter: Winter, start: Spot, trail: [Spot]) -> Bool {
+  trail.size >= 2
+    and trail[0] == start
+    and trail[trail.size - 1].year == winter
+    and (every spot in trail { gain_without(history, winter, spot) > 0 })
+    and every i in 1..trail.size { is_leg(history, winter, trail[i - 1], trail[i], i) }
+}
+
 pub fn trace_back(history: History, spot: Spot) -> Trace {
   spec blamed = causes(history, spot)
+  claim never panics
+  claim terminates
   claim result.spot == spot and result.threads.size == blamed.size
   claim every i, thread in result.threads {
     thread.winter == blamed[i].winter and thread.gain == blamed[i].gain
   }
 
-  threads = causes(history, spot).map(cause => {
-    spared = project(history.plan, history.winters.without(cause.winter))
-    Thread {
-      winter: cause.winter,
-      gain: cause.gain,
-      harm: harm_done(history, spared, cause.winter, spot),
-      trail: trail_to(history, spared, cause.winter, spot),
-    }
-  })
+  claim every thread in result.threads { is_true_trail(history, thread.winter, spot, thread.trail) }
 
+  threads = causes(history, spot).map(cause => thread_for(history, cause, spot))
   Trace { spot, life: life_until(spot), threads }
+}
+
+fn thread_for(history: History, cause: Cause, spot: Spot) -> Thread {
+  proved require gain_without(history, cause.winter, spot) > 0
+  claim result.winter == cause.winter and result.gain == cause.gain
+  claim is_true_trail(history, cause.winter, spot, result.trail)
+
+  spared = project(history.plan, history.winters.without(cause.winter))
+  Thread {
+    winter: cause.winter,
+    gain: cause.gain,
+    harm: harm_done(history, spared, cause.winter, spot),
+    trail: trail_to(history, spared, cause.winter, spot),
+  }
 }
 
 // The missing parents, if the winter came before this generation's time.
@@ -45,8 +86,15 @@ fn life_until(spot: Spot) -> List<Spot> {
   life
 }
 
-// In this function and those below, `spared` is the history without the winter that's blamed.
+// In the functions below, `spared` is the history without the winter that's blamed.
+spec fn is_spared(history: History, spared: [Census], winter: Winter) -> Bool {
+  spared.size == last_year + 1
+    and every year in 0..=last_year { spared[year].herd == spared_herd(history, winter, year) }
+}
+
 fn harm_done(history: History, spared: [Census], winter: Winter, spot: Spot) -> Harm {
+  proved require is_spared(history, spared, winter)
+
   born = spot.birth_year()
   if born < winter { return :killed(winter - 1 - born) }
   if born == winter { return :unborn }
@@ -55,32 +103,74 @@ fn harm_done(history: History, spared: [Census], winter: Winter, spot: Spot) -> 
 }
 
 fn trail_to(history: History, spared: [Census], winter: Winter, start: Spot) -> List<Spot> {
+  proved require is_spared(history, spared, winter) and gain_without(history, winter, start) > 0
+  claim is_true_trail(history, winter, start, result)
+
   var spot = start
   var trail: List<Spot> = [spot]
   while spot.birth_year() > winter {
-    born = spot.birth_year()
-    spot = most_missed_parents(history, spared, born)
-    trail.extend([Spot { year: born, age: 0 }, spot])
+    decreases spot.birth_year() + age_count
+    invariant trail.size % 2 == 1 and trail[0] == start and trail[trail.size - 1] == spot
+    invariant trail.size <= 1 + 2 * (start.birth_year() - spot.birth_year())
+    invariant every turn in trail { gain_without(history, winter, turn) > 0 }
+    invariant every i in 1..trail.size { is_leg(history, winter, trail[i - 1], trail[i], i) }
+
+    calves = Spot { year: spot.birth_year(), age: 0 }
+    proof losses.loss_goes_back(history, winter, spot, calves)
+    spot = most_missed_parents(history, spared, winter, calves.year)
+    trail.extend([calves, spot])
   }
 
-  trail.push(Spot { year: winter, age: winter - spot.birth_year() })
+  proof losses.no_loss_comes_early(history, winter, spot)
+  struck = Spot { year: winter, age: winter - spot.birth_year() }
+  proof losses.loss_goes_back(history, winter, spot, struck)
+  trail.push(struck)
   trail
 }
 
-data Gap { spot: Spot, count: Int }
+data Gap { spot: Spot, count: Int where -most_in_a_row <= it <= most_in_a_row }
 
-fn most_missed_parents(history: History, spared: [Census], born: Year) -> Spot {
+fn most_missed_parents(history: History, spared: [Census], winter: Winter, born: Year) -> Spot {
+  proved require is_spared(history, spared, winter)
+  proved require winter < born and gain_without(history, winter, Spot { year: born, age: 0 }) > 0
+  claim never panics
+  claim are_lost_parents(history, winter, result, born)
+  claim gain_without(history, winter, result) > 0
+
+  proof losses.lost_calves_had_lost_parents(history, winter, born)
+  proof losses.no_loss_is_negative(history, winter, born)
+  proof losses.no_loss_is_negative(history, winter, born - 1)
   gaps = if has_sire(history.actual[born - 1].herd) {
     missing_mothers(history, spared, born)
   } else {
     missing_fathers(history, spared, born - 1)
   }
 
+  prove every gap in gaps {
+    if gap.count > 0 { are_lost_parents(history, winter, gap.spot, born) }
+  }
+
+  prove any gap in gaps { gap.count > 0 }
+  prove gaps.size > 0
   widest = gaps.max_by(gap => gap.count) else panic("calves were lost, so some age can calve")
   widest.spot
 }
 
 fn missing_mothers(history: History, spared: [Census], year: Year) -> List<Gap> {
+  proved require year < spared.size
+  spec rates = history.plan.rates
+  claim every gap in result {
+    gap.spot.year == year
+      and rates.chance_to_calve(gap.spot.age) > 0
+      and gap.count == spared[year].herd.groups[gap.spot.age].cows - history.group(gap.spot).cows
+  }
+
+  claim every age in 0..age_count {
+    if rates.chance_to_calve(age) > 0 {
+      any gap in result { gap.spot.age == age }
+    }
+  }
+
   var gaps = List<Gap>()
   for age in 0..age_count {
     if history.plan.rates.chance_to_calve(age) == 0 { continue }
@@ -92,6 +182,17 @@ fn missing_mothers(history: History, spared: [Census], year: Year) -> List<Gap> 
 }
 
 fn missing_fathers(history: History, spared: [Census], year: Year) -> List<Gap> {
+  proved require year < spared.size
+  claim every gap in result {
+    gap.spot.year == year
+      and gap.spot.age >= youngest_sire
+      and gap.count == spared[year].herd.groups[gap.spot.age].bulls - history.group(gap.spot).bulls
+  }
+
+  claim every age in youngest_sire..age_count {
+    any gap in result { gap.spot.age == age }
+  }
+
   var gaps = List<Gap>()
   for age in youngest_sire..age_count {
     spot = Spot { year, age }

@@ -20,6 +20,15 @@ test "an echo leads back through the missing mothers" {
   expect threads_at(founders, 1, 6, 2) == [(:too_few_mothers(10), [(6, 2), (4, 0), (4, 3), (1, 0)])]
 }
 
+test "an echo of an echo leads back through two generations of mothers" {
+  // The founders calve just once, in year 1, and their daughters from year 4 to year 11.
+  plan = Plan { herd: herd_of([(9, 40, 0), (2, 0, 1)]), rates: simple_rates }
+  [(_, trail)] = threads_at(plan, 1, 12, 0) else panic("only winter 1 is blamed")
+  (mothers, born) = (trail[2], trail[3].0)
+  expect mothers == (12, 12 - born) and 4 <= born <= 9
+  expect trail == [(12, 0), (12, 0), mothers, (born, 0), (born, born - 1), (1, 0)]
+}
+
 test "if the winter killed the only bull, the trail leads through him" {
   plan = Plan { herd: herd_of([(3, 40, 0), (0, 0, 1)]), rates: simple_rates }
   expect threads_at(plan, 1, 4, 1) == [(:no_father, [(4, 1), (3, 0), (2, 2), (1, 1)])]
