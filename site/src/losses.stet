@@ -39,6 +39,14 @@ pub spec fn lost_mothers(history: History, winter: Winter, spot: Spot) -> Int {
   if percent > 0 { lost_to(history, winter, spot, :cow) } else { 0 }
 }
 
+pub spec fn lost_mothers_below(history: History, winter: Winter, year: Year, age: Size) -> Int {
+  require age <= age_count
+
+  if age == 0 { return 0 }
+  lost_mothers_below(history, winter, year, age - 1)
+    + lost_mothers(history, winter, Spot { year, age: age - 1 })
+}
+
 pub proof fn fewer_winters_leave_more(plan: Plan, more: Winters, fewer: Winters, year: Year) {
   require every past in 1..=year { fewer.weather(past) == :mild or more.weather(past) == :harsh }
   claim herd_in(plan, more, year).fits_in(herd_in(plan, fewer, year))
@@ -93,7 +101,7 @@ pub proof fn lost_calves_had_lost_parents(history: History, winter: Winter, born
   require winter < born and gain_without(history, winter, Spot { year: born, age: 0 }) > 0
   claim has_grown_bull(spared_herd(history, winter, born - 1))
   claim if has_grown_bull(actual_herd(history, born - 1)) {
-    any age in 0..age_count { lost_mothers(history, winter, Spot { year: born, age }) > 0 }
+    lost_mothers_below(history, winter, born, age_count) > 0
   }
 
   census.more_calves_take_more_parents(
@@ -103,4 +111,20 @@ pub proof fn lost_calves_had_lost_parents(history: History, winter: Winter, born
     born,
     history.winters.weather(born),
   )
+  prove if has_grown_bull(actual_herd(history, born - 1)) {
+    any age in 0..age_count { lost_mothers(history, winter, Spot { year: born, age }) > 0 }
+  }
+
+  no_age_lost_more_than_all(history, winter, born, age_count)
+}
+
+proof fn no_age_lost_more_than_all(history: History, winter: Winter, year: Year, end: Size) {
+  require end <= age_count
+
+  spec total = lost_mothers_below(history, winter, year, end)
+  claim total >= 0
+  claim every age in 0..end { lost_mothers(history, winter, Spot { year, age }) <= total }
+
+  no_loss_is_negative(history, winter, year)
+  if end > 0 { no_age_lost_more_than_all(history, winter, year, end - 1) }
 }

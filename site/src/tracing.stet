@@ -2,9 +2,11 @@
 import ./blame { Cause, causes }
 import ./called_for { has_grown_bull }
 import ./census { Census, Year, has_sire, last_year, youngest_sire }
-import ./herd { Age, age_count, most_in_a_row }
+import ./herd { Age, age_count, most_in_a_row, oldest_age }
 import ./history { History, Spot, Winter, generation_in, project }
-import ./losses { actual_herd, gain_without, lost_mothers, lost_to, spared_herd }
+import ./losses {
+  actual_herd, gain_without, lost_mothers, lost_mothers_below, lost_to, spared_herd,
+}
 
 pub type Harm = killed(age: Int) | unborn | too_few_mothers(missing: Int) | no_father
 
@@ -45,6 +47,23 @@ spec fn is_true_trail(history: History, winter: Winter, start: Spot, trail: [Spo
     and every i in 1..trail.size { is_leg(history, winter, trail[i - 1], trail[i], i) }
 }
 
+// Whether what a visitor is told of the generation `born` in that year really happened.
+spec fn is_true_account(history: History, winter: Winter, born: Int, harm: Harm) -> Bool {
+  match harm {
+    :killed(age) => 0 <= age < oldest_age
+      and born + age == winter - 1
+      and gain_without(history, winter, Spot { year: winter, age: age + 1 }) > 0
+    :unborn => born == winter and gain_without(history, winter, Spot { year: winter, age: 0 }) > 0
+    :too_few_mothers(missing) => winter < born <= last_year
+      and has_grown_bull(actual_herd(history, born - 1))
+      and missing > 0
+      and missing == lost_mothers_below(history, winter, born, age_count)
+    :no_father => winter < born <= last_year
+      and not has_grown_bull(actual_herd(history, born - 1))
+      and has_grown_bull(spared_herd(history, winter, born - 1))
+  }
+}
+
 pub fn trace_back(history: History, spot: Spot) -> Trace {
   spec blamed = causes(history, spot)
   claim never panics
@@ -55,6 +74,9 @@ pub fn trace_back(history: History, spot: Spot) -> Trace {
   }
 
   claim every thread in result.threads { is_true_trail(history, thread.winter, spot, thread.trail) }
+  claim every thread in result.threads {
+    is_true_account(history, thread.winter, spot.year - spot.age, thread.harm)
+  }
 
   threads = causes(history, spot).map(cause => thread_for(history, cause, spot))
   Trace { spot, life: life_until(spot), threads }
@@ -64,6 +86,7 @@ fn thread_for(history: History, cause: Cause, spot: Spot) -> Thread {
   proved require gain_without(history, cause.winter, spot) > 0
   claim result.winter == cause.winter and result.gain == cause.gain
   claim is_true_trail(history, cause.winter, spot, result.trail)
+  claim is_true_account(history, cause.winter, spot.birth_year(), result.harm)
 
   spared = project(history.plan, history.winters.without(cause.winter))
   Thread {
@@ -93,13 +116,23 @@ spec fn is_spared(history: History, spared: [Census], winter: Winter) -> Bool {
 }
 
 fn harm_done(history: History, spared: [Census], winter: Winter, spot: Spot) -> Harm {
-  proved require is_spared(history, spared, winter)
+  proved require is_spared(history, spared, winter) and gain_without(history, winter, spot) > 0
+  claim is_true_account(history, winter, spot.birth_year(), result)
 
   born = spot.birth_year()
+  spec first_short = max(born, winter)
+  proof losses.no_loss_comes_early(history, winter, spot)
+  proof losses.loss_goes_back(history, winter, spot, Spot {
+    year: first_short,
+    age: first_short - born,
+  })
+
   if born < winter { return :killed(winter - 1 - born) }
   if born == winter { return :unborn }
+  proof losses.lost_calves_had_lost_parents(history, winter, born)
+  proof losses.no_loss_is_negative(history, winter, born)
   if not has_sire(history.actual[born - 1].herd) { return :no_father }
-  :too_few_mothers(missing_mothers(history, spared, born).sum(gap => gap.count))
+  :too_few_mothers(missing_mothers(history, spared, winter, born).sum(gap => gap.count))
 }
 
 fn trail_to(history: History, spared: [Census], winter: Winter, start: Spot) -> List<Spot> {
@@ -141,7 +174,7 @@ fn most_missed_parents(history: History, spared: [Census], winter: Winter, born:
   proof losses.no_loss_is_negative(history, winter, born)
   proof losses.no_loss_is_negative(history, winter, born - 1)
   gaps = if has_sire(history.actual[born - 1].herd) {
-    missing_mothers(history, spared, born)
+    missing_mothers(history, spared, winter, born)
   } else {
     missing_fathers(history, spared, born - 1)
   }
@@ -156,23 +189,18 @@ fn most_missed_parents(history: History, spared: [Census], winter: Winter, born:
   widest.spot
 }
 
-fn missing_mothers(history: History, spared: [Census], year: Year) -> List<Gap> {
-  proved require year < spared.size
-  spec rates = history.plan.rates
+fn missing_mothers(history: History, spared: [Census], winter: Winter, year: Year) -> List<Gap> {
+  proved require is_spared(history, spared, winter)
   claim every gap in result {
-    gap.spot.year == year
-      and rates.chance_to_calve(gap.spot.age) > 0
-      and gap.count == spared[year].herd.groups[gap.spot.age].cows - history.group(gap.spot).cows
+    gap.spot.year == year and gap.count == lost_mothers(history, winter, gap.spot)
   }
 
-  claim every age in 0..age_count {
-    if rates.chance_to_calve(age) > 0 {
-      any gap in result { gap.spot.age == age }
-    }
-  }
+  claim result.sum(gap => gap.count) == lost_mothers_below(history, winter, year, age_count)
 
   var gaps = List<Gap>()
   for age in 0..age_count {
+    invariant gaps.sum(gap => gap.count) == lost_mothers_below(history, winter, year, age)
+
     if history.plan.rates.chance_to_calve(age) == 0 { continue }
     spot = Spot { year, age }
     gaps.push(Gap { spot, count: spared[year].herd.groups[age].cows - history.group(spot).cows })
