@@ -7,8 +7,11 @@ import ./guide_tools { GuideTools }
 import ./keys
 import ./ledger { Ledger }
 import ./stage { Stage }
+import ./surface { CanvasLettering, Lettering }
 import ./timeline { Timeline }
 import ./trace_card { TraceCard }
+
+with Lettering = CanvasLettering {}
 
 view Page() {
   <main class="exhibit light" on.keydown={keys.press(event)}>

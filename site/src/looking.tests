@@ -1,5 +1,7 @@
 // Helpers for page tests, which read the canvases back by their pixels.
+import json
 import test_tabs { BrowserTab, TestColor, css, open_blank_tab, wait }
+import ./history { Plan }
 
 pub const pyramid = css("#pyramid")
 
@@ -70,5 +72,18 @@ pub fn open_at(year: Int, harsh: [Int]) -> BrowserTab {
   for winter in harsh { tab.click("Winter {winter}") }
   tab.type("Year", "{year}")
   wait(1s)
+  tab
+}
+
+// Opens a guide's own herd, with nothing in motion.
+pub fn open_still(plan: Plan, year: Int, harsh: [Int]) -> BrowserTab {
+  tab = open_blank_tab()
+  tab.set_frame_rate(4)
+  tab.set_reduced_motion(true)
+  tab.store(:local, "plan", json.encode(plan))
+  tab.visit("/")
+  for winter in harsh { tab.click("Winter {winter}") }
+  tab.type("Year", "{year}")
+  wait(250ms)
   tab
 }

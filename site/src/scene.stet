@@ -1,7 +1,7 @@
 // Turns a history into the bars and figures of one frame. Nothing is kept from frame to frame, so
 // the picture can't drift from the counts, however time is wound back and forth.
 import ./census { Year, last_year }
-import ./herd { Sex, age_count }
+import ./herd { Herd, Sex, age_count }
 import ./history { History, Winters, generation_in }
 import ./motion { ease, mix }
 
@@ -39,8 +39,24 @@ pub fn Tally.fills(self, place: Int, is_ghost: Bool) -> Bool {
 // old age have a bar too, one above the oldest.
 pub data Bar { season: Season, age: Int, sex: Sex, before: Tally, after: Tally }
 
+spec fn count_in(herd: Herd, bar: Bar) -> Int {
+  group = herd.groups.get(bar.age) else return 0
+  if bar.sex == :cow { group.cows } else { group.bulls }
+}
+
 // The bars are in the order to draw them, from the top down.
 pub fn bars(history: History, season: Season) -> List<Bar> {
+  // Every row is drawn on both sides, and comes to rest at that summer's count.
+  claim result.size == 2 * (age_count + 1)
+  claim every i, bar in result {
+    bar.age == age_count - i / 2 and (bar.sex == :cow) == (i % 2 == 0)
+  }
+
+  claim every bar in result {
+    bar.after.alive == count_in(history.actual[season.year].herd, bar)
+      and bar.after.mild == count_in(history.mild[season.year].herd, bar)
+  }
+
   var found = List<Bar>()
   for age in reverse 0..=age_count {
     birth_year = season.year - age

@@ -52,7 +52,20 @@ pub fn write(
   pen.text_align = :center
   pen.text_baseline = :middle
   pen.fill_style = color
-  pen.fill_text(text, x, y)
+  Lettering.paint(pen, text, x, y)
+}
+
+// Words can't be read back from a canvas's pixels, so they go through a port that a test can fake.
+pub port Lettering {
+  paint(pen: CanvasRenderingContext2D, text: Str, x: F64, y: F64)
+}
+
+pub data CanvasLettering {}
+
+pub CanvasLettering is Lettering {
+  fn paint(self, pen: CanvasRenderingContext2D, text: Str, x: F64, y: F64) {
+    pen.fill_text(text, x, y)
+  }
 }
 
 pub fn set_font(pen: CanvasRenderingContext2D, size: Int) {

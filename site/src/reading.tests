@@ -1,0 +1,43 @@
+// Helpers for page tests, which read back the words and numbers that are written on the pyramid.
+import browser
+import test_tabs { BrowserTab, wait }
+import ./looking { pyramid }
+import ./surface { Lettering }
+
+// This paints nothing, and `Lettering.paint.calls` has what it was given.
+pub data FakeLettering {}
+
+pub FakeLettering is Lettering {
+  fn paint(self, _pen: CanvasRenderingContext2D, _text: Str, _x: F64, _y: F64) {}
+}
+
+pub type Side = left | aisle | right
+
+// `row` is the age that a label is level with, or -1 for the line under the calves.
+pub data Label { text: Text, side: Side, row: Int }
+
+// All that's written in one frame.
+pub fn labels(tab: BrowserTab) -> List<Label> {
+  box = tab.bounding_box(pyramid)
+  earlier = Lettering.paint.calls.size
+  wait(250ms)
+  written = Lettering.paint.calls[earlier..].map(call => {
+    across = call.args.x - box.width / 2.0
+    Label {
+      text: call.args.text,
+      side: if across < -17.0 { :left } else if across > 17.0 { :right } else { :aisle },
+      row: ((0.89 - call.args.y / box.height) / 0.05).floor().to_int() else panic("y is a number"),
+    }
+  })
+
+  // A wait can have several frames, and each begins with the same label.
+  written[(written.find_last_where(label => label == written[0]) else 0)..]
+}
+
+// The row of each number on one side, and the number, from the calves upward.
+pub fn numbers_on(written: [Label], side: Side) -> List<(Int, Int)> {
+  written
+    .filter(label => label.side == side)
+    .filter_map(label => some((label.row, try label.text.to_int())))
+    .sorted()
+}
