@@ -1,8 +1,9 @@
 // Picks out the notch that's being traced on the pyramid, and the way that it came.
 import browser
 import ./herd { Sex }
-import ./history { History, Spot, generation_in }
+import ./history { History, Spot }
 import ./layout { Layout }
+import ./marks { missing_parents }
 import ./scene { Season }
 import ./surface { Point, draw_trail, frost, ink, paper, set_font, write }
 import ./tracing { Trace }
@@ -15,16 +16,14 @@ pub fn draw_spotlight(
   traced: Trace,
 ) {
   level = season.level_of(traced.spot.birth_year())
-  if missing_parents(traced) is some(parents) and history.missing(parents) > 0 {
-    above = season.level_of(parents.birth_year())
+  if missing_parents(history, traced) is some(parents) {
+    above = season.level_of(parents.spot.birth_year())
     dim_all_but(pen, layout, [level, above])
-    draw_tag(
-      pen,
-      layout,
-      "↓ their missing parents",
-      gap_in(layout, history, parents, :cow, above + 1.0),
-      ink,
-    )
+    at = gap_in(layout, history, parents.spot, parents.sex, above + 1.0)
+
+    // The arrow is at the tag's left end, and for fathers it mustn't point at the females.
+    left_limit = if parents.sex is :bull { layout.center() } else { 0.0 }
+    draw_tag(pen, layout, "↓ their missing parents", at, ink, left_limit: left_limit)
   } else {
     dim_all_but(pen, layout, [level])
   }
@@ -50,13 +49,6 @@ fn draw_footprints(
   draw_tag(pen, layout, "opened in year {first.year}", (points[0].0, below_row), frost)
 }
 
-// The generation that the strongest echo comes from, while it's still in the pyramid.
-fn missing_parents(traced: Trace) -> Spot? {
-  echoes = traced.threads.filter(thread => thread.parents() is not none)
-  strongest = try echoes.max_by(thread => thread.gain)
-  generation_in((try strongest.parents()).birth_year(), traced.spot.year)
-}
-
 fn middle_of(layout: Layout, level: F64) -> F64 { layout.ground(level) - layout.row_height() * 0.4 }
 
 // The middle of the gap that the generation had at `spot`.
@@ -76,10 +68,17 @@ fn dim_all_but(pen: CanvasRenderingContext2D, layout: Layout, levels: [F64]) {
   pen.fill(:evenodd)
 }
 
-fn draw_tag(pen: CanvasRenderingContext2D, layout: Layout, text: Str, at: Point, color: Str) {
+fn draw_tag(
+  pen: CanvasRenderingContext2D,
+  layout: Layout,
+  text: Str,
+  at: Point,
+  color: Str,
+  left_limit: F64 = 0.0,
+) {
   set_font(pen, 12)
   half = pen.measure_text(text).width / 2.0 + 9.0
-  x = max(min(at.0, layout.width - half - 4.0), half + 4.0)
+  x = min(max(at.0, left_limit + half + 4.0), layout.width - half - 4.0)
   pen.fill_style = color
   pen.begin_path()
   pen.round_rect(x - half, at.1 - 11.0, half * 2.0, 22, [11])

@@ -1,7 +1,12 @@
-import test_tabs { TestColor, css, wait }
+import test_tabs { BrowserTab, TestColor, css, wait }
+import ./history { Plan }
 import ./looking {
-  cell_color, cell_point, chart, drawn_row, ledge_point, open_at, point_at_row, pyramid,
+  cell_color, cell_point, chart, drawn_row, ledge_point, open_at, open_still, point_at_row, pyramid,
 }
+import ./presets { Preset }
+import ./reading { FakeLettering, Side, labels }
+import ./samples { herd_of, simple_rates }
+import ./surface { Lettering }
 
 with test_tabs
 
@@ -35,4 +40,52 @@ test "a notch on the chart can be traced without going to its year" {
   (x, y) = cell_point(tab, 2, 1)
   tab.point_at(chart, x, y)
   expect tab.texts(css(".trace h2")) == ["28 missing at age 1"] and tab.is_visible("Year 0")
+}
+
+// Winter 1 kills the only male as a calf. He would have fathered the calves of year 3.
+const one_male = Plan { herd: herd_of([(3, 40, 0), (0, 0, 1)]), rates: simple_rates }
+
+// The side and row of each tag that marks missing parents. It's written one row above them.
+fn parents_tags(tab: BrowserTab) -> List<(Side, Int)> {
+  labels(tab)
+    .filter(label => label.text == "↓ their missing parents")
+    .map(tag => (tag.side, tag.row))
+}
+
+test "missing mothers are marked on the females' side" with Lettering = FakeLettering {} {
+  tab = open_still(Preset.settled.plan(), 4, [1])
+  tab.click("Trace age 0")
+  expect parents_tags(tab) == [(:left, 5)]
+
+  // The mothers' own notch isn't an echo.
+  tab.click("Stop following")
+  tab.click("Trace age 4")
+  expect parents_tags(tab).is_empty()
+}
+
+test "a missing father is named, and marked on the males' side for as long as he'd have lived"
+    with Lettering = FakeLettering {} {
+  tab = open_still(one_male, 4, [1])
+  point_at_row(tab, 1, 1)
+  expect tab.texts(css(".trace h2")) == ["20 missing at age 1"]
+  expect tab.texts(css(".blame p")) == [
+    "This is its echo. It left no bull to father the calves of year 3. Without it, there would be 20 more here.",
+  ]
+  expect parents_tags(tab) == [(:right, 5)]
+  for (year, age) in [(4, 1), (3, 0), (2, 2), (1, 1)] {
+    expect cell_color(tab, year, age) == trail_color
+  }
+
+  // He stood next to the aisle, but none of his tag hangs over the females.
+  box = tab.bounding_box(pyramid)
+  expect [-30.0, 30.0].map(
+    x => tab.color_at(pyramid, box.width / 2.0 + x, box.height * 0.62) == trail_color
+  ) == [false, true]
+
+  looking.press(tab)
+  tab.hover("Play")
+  tab.type("Year", "15")
+  expect parents_tags(tab) == [(:right, 16)]
+  tab.type("Year", "16")
+  expect tab.texts(css(".trace h2")) == ["20 missing at age 13"] and parents_tags(tab).is_empty()
 }

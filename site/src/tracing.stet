@@ -2,13 +2,15 @@
 import ./blame { Cause, causes }
 import ./called_for { has_grown_bull }
 import ./census { Census, Year, has_sire, last_year, youngest_sire }
-import ./herd { Age, age_count, most_in_a_row, oldest_age }
+import ./herd { Age, Sex, age_count, most_in_a_row, oldest_age }
 import ./history { History, Spot, Winter, generation_in, project }
 import ./losses {
   actual_herd, gain_without, lost_mothers, lost_mothers_below, lost_to, spared_herd,
 }
 
 pub type Harm = killed(age: Int) | unborn | too_few_mothers(missing: Int) | no_father
+
+pub data Parents { spot: Spot, sex: Sex }
 
 // `trail` leads back to the winter, along each generation's life and then across to its parents.
 pub data Thread { key winter: Winter, gain: Int, harm: Harm, trail: List<Spot> }
@@ -64,6 +66,13 @@ spec fn is_true_account(history: History, winter: Winter, born: Int, harm: Harm)
   }
 }
 
+spec fn has_true_parents(history: History, born: Int, thread: Thread) -> Bool {
+  parents = thread.parents() else return born <= thread.winter
+  thread.winter < born <= last_year
+    and are_lost_parents(history, thread.winter, parents.spot, born)
+    and (parents.sex == :cow) == has_grown_bull(actual_herd(history, born - 1))
+}
+
 pub fn trace_back(history: History, spot: Spot) -> Trace {
   spec blamed = causes(history, spot)
   claim never panics
@@ -78,6 +87,9 @@ pub fn trace_back(history: History, spot: Spot) -> Trace {
     is_true_account(history, thread.winter, spot.year - spot.age, thread.harm)
   }
 
+  // Just the echoes have missing parents, and the winter did take some of that age and sex.
+  claim every thread in result.threads { has_true_parents(history, spot.year - spot.age, thread) }
+
   threads = causes(history, spot).map(cause => thread_for(history, cause, spot))
   Trace { spot, life: life_until(spot), threads }
 }
@@ -87,6 +99,7 @@ fn thread_for(history: History, cause: Cause, spot: Spot) -> Thread {
   claim result.winter == cause.winter and result.gain == cause.gain
   claim is_true_trail(history, cause.winter, spot, result.trail)
   claim is_true_account(history, cause.winter, spot.birth_year(), result.harm)
+  claim has_true_parents(history, spot.birth_year(), result)
 
   spared = project(history.plan, history.winters.without(cause.winter))
   Thread {
@@ -98,7 +111,9 @@ fn thread_for(history: History, cause: Cause, spot: Spot) -> Thread {
 }
 
 // The missing parents, if the winter came before this generation's time.
-pub fn Thread.parents(self) -> Spot? { @trail.get(2) }
+pub fn Thread.parents(self) -> Parents? {
+  Parents { spot: try @trail.get(2), sex: if @harm is :no_father { :bull } else { :cow } }
+}
 
 fn life_until(spot: Spot) -> List<Spot> {
   var life = List<Spot>()
@@ -138,6 +153,7 @@ fn harm_done(history: History, spared: [Census], winter: Winter, spot: Spot) -> 
 fn trail_to(history: History, spared: [Census], winter: Winter, start: Spot) -> List<Spot> {
   proved require is_spared(history, spared, winter) and gain_without(history, winter, start) > 0
   claim is_true_trail(history, winter, start, result)
+  claim (result.size > 2) == (start.birth_year() > winter)
 
   var spot = start
   var trail: List<Spot> = [spot]
