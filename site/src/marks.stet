@@ -1,4 +1,6 @@
 // What the pyramid points out about a notch that's being traced.
+import ./blame { winters_never_help }
+import ./census { equal_groups_stay_equal }
 import ./herd { Sex }
 import ./history { History, Spot, generation_in }
 import ./tracing { Parents, Trace }
@@ -27,4 +29,47 @@ pub fn missing_parents(history: History, traced: Trace) -> Parents? {
   spot = try generation_in(then.birth_year(), traced.spot.year)
   if history.group(spot).count(sex) >= history.mild_group(spot).count(sex) { return none }
   Parents { spot, sex }
+}
+
+// Where a notch opened. One that closed and opened again is dated from the latest time.
+pub fn opening_of(history: History, notch: Spot) -> Spot {
+  claim never panics
+  claim terminates
+
+  // The generation has been short in every year since.
+  claim result.year <= notch.year and notch.year - result.year == notch.age - result.age
+  claim every year in result.year..notch.year {
+    history.missing(Spot { year, age: notch.age - (notch.year - year) }) > 0
+  }
+
+  // It wasn't short the year before.
+  claim if result.year > 0 and result.age > 0 {
+    history.missing(Spot { year: result.year - 1, age: result.age - 1 }) <= 0
+  }
+
+  var spot = notch
+  while spot.year > 0 and spot.age > 0 {
+    earlier = Spot { year: spot.year - 1, age: spot.age - 1 }
+    if history.missing(earlier) <= 0 { break }
+    spot = earlier
+  }
+
+  spot
+}
+
+// A visitor is never told that a notch opened in the first count, or in a mild year unless that's
+// when the generation was born.
+pub proof fn notches_open_for_a_reason(history: History, notch: Spot) {
+  require history.missing(notch) > 0
+  spec opened = opening_of(history, notch)
+  claim opened.year > 0
+  claim opened.age == 0 or history.winters.weather(opened.year) == :harsh
+
+  prove history.missing(opened) > 0
+  if opened.year > 0 and opened.age > 0 {
+    last = Spot { year: opened.year - 1, age: opened.age - 1 }
+    winters_never_help(history, last)
+    (herd, usual) = (history.actual[last.year].herd, history.mild[last.year].herd)
+    equal_groups_stay_equal(herd, usual, history.plan.rates, opened.year, :mild, last.age)
+  }
 }

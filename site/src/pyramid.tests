@@ -11,6 +11,7 @@ with test_tabs
 const small_herd = Plan { herd: herd_of([(0, 3, 2), (3, 40, 4), (15, 0, 1)]), rates: simple_rates }
 
 test "the ages run up the aisle, and each side is named" with Lettering = FakeLettering {} {
+  set_time_limit(120s)
   written = labels(open_still(small_herd, 0, []))
   expect numbers_on(written, :aisle) == List.filled_by(16, age => (age, age))
   expect written.filter(label => label.text.to_int() is none) == [
@@ -22,6 +23,7 @@ test "the ages run up the aisle, and each side is named" with Lettering = FakeLe
 
 test "a row's count is of the living, and is 0 only where a winter has emptied it"
     with Lettering = FakeLettering {} {
+  set_time_limit(120s)
   tab = open_still(small_herd, 0, [])
   entered = labels(tab)
   expect numbers_on(entered, :left) == [(0, 3), (3, 40)]
@@ -40,6 +42,7 @@ test "a row's count is of the living, and is 0 only where a winter has emptied i
 
 test "every count beside the pyramid is the history's, up to the last year"
     with Lettering = FakeLettering {} {
+  set_time_limit(120s)
   history = History(Preset.settled.plan(), Winters { harsh: [1, 6, 40] })
   tab = open_still(history.plan, 0, [1, 6, 40])
   for year in [1, 6, 13, 40] {

@@ -3,7 +3,7 @@ import browser
 import ./herd { Sex }
 import ./history { History, Spot }
 import ./layout { Layout }
-import ./marks { missing_parents }
+import ./marks { missing_parents, opening_of }
 import ./scene { Season }
 import ./surface { Point, draw_trail, frost, ink, paper, set_font, write }
 import ./tracing { Trace }
@@ -31,7 +31,7 @@ pub fn draw_spotlight(
   draw_footprints(pen, layout, history, traced, level)
 }
 
-// Marks where the notch was in each earlier year. `level` is how high it has climbed.
+// Marks where the notch was in each year since it opened. `level` is how high it has climbed.
 fn draw_footprints(
   pen: CanvasRenderingContext2D,
   layout: Layout,
@@ -39,8 +39,8 @@ fn draw_footprints(
   traced: Trace,
   level: F64,
 ) {
-  footprints = traced.life.filter(spot => history.missing(spot) > 0)
-  first = footprints.first() else return
+  first = opening_of(history, traced.spot)
+  footprints = traced.life.filter(spot => spot.year >= first.year)
   lacks_bulls = history.group(traced.spot).bulls < history.mild_group(traced.spot).bulls
   sex = if lacks_bulls { Sex.bull } else { Sex.cow }
   points = footprints.map(spot => gap_in(layout, history, spot, sex, min(F64(spot.age), level)))

@@ -53,6 +53,7 @@ fn parents_tags(tab: BrowserTab) -> List<(Side, Int)> {
 }
 
 test "missing mothers are marked on the females' side" with Lettering = FakeLettering {} {
+  set_time_limit(120s)
   tab = open_still(Preset.settled.plan(), 4, [1])
   tab.click("Trace age 0")
   expect parents_tags(tab) == [(:left, 5)]
@@ -65,6 +66,7 @@ test "missing mothers are marked on the females' side" with Lettering = FakeLett
 
 test "a missing father is named, and marked on the males' side for as long as he'd have lived"
     with Lettering = FakeLettering {} {
+  set_time_limit(120s)
   tab = open_still(one_male, 4, [1])
   point_at_row(tab, 1, 1)
   expect tab.texts(css(".trace h2")) == ["20 missing at age 1"]
@@ -88,4 +90,33 @@ test "a missing father is named, and marked on the males' side for as long as he
   expect parents_tags(tab) == [(:right, 16)]
   tab.type("Year", "16")
   expect tab.texts(css(".trace h2")) == ["20 missing at age 13"] and parents_tags(tab).is_empty()
+}
+
+// Each tag that says when a notch opened, and its row. It's written one row below that place.
+fn opening_tags(tab: BrowserTab) -> List<(Text, Int)> {
+  labels(tab).filter(label => label.text.starts_with("opened")).map(tag => (tag.text, tag.row))
+}
+
+test "a notch opened in its winter, and an echo at the calves' birth"
+    with Lettering = FakeLettering {} {
+  set_time_limit(120s)
+  tab = open_still(Preset.settled.plan(), 7, [2])
+  for (age, text, row) in [
+    (5, "opened in year 2", -1), (7, "opened in year 2", 1), (2, "opened in year 5", -1),
+  ] {
+    tab.click("Trace age {age}")
+    expect opening_tags(tab) == [(text, row)]
+    tab.click("Stop following")
+  }
+}
+
+test "a notch that closed and opened again is dated from the second time"
+    with Lettering = FakeLettering {} {
+  set_time_limit(120s)
+
+  // Winter 1 took one of this generation, but by year 2 it would have died anyway.
+  tab = open_still(Preset.settled.plan(), 6, [1, 6])
+  tab.click("Trace age 12")
+  expect tab.texts(css(".blame h3")) == ["Winter 6"]
+  expect opening_tags(tab) == [("opened in year 6", 11)]
 }

@@ -82,6 +82,11 @@ pub fn trace_back(history: History, spot: Spot) -> Trace {
     thread.winter == blamed[i].winter and thread.gain == blamed[i].gain
   }
 
+  claim result.life.size == min(spot.year, spot.age) + 1
+  claim every i, past in result.life {
+    past.birth_year() == spot.birth_year() and past.year == max(spot.birth_year(), 0) + i
+  }
+
   claim every thread in result.threads { is_true_trail(history, thread.winter, spot, thread.trail) }
   claim every thread in result.threads {
     is_true_account(history, thread.winter, spot.year - spot.age, thread.harm)
