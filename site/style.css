@@ -65,6 +65,8 @@ body { background: var(--paper) }
 /* A toast sits above those buttons, and not over them. */
 .toasts { --toasts-inset: auto 1rem 4rem auto }
 
+.editor .field-error { grid-column: 1 / -1; margin: 0 }
+
 .reading { width: min(49rem, 100vw - 1rem); max-width: none }
 .reading > header { display: flex; align-items: center; justify-content: space-between }
 .reading h2 { margin: 0; font: 700 1.6rem var(--font-heading) }

@@ -1,40 +1,39 @@
 // The form in which a guide enters a herd. Nothing changes until all of it is valid and sent.
+import editing { Draft }
 import widgets/dialog
 import ./census { last_year, youngest_sire }
-import ./herd { Herd, age_count, most_in_a_row, oldest_age }
+import ./entries { Entries, entries_for }
+import ./herd { Group, age_count, most_in_a_row, oldest_age }
 import ./history { Plan, Winters, project }
 import ./presets { Preset }
-import ./rates { Rates, Stage }
+import ./rates { Stage, Survival }
 
 pub view Editor(current: Plan, on.save: Plan, on.close) {
-  var draft = current
+  // With a draft, a field that's out of range is told so in its type's own sentence.
+  var draft = Draft<Entries>.blank().preset((edit new) => new.set(entries_for(current)))
+  live plan = @draft.value().map(entries => entries.plan())
 
-  // A preset replaces the fields, so that nothing half typed is left in them.
-  var presets_taken = 0
+  fn save(entries: Entries) { on.save(entries.plan()) }
 
   // A stray click outside doesn't close this kind of dialog, and so can't lose the entries.
   <dialog.AlertDialog class="editor" aria-label="Your herd" on.close={on.close()}>
-    <form on.submit={on.save(@draft)}>
+    <form edits={edit @draft} key="herd" on.submit={save(form)}>
       <header>
         <h2>"Your herd"</h2>
         <div class="row" role="group" aria-label="Herds to start from">
           "Start from"
           for preset in Preset.all {
-            <button
-              type="button"
-              class="small"
-              on.click={(@draft, @presets_taken) = (preset.plan(), @presets_taken + 1)}
-            >
+            <button type="button" class="small" on.click={@draft.set(entries_for(preset.plan()))}>
               {preset.title}
             </button>
           }
         </div>
       </header>
-      <div class="parts" key={@presets_taken}>
-        <HerdFields herd={edit @draft.herd}/>
+      <div class="parts">
+        <HerdFields groups={edit @draft.groups}/>
         <div class="stack">
-          <SurvivalFields rates={edit @draft.rates}/>
-          <BirthFields rates={edit @draft.rates}/>
+          <SurvivalFields survival={edit @draft.survival}/>
+          <BirthFields entries={edit @draft}/>
           <small>
             "Each age holds up to {most_in_a_row} of each sex. No bison lives past {oldest_age}, "
             "and no calf is born without a bull aged {youngest_sire} or more."
@@ -42,15 +41,16 @@ pub view Editor(current: Plan, on.save: Plan, on.close) {
         </div>
       </div>
       <footer>
-        <p class="outlook">{outlook(@draft)}</p>
+        <p class="outlook">{outlook(@plan)}</p>
         <button type="button" on.click={on.close()}>"Cancel"</button>
-        <button class="primary" disabled={@draft.herd.size() == 0}>"Gather this herd"</button>
+        <button class="primary" disabled={@plan?.herd.size() == 0}>"Gather this herd"</button>
       </footer>
     </form>
   </dialog.AlertDialog>
 }
 
-fn outlook(plan: Plan) -> Text {
+fn outlook(entered: Plan?) -> Text {
+  plan = entered else return "Correct the red boxes to see how this herd would fare."
   if plan.herd.size() == 0 { return "A herd needs at least one bison." }
   years = project(plan, Winters {})
   calves = years[1].births.size().with_noun("calf", "calves")
@@ -58,35 +58,41 @@ fn outlook(plan: Plan) -> Text {
     + "and number {years[last_year].herd.size()} in year {last_year}."
 }
 
-view HerdFields(edit herd: Herd) {
-  live widest = max(@herd.groups.map(group => Int(max(group.cows, group.bulls))).max() else 0, 1)
+view HerdFields(edit groups: Draft<List<Group>>) {
+  live widest = max(
+    @groups.map(group => Int(max(group.cows.value() else 0, group.bulls.value() else 0))).max()
+      else 0,
+    1,
+  )
 
   <section class="ages">
     <h3 class="cows">"Females"</h3>
     <h3>"Age"</h3>
     <h3 class="bulls">"Males"</h3>
     for age in reverse 0..age_count {
-      group = @herd.groups[age]
-      <div class="bar cows" style.width="{group.cows * 100 / @widest}%"></div>
+      group = @groups[age]
+      <div class="bar cows" style.width="{(group.cows.value() else 0) * 100 / @widest}%"></div>
       <input
         inputmode="numeric"
         required
         aria-label="Females aged {age}"
-        value={edit @herd.groups[age].cows}
+        class.wrong={@groups[age].cows.value() is none}
+        value={edit @groups[age].cows}
       />
       <span>"{age}"</span>
       <input
         inputmode="numeric"
         required
         aria-label="Males aged {age}"
-        value={edit @herd.groups[age].bulls}
+        class.wrong={@groups[age].bulls.value() is none}
+        value={edit @groups[age].bulls}
       />
-      <div class="bar bulls" style.width="{group.bulls * 100 / @widest}%"></div>
+      <div class="bar bulls" style.width="{(group.bulls.value() else 0) * 100 / @widest}%"></div>
     }
   </section>
 }
 
-view SurvivalFields(edit rates: Rates) {
+view SurvivalFields(edit survival: Draft<List<Survival>>) {
   <section>
     <h3>"Survival, in percent"</h3>
     <div class="survival">
@@ -100,43 +106,66 @@ view SurvivalFields(edit rates: Rates) {
           inputmode="numeric"
           required
           aria-label="{stage.title}: females who survive"
-          value={edit @rates.survival[i].cows}
+          class.wrong={@survival[i].cows.value() is none}
+          value={edit @survival[i].cows}
         />
         <input
           inputmode="numeric"
           required
           aria-label="{stage.title}: males who survive"
-          value={edit @rates.survival[i].bulls}
+          class.wrong={@survival[i].bulls.value() is none}
+          value={edit @survival[i].bulls}
         />
         <input
           inputmode="numeric"
           required
           aria-label="{stage.title}: a harsh winter kills"
-          value={edit @rates.survival[i].harsh_toll}
+          class.wrong={@survival[i].harsh_toll.value() is none}
+          value={edit @survival[i].harsh_toll}
         />
       }
     </div>
   </section>
 }
 
-view BirthFields(edit rates: Rates) {
+view BirthFields(edit entries: Draft<Entries>) {
   <section class="births">
     <h3>"Births"</h3>
     <label>
       "Percent of adult cows who calve"
-      <input inputmode="numeric" required value={edit @rates.adult_births}/>
+      <input
+        inputmode="numeric"
+        required
+        class.wrong={@entries.adult_births.value() is none}
+        value={edit @entries.adult_births}
+      />
     </label>
     <label>
       "Percent of elder cows who calve"
-      <input inputmode="numeric" required value={edit @rates.elder_births}/>
+      <input
+        inputmode="numeric"
+        required
+        class.wrong={@entries.elder_births.value() is none}
+        value={edit @entries.elder_births}
+      />
     </label>
     <label>
       "Most calves the grass can feed"
-      <input inputmode="numeric" required value={edit @rates.calf_limit}/>
+      <input
+        inputmode="numeric"
+        required
+        class.wrong={@entries.calf_limit.value() is none}
+        value={edit @entries.calf_limit}
+      />
     </label>
     <label>
       "Percent of births lost to a harsh winter"
-      <input inputmode="numeric" required value={edit @rates.births_lost_when_harsh}/>
+      <input
+        inputmode="numeric"
+        required
+        class.wrong={@entries.births_lost_when_harsh.value() is none}
+        value={edit @entries.births_lost_when_harsh}
+      />
     </label>
   </section>
 }

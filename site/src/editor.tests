@@ -4,6 +4,7 @@ import ./looking { DrawnRow, drawn_row, open_at, open_exhibit }
 with test_tabs
 
 const sum = css(".ledger dd")
+const messages = css(".field-error")
 
 test "a guide's herd walks in at year 0, and is still there after a reload" {
   tab = open_at(7, [])
@@ -67,6 +68,69 @@ test "an entry that isn't a whole number in range stops the form" {
   expect tab.value("Males aged 3") == "14"
   tab.click("Gather this herd")
   expect not tab.is_visible("Your herd")
+}
+
+test "an entry that's out of range is told the range, and one at its limit is taken" {
+  set_time_limit(120s)
+  tab = open_exhibit()
+  for (field, most) in [
+    ("Females aged 0", 60),
+    ("Males aged 7", 60),
+    ("Calves: females who survive", 100),
+    ("Young: males who survive", 100),
+    ("Elders: a harsh winter kills", 100),
+    ("Percent of adult cows who calve", 100),
+    ("Percent of elder cows who calve", 100),
+    ("Most calves the grass can feed", 120),
+    ("Percent of births lost to a harsh winter", 100),
+  ] {
+    tab.click("Edit herd")
+    for entry in [-1, most + 1] {
+      tab.type(field, "{entry}")
+      tab.click("Gather this herd")
+      expect tab.texts(messages) == ["Enter a whole number from 0 to {most}."]
+      expect tab.is_focused(field)
+    }
+
+    tab.type(field, "{most}")
+    tab.click("Gather this herd")
+    expect not tab.is_visible("Your herd")
+  }
+}
+
+test "each bad entry is told why under its own row, and nothing is saved" {
+  tab = open_exhibit()
+  tab.click("Edit herd")
+  for (field, entry) in [
+    ("Females aged 7", "2.5"),
+    ("Males aged 2", ""),
+    ("Young: males who survive", "many"),
+    ("Most calves the grass can feed", "200"),
+  ] {
+    tab.type(field, entry)
+  }
+
+  expect tab.count(css("input.wrong")) == 4
+  expect tab.texts(css(".outlook")) == ["Correct the red boxes to see how this herd would fare."]
+  tab.click("Gather this herd")
+  expect tab.texts(messages) == [
+    "Enter a whole number.",
+    "This is required.",
+    "Enter a whole number.",
+    "Enter a whole number from 0 to 120.",
+  ]
+  expect tab.stored(:local, "plan") is none
+
+  // The messages push no field out of its row.
+  expect tab.bounding_box("Females aged 7").y == tab.bounding_box("Males aged 7").y
+  expect tab.bounding_box("Young: males who survive").y
+    == tab.bounding_box("Young: a harsh winter kills").y
+  expect tab.bounding_box("Males aged 7").y
+    < tab.bounding_boxes(messages)[0].y
+    < tab.bounding_box("Males aged 6").y
+
+  tab.click("A settled herd")
+  expect tab.count(messages) == 0 and tab.count(css("input.wrong")) == 0
 }
 
 test "a canceled edit leaves no trace" {

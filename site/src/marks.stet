@@ -61,6 +61,7 @@ pub fn opening_of(history: History, notch: Spot) -> Spot {
 // when the generation was born.
 pub proof fn notches_open_for_a_reason(history: History, notch: Spot) {
   require history.missing(notch) > 0
+
   spec opened = opening_of(history, notch)
   claim opened.year > 0
   claim opened.age == 0 or history.winters.weather(opened.year) == :harsh
