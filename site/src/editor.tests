@@ -1,5 +1,9 @@
+import json
 import test_tabs { css, wait }
+import ./herd { Group, Herd }
+import ./history { Plan }
 import ./looking { DrawnRow, drawn_row, open_at, open_exhibit }
+import ./rates { Rates, Survival }
 
 with test_tabs
 
@@ -53,6 +57,41 @@ test "each rate that's entered has its effect" {
   // Half as many live, and a quarter of their 20 calves are lost.
   tab.click("Winter 1")
   expect tab.texts(sum) == ["95", "+ 15", "− 60", "= 50"]
+}
+
+test "every box is saved in its own place" {
+  set_time_limit(120s)
+  tab = open_exhibit()
+  tab.click("Edit herd")
+  var herd = Herd {}
+  for age in 0..=15 {
+    herd.groups[age] = Group { cows: 25 + age, bulls: 45 + age }
+    tab.type("Females aged {age}", "{25 + age}")
+    tab.type("Males aged {age}", "{45 + age}")
+  }
+
+  var survival = [Survival { cows: 0, bulls: 0, harsh_toll: 0 }; 4]
+  for i, stage in ["Calves", "Young", "Adults", "Elders"] {
+    survival[i] = Survival { cows: 61 + i, bulls: 71 + i, harsh_toll: 81 + i }
+    tab.type("{stage}: females who survive", "{61 + i}")
+    tab.type("{stage}: males who survive", "{71 + i}")
+    tab.type("{stage}: a harsh winter kills", "{81 + i}")
+  }
+
+  tab.type("Percent of adult cows who calve", "1")
+  tab.type("Percent of elder cows who calve", "2")
+  tab.type("Percent of births lost to a harsh winter", "3")
+  tab.type("Most calves the grass can feed", "4")
+  tab.click("Gather this herd")
+  rates = Rates {
+    survival,
+    adult_births: 1,
+    elder_births: 2,
+    births_lost_when_harsh: 3,
+    calf_limit: 4,
+  }
+
+  expect json.decode<Plan>(tab.stored(:local, "plan") else "") == Plan { herd, rates }
 }
 
 test "an entry that isn't a whole number in range stops the form" {

@@ -1,5 +1,7 @@
 import test_tabs { css }
-import ./looking { open_at, open_exhibit }
+import ./history { Plan }
+import ./looking { open_at, open_exhibit, open_still }
+import ./samples { herd_of, simple_rates }
 
 with test_tabs
 
@@ -33,4 +35,12 @@ test "every notch is listed, and can be traced from the keyboard" {
   expect tab.texts(css(".trace h2")) == ["22 missing at age 3"]
   tab.click("Stop following")
   expect tab.texts(title) == ["An echo in the births"]
+}
+
+test "a herd that a winter wiped out can still be traced" {
+  tab = open_still(Plan { herd: herd_of([(0, 2, 1)]), rates: simple_rates }, 1, [1])
+  expect tab.texts(title) == ["The prairie is empty"]
+  expect tab.texts(css(".ledger dd")) == ["3", "+ 0", "− 3", "= 0"]
+  tab.click("Trace age 1")
+  expect tab.texts(css(".blame b")) == ["3 more"]
 }

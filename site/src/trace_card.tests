@@ -1,5 +1,7 @@
 import test_tabs { css }
-import ./looking { open_at, point_at_row, press }
+import ./history { Plan }
+import ./looking { open_at, open_still, point_at_row, press }
+import ./samples { herd_of, simple_rates }
 
 with test_tabs
 
@@ -66,6 +68,20 @@ test "an echo is put down to the missing mothers" {
   expect tab.texts(css(".blame p")) == [
     "This is its echo. It left 33 fewer cows to give birth in year 4. Without it, there would be 10 more here.",
   ]
+}
+
+test "the winter that cost most is named first, and each button makes its own winter mild" {
+  // Winter 1 takes year 1's 10 females, and winter 5 the 23 of years 4 and 5. Half would calve.
+  tab = open_still(Plan { herd: herd_of([(2, 40, 4)]), rates: simple_rates }, 8, [1, 5])
+  tab.click("Trace age 0")
+  expect tab.texts(css(".blame h3")) == ["Winter 5", "Winter 1"]
+  expect tab.texts(css(".blame b")) == ["12 more", "5 more"]
+
+  // There are 60 cows to calve, where the mild herd has 97.
+  expect tab.texts(heading) == ["19 missing at age 0"]
+  tab.click("Make it mild: winter 5")
+  expect tab.texts(heading) == ["7 missing at age 0"]
+  expect tab.texts(css(".blame h3")) == ["Winter 1"]
 }
 
 test "a notch that neither winter's removal would fill is blamed on neither" {
