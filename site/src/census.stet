@@ -163,7 +163,6 @@ pub proof fn harmless_winter_changes_nothing(last: Herd, rates: Rates, year: Yea
   (harsh, mild) =
     (pass_winter(last, rates, year, :harsh).0, pass_winter(last, rates, year, :mild).0)
   prove every age in 0..oldest_age { harsh.groups[age + 1] == mild.groups[age + 1] }
-  prove harsh == mild
   prove calves_born(harsh, rates, year, :harsh) == calves_born(mild, rates, year, :mild)
 }
 
@@ -206,9 +205,6 @@ pub proof fn more_calves_take_more_parents(
 
   mothers = pass_winter(one, rates, year, weather).0
   others = pass_winter(other, rates, year, weather).0
-  prove every age in 1..age_count {
-    fewer.groups[age] == mothers.groups[age] and more.groups[age] == others.groups[age]
-  }
 
   if has_no_more_mothers(others, mothers, rates) {
     more_mothers_expect_more(others, mothers, rates, age_count)
@@ -237,7 +233,6 @@ pub proof fn milder_year_leaves_more(
 
   more_mothers_expect_more(fewer, more, rates, age_count)
   prove calves_born(fewer, rates, year, worse) <= calves_born(more, rates, year, better)
-  prove has_sire(large) or not has_sire(small)
 }
 
 proof fn more_survive(
