@@ -88,7 +88,11 @@ pub fn History.new(plan: Plan, winters: Winters) -> History {
 pub data Spot { year: Year, age: Age }
 
 // This is negative for the older animals of the first herd.
-pub fn Spot.birth_year(self) -> Int { @year - @age }
+pub fn Spot.birth_year(self) -> Int {
+  claim result + @age == @year
+
+  @year - @age
+}
 
 // Where the generation born in `birth_year` is in `year`, if it's in the pyramid then.
 pub fn generation_in(birth_year: Int, year: Year) -> Spot? {

@@ -6,7 +6,8 @@ import ./history { History, Spot, generation_in }
 import ./tracing { Parents, Trace }
 
 spec fn has_gap(history: History, spot: Spot, sex: Sex) -> Bool {
-  (left, usual) = (history.group(spot), history.mild_group(spot))
+  left = history.actual[spot.year].herd.groups[spot.age]
+  usual = history.mild[spot.year].herd.groups[spot.age]
   if sex == :cow { left.cows < usual.cows } else { left.bulls < usual.bulls }
 }
 
