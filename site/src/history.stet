@@ -79,6 +79,7 @@ pub type History {
 
 pub fn History.new(plan: Plan, winters: Winters) -> History {
   claim never panics
+  claim terminates
   claim result.plan == plan and result.winters == winters
 
   History { plan, winters, actual: project(plan, winters), mild: project(plan, Winters {}) }

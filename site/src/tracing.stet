@@ -121,8 +121,17 @@ pub fn Thread.parents(self) -> Parents? {
 }
 
 fn life_until(spot: Spot) -> List<Spot> {
+  spec first_year = max(spot.birth_year(), 0)
+  claim result.size == spot.year - first_year + 1
+  claim every i, past in result {
+    past.birth_year() == spot.birth_year() and past.year == first_year + i
+  }
+
   var life = List<Spot>()
   for year in 0..=spot.year {
+    // The prover finds this by itself, but only after a long search.
+    invariant life.size == max(year - first_year, 0)
+
     if generation_in(spot.birth_year(), year) is some(earlier) { life.push(earlier) }
   }
 
