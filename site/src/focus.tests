@@ -1,5 +1,11 @@
+import json
 import test_tabs { css, wait }
-import ./looking { open_exhibit, point_at_row }
+import ./history { Plan }
+import ./looking { open_at, open_exhibit, point_at_row, pyramid }
+import ./rates { Rates, Survival }
+import ./reading { FakeLettering, writing_after }
+import ./samples { herd_of, simple_rates }
+import ./surface { Lettering }
 
 with test_tabs
 
@@ -13,4 +19,52 @@ test "the calves that a winter has just killed can be traced before their row cl
   point_at_row(tab, 0, 12)
   expect tab.texts(heading) == ["28 missing at age 1"]
   expect tab.has_text(css(".blame"), "It struck when they were calves.")
+}
+
+// A harsh winter halves each generation, and then none changes, so its count tells it from the
+// rest.
+const three_generations = Plan {
+  herd: herd_of([(1, 8, 0), (2, 4, 0), (3, 6, 0)]),
+  rates: Rates {
+    ..simple_rates,
+    survival: [Survival { cows: 100, bulls: 100, harsh_toll: 50 }; 4],
+  },
+}
+
+test "however the years move, the generation that's traced is the one drawn under the pointer"
+    with Lettering = FakeLettering {} {
+  set_time_limit(180s)
+  tab = open_at(2, [1])
+  tab.store(:local, "plan", json.encode(three_generations))
+  tab.set_frame_rate(20)
+  for (move, frames, pause) in [
+    ("right", 6, 250ms),
+    ("left", 4, 50ms),
+    ("10", 4, 100ms),
+    ("3", 4, 100ms),
+  ] {
+    if move.to_int() is none { tab.press(move) } else { tab.type("Year", move) }
+    for _ in 0..frames {
+      aisle = tab.bounding_box(pyramid).width / 2.0
+      counts =
+        writing_after(pause).filter(label => label.x < aisle and label.text.to_int() is not none)
+      expect counts.size == 3
+      for count in counts {
+        tab.point_at(pyramid, count.x, count.y)
+        expect tab.texts(css(".comparison .alive")) == ["{count.text} bison"]
+      }
+    }
+  }
+}
+
+test "nothing is traced on the hill until the herd is back in its rows" {
+  set_time_limit(120s)
+  tab = open_at(1, [1])
+  tab.click("Let them graze")
+  wait(4s)
+  tab.click("Gather the herd")
+  point_at_row(tab, 0, 12)
+  expect tab.count(heading) == 0
+  wait(4s)
+  expect tab.texts(heading) == ["35 missing at age 0"]
 }

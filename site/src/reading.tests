@@ -16,22 +16,31 @@ pub type Side = left | aisle | right
 // `row` is the age that a label is level with, or -1 for the line under the calves.
 pub data Label { text: Text, side: Side, row: Int }
 
-// All that's written in one frame.
-pub fn labels(tab: BrowserTab) -> List<Label> {
-  box = tab.bounding_box(pyramid)
+pub data Writing { text: Text, x: F64, y: F64 }
+
+// Waits, and returns all that's written in the last frame.
+pub fn writing_after(time: Duration) -> List<Writing> {
   earlier = Lettering.paint.calls.size
-  wait(250ms)
-  written = Lettering.paint.calls[earlier..].map(call => {
-    across = call.args.x - box.width / 2.0
-    Label {
-      text: call.args.text,
-      side: if across < -17.0 { :left } else if across > 17.0 { :right } else { :aisle },
-      row: ((0.89 - call.args.y / box.height) / 0.05).floor().to_int() else panic("y is a number"),
-    }
-  })
+  wait(time)
+  written = Lettering.paint.calls[earlier..].map(
+    call => Writing { text: call.args.text, x: call.args.x, y: call.args.y }
+  )
 
   // A wait can have several frames, and each begins with the same label.
   written[(written.find_last_where(label => label == written[0]) else 0)..]
+}
+
+// All that's written in one frame.
+pub fn labels(tab: BrowserTab) -> List<Label> {
+  box = tab.bounding_box(pyramid)
+  writing_after(250ms).map(written => {
+    across = written.x - box.width / 2.0
+    Label {
+      text: written.text,
+      side: if across < -17.0 { :left } else if across > 17.0 { :right } else { :aisle },
+      row: ((0.89 - written.y / box.height) / 0.05).floor().to_int() else panic("y is a number"),
+    }
+  })
 }
 
 // The row of each number on one side, and the number, from the calves upward.
