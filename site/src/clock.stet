@@ -22,6 +22,7 @@ pub live is_playing = @playhead.is_playing
 // Someone who has asked for less motion sees only the summers, and nothing sways or drifts.
 pub live season = if @is_still { Season { year: @year } } else { Season.at(@playhead.time) }
 pub live gathered = if @is_still { F64(Int(not @is_grazing)) } else { @walked }
+pub live is_in_rows = @gathered > 0.7
 pub live seconds = if @is_still { 0.0 } else { @elapsed }
 
 task run {

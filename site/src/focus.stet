@@ -1,13 +1,13 @@
 // The notch that's being traced. It's the one under the pointer, or else the one that's followed.
 import ./clock
 import ./exhibit
-import ./herd { Age }
 import ./history { Spot, Winter, generation_in }
+import ./scene { bars }
 import ./tracing { trace_back }
 
-// `reach` is how many animals out from the aisle the pointer is. The place is kept, and not the
-// notch, since the years may pass under a pointer that's standing still.
-pub type Pointer = away | on_row(age: Age, reach: F64) | on_chart(Spot)
+// The pointer is `level` rows up, and `reach` animals out from the aisle. The place is kept, and
+// not the notch, since the years may pass under a pointer that's standing still.
+pub type Pointer = away | on_pyramid(level: F64, reach: F64) | on_chart(Spot)
 
 var pointer = Pointer.away
 var followed_birth_year: Int? = none
@@ -27,10 +27,11 @@ fn spot_under(place: Pointer) -> Spot? {
   match place {
     :away => none
     :on_chart(cell) => cell
-    :on_row(age, reach) => {
-      row = Spot { year: clock.year, age }
-      whole = exhibit.history.mild_group(row)
-      if clock.is_grazing or reach > F64(max(whole.cows, whole.bulls) + 2) { none } else { row }
+    :on_pyramid(level, reach) => {
+      if not clock.is_in_rows { return none }
+      drawn = bars(exhibit.history, clock.season)
+      bar = try drawn.first_where(each => each.covers(level, reach))
+      generation_in(bar.birth_year(), clock.year)
     }
   }
 }

@@ -1,7 +1,6 @@
-import json
 import test_tabs { css, wait }
 import ./history { Plan }
-import ./looking { open_at, open_exhibit, point_at_row, pyramid }
+import ./looking { open_at, open_exhibit, open_still, point_at_row, pyramid }
 import ./rates { Rates, Survival }
 import ./reading { FakeLettering, writing_after }
 import ./samples { herd_of, simple_rates }
@@ -33,21 +32,17 @@ const three_generations = Plan {
 
 test "however the years move, the generation that's traced is the one drawn under the pointer"
     with Lettering = FakeLettering {} {
-  set_time_limit(180s)
-  tab = open_at(2, [1])
-  tab.store(:local, "plan", json.encode(three_generations))
-  tab.set_frame_rate(20)
-  for (move, frames, pause) in [
-    ("right", 6, 250ms),
-    ("left", 4, 50ms),
-    ("10", 4, 100ms),
-    ("3", 4, 100ms),
-  ] {
+  set_time_limit(5m)
+  tab = open_still(three_generations, 2, [1])
+  tab.set_reduced_motion(false)
+  wait(4s)
+  aisle = tab.bounding_box(pyramid).width / 2.0
+  for (move, frames, rate) in [("right", 6, 4), ("left", 4, 20), ("10", 4, 10), ("3", 4, 10)] {
+    tab.set_frame_rate(rate)
     if move.to_int() is none { tab.press(move) } else { tab.type("Year", move) }
     for _ in 0..frames {
-      aisle = tab.bounding_box(pyramid).width / 2.0
-      counts =
-        writing_after(pause).filter(label => label.x < aisle and label.text.to_int() is not none)
+      counts = writing_after(1s / rate)
+        .filter(label => label.x < aisle and label.text.to_int() is not none)
       expect counts.size == 3
       for count in counts {
         tab.point_at(pyramid, count.x, count.y)

@@ -1,5 +1,5 @@
 // Where the pyramid's rows and animals go on a canvas, in CSS pixels.
-import ./herd { Age, Sex, age_count }
+import ./herd { Sex, age_count }
 import ./history { History }
 
 // The ages are written in an aisle between the cows and the bulls.
@@ -27,10 +27,8 @@ pub fn Layout.row_height(self) -> F64 { @height * 0.8 / F64(age_count) }
 // The line that an age group stands on. `level` is its age, or between two as it climbs.
 pub fn Layout.ground(self, level: F64) -> F64 { @height * 0.89 - level * @row_height() }
 
-pub fn Layout.age_at(self, y: F64) -> Age? {
-  // A row includes the ledge that's drawn just under its line.
-  Age.of(try ((@ground(0.0) + 4.0 - y) / @row_height()).floor().to_int())
-}
+// How many rows up `y` is. A row includes the ledge that's drawn just under its line.
+pub fn Layout.level_at(self, y: F64) -> F64 { (@ground(0.0) + 4.0 - y) / @row_height() }
 
 // How many animals stand between the aisle and `x`.
 pub fn Layout.reach_at(self, x: F64) -> F64 { ((x - @center()).abs() - half_aisle) / @spacing() }

@@ -80,8 +80,15 @@ pub fn Bar.change(self) -> F64 {
   if @age == 0 { @season.calving() } else { @season.dying() }
 }
 
-pub fn Bar.level(self) -> F64 { @season.level_of(@season.year - @age) }
+pub fn Bar.birth_year(self) -> Int { @season.year - @age }
+
+pub fn Bar.level(self) -> F64 { @season.level_of(@birth_year()) }
 
 pub fn Bar.length(self) -> F64 { mix(F64(@before.alive), F64(@after.alive), @change()) }
 
 pub fn Bar.mild_length(self) -> F64 { mix(F64(@before.mild), F64(@after.mild), @change()) }
+
+// Whether a point is on the bar as it's drawn now, or on the count that's written past its end.
+pub fn Bar.covers(self, level: F64, reach: F64) -> Bool {
+  @mild_length() > 0.0 and 0.0 <= level - @level() < 1.0 and reach <= @mild_length() + 2.0
+}

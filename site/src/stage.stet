@@ -36,7 +36,7 @@ pub view Stage() {
 
 fn place_under(event: PointerEvent) -> Pointer {
   layout = Layout { width: event.width, height: event.height, columns: exhibit.columns }
-  :on_row(layout.age_at(event.y) else return :away, layout.reach_at(event.x))
+  :on_pyramid(layout.level_at(event.y), layout.reach_at(event.x))
 }
 
 fn animate(canvas: HTMLCanvasElement) {
@@ -65,7 +65,7 @@ fn draw(pen: CanvasRenderingContext2D, layout: Layout, sprites: Sprites, seconds
   for bar in bars { draw_bar(pen, layout, bar) }
   pen.global_alpha = 1
   for figure in figures(bars, layout, clock.gathered, seconds) { sprites.draw(pen, figure) }
-  if focus.traced is some(traced) and traced.spot.year == clock.year and clock.gathered > 0.7 {
+  if focus.traced is some(traced) and traced.spot.year == clock.year and clock.is_in_rows {
     draw_spotlight(pen, layout, exhibit.history, clock.season, traced)
   }
 
