@@ -190,3 +190,12 @@ test "a herd that can't be saved is shown all the same" {
   tab.click("Gather this herd")
   expect tab.texts(sum) == ["26", "+ 12", "= 38"]
 }
+
+test "Escape doesn't lose what a guide has typed" {
+  tab = open_exhibit()
+  tab.click("Edit herd")
+  tab.type("Females aged 0", "1")
+  tab.press("escape")
+  tab.click("Edit herd")
+  expect tab.value("Females aged 0") == "1"
+}
