@@ -2,7 +2,8 @@ import json
 import test_tabs { css, wait }
 import ./herd { Group, Herd }
 import ./history { Plan }
-import ./looking { DrawnRow, drawn_row, open_at, open_exhibit }
+import ./looking { DrawnRow, drawn_row, open_at, open_exhibit, open_still }
+import ./presets { Preset }
 import ./rates { Rates, Survival }
 
 with test_tabs
@@ -198,4 +199,31 @@ test "Escape doesn't lose what a guide has typed" {
   tab.press("escape")
   tab.click("Edit herd")
   expect tab.value("Females aged 0") == "1"
+}
+
+type Interruption = escape | reload | escape_and_reload
+
+test "unsent entries outlast any interruption, until they're gathered or canceled" {
+  set_time_limit(120s)
+  tab = open_still(Preset.settled.plan(), 0, [])
+  for i, interruption in Interruption.all {
+    before = tab.texts(sum)
+    tab.click("Edit herd")
+    tab.click("Newly released")
+    tab.type("Females aged 15", "{i + 1}")
+    tab.type("Males aged 15", "ma")
+    if interruption is not :reload { tab.press("escape") }
+    if interruption is not :escape { tab.reload() }
+    expect tab.texts(sum) == before
+
+    tab.click("Edit herd")
+    expect ["Females aged 0", "Females aged 15", "Males aged 15"].map(box => tab.value(box))
+      == ["3", "{i + 1}", "ma"]
+    tab.click("Cancel")
+    tab.click("Edit herd")
+    expect tab.value("Females aged 0") == "22"
+    tab.type("Males aged 15", "{i + 2}")
+    tab.click("Gather this herd")
+    expect tab.texts(sum) == ["170", "+ {148 + i}", "= {318 + i}"]
+  }
 }
