@@ -1,3 +1,4 @@
+import site
 import widgets/toasts
 import widgets/tooltips
 import ./controls { WinterControls }
@@ -12,6 +13,9 @@ import ./timeline { Timeline }
 import ./trace_card { TraceCard }
 
 with Lettering = CanvasLettering {}
+
+// A half-entered herd is no secret, so it may outlast its tab.
+const config = site.Config { keep_visitors_drafts: true }
 
 view Page() {
   <main class="exhibit light" on.keydown={keys.press(event)}>

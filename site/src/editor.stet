@@ -1,4 +1,5 @@
 // The form in which a guide enters a herd. Nothing changes until all of it is valid and sent.
+import drafts
 import editing { Draft }
 import widgets/dialog
 import ./census { last_year, youngest_sire }
@@ -15,9 +16,16 @@ pub view Editor(current: Plan, on.save: Plan, on.close) {
 
   fn save(entries: Entries) { on.save(entries.plan()) }
 
-  // A stray click outside doesn't close this kind of dialog, and so can't lose the entries.
+  // A stray click outside doesn't close this kind of dialog. Escape does, but the draft is kept.
   <dialog.AlertDialog class="editor" aria-label="Your herd" on.close={on.close()}>
-    <form edits={edit @draft} key="herd" on.submit={save(form)}>
+    <form
+      edits={edit @draft}
+      key="herd"
+      on.submit={
+        save(form)
+        form.reset()
+      }
+    >
       <header>
         <h2>"Your herd"</h2>
         <div class="row" role="group" aria-label="Herds to start from">
@@ -29,6 +37,7 @@ pub view Editor(current: Plan, on.save: Plan, on.close) {
           }
         </div>
       </header>
+      <drafts.Autosave name="herd"/>
       <div class="parts">
         <HerdFields groups={edit @draft.groups}/>
         <div class="stack">
@@ -42,7 +51,15 @@ pub view Editor(current: Plan, on.save: Plan, on.close) {
       </div>
       <footer>
         <p class="outlook">{outlook(@plan)}</p>
-        <button type="button" on.click={on.close()}>"Cancel"</button>
+        <button
+          type="button"
+          on.click={
+            form.reset()
+            on.close()
+          }
+        >
+          "Cancel"
+        </button>
         <button class="primary" disabled={@plan?.herd.size() == 0}>"Gather this herd"</button>
       </footer>
     </form>

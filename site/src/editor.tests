@@ -1,5 +1,5 @@
 import json
-import test_tabs { css, wait }
+import test_tabs { css, open_tab, wait }
 import ./herd { Group, Herd }
 import ./history { Plan }
 import ./looking { DrawnRow, drawn_row, open_at, open_exhibit, open_still }
@@ -201,19 +201,24 @@ test "Escape doesn't lose what a guide has typed" {
   expect tab.value("Females aged 0") == "1"
 }
 
-type Interruption = escape | reload | escape_and_reload
+type Interruption = escape | reload | escape_and_reload | closed_tab
 
 test "unsent entries outlast any interruption, until they're gathered or canceled" {
   set_time_limit(120s)
-  tab = open_still(Preset.settled.plan(), 0, [])
+  var tab = open_still(Preset.settled.plan(), 0, [])
   for i, interruption in Interruption.all {
     before = tab.texts(sum)
     tab.click("Edit herd")
     tab.click("Newly released")
     tab.type("Females aged 15", "{i + 1}")
     tab.type("Males aged 15", "ma")
-    if interruption is not :reload { tab.press("escape") }
-    if interruption is not :escape { tab.reload() }
+    if interruption is :escape | :escape_and_reload { tab.press("escape") }
+    if interruption is :reload | :escape_and_reload { tab.reload() }
+    if interruption is :closed_tab {
+      tab.close()
+      tab = open_tab("/")
+    }
+
     expect tab.texts(sum) == before
 
     tab.click("Edit herd")
