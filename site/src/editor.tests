@@ -232,3 +232,19 @@ test "unsent entries outlast any interruption, until they're gathered or cancele
     expect tab.texts(sum) == ["170", "+ {148 + i}", "= {318 + i}"]
   }
 }
+
+test "a herd that's gathered in one tab keeps what another tab has saved meanwhile" {
+  set_time_limit(120s)
+  (one, other) = (open_still(Preset.settled.plan(), 0, []), open_tab("/"))
+  one.click("Edit herd")
+  one.type("Percent of adult cows who calve", "60")
+  other.click("Edit herd")
+  other.type("Females aged 15", "9")
+  other.click("Gather this herd")
+  one.click("Gather this herd")
+
+  var both = Preset.settled.plan()
+  both.rates.adult_births = 60
+  both.herd.groups[15].cows = 9
+  expect json.decode<Plan>(one.stored(:local, "plan") else "") == both
+}
