@@ -1,6 +1,8 @@
 // The form in which a guide enters a herd. Nothing changes until all of it is valid and sent.
+import calls
 import drafts
 import editing { Draft }
+import form_state
 import widgets/dialog
 import ./census { last_year, youngest_sire }
 import ./entries { Entries, entries_for }
@@ -11,10 +13,11 @@ import ./rates { Stage, Survival }
 
 pub view Editor(current: Plan, on.save: Plan, on.close) {
   // With a draft, a field that's out of range is told so in its type's own sentence.
-  var draft = Draft<Entries>.blank().preset((edit new) => new.set(entries_for(current)))
+  var draft = Draft.of(entries_for(current))
   live plan = @draft.value().map(entries => entries.plan())
 
-  fn save(entries: Entries) { on.save(entries.plan()) }
+  // Taking an Edit has the form ask first if another tab has changed the same part.
+  fn save(entries: calls.Edit<Entries>) { on.save(form_state.typed(entries).plan()) }
 
   // A stray click outside doesn't close this kind of dialog. Escape does, but the draft is kept.
   <dialog.AlertDialog class="editor" aria-label="Your herd" on.close={on.close()}>

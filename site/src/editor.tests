@@ -242,9 +242,27 @@ test "a herd that's gathered in one tab keeps what another tab has saved meanwhi
   other.type("Females aged 15", "9")
   other.click("Gather this herd")
   one.click("Gather this herd")
+  expect one.has_text(css("form"), "this has changed since you opened it")
+  one.click("Gather this herd")
 
   var both = Preset.settled.plan()
   both.rates.adult_births = 60
   both.herd.groups[15].cows = 9
   expect json.decode<Plan>(one.stored(:local, "plan") else "") == both
+}
+
+test "if two tabs have both changed the counts, the guide is asked whose to keep" {
+  set_time_limit(120s)
+  (choice, females) = each(("Keep mine", "149"), ("Use theirs", "177"))
+  (one, other) = (open_still(Preset.settled.plan(), 0, []), open_tab("/"))
+  one.click("Edit herd")
+  one.type("Females aged 0", "1")
+  other.click("Edit herd")
+  other.type("Females aged 15", "9")
+  other.click("Gather this herd")
+  one.click("Gather this herd")
+  expect other.texts(sum)[0] == "177"
+  one.click(choice)
+  one.click("Gather this herd")
+  expect other.texts(sum)[0] == females and not one.is_visible("Your herd")
 }
