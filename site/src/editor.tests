@@ -266,3 +266,11 @@ test "if two tabs have both changed the counts, the guide is asked whose to keep
   one.click("Gather this herd")
   expect other.texts(sum)[0] == females and not one.is_visible("Your herd")
 }
+
+test "one press on a starting herd doesn't wipe what a guide has typed" {
+  tab = open_still(Preset.settled.plan(), 0, [])
+  tab.click("Edit herd")
+  tab.type("Females aged 0", "1")
+  tab.click("Newly released")
+  expect tab.value(css(`[aria-label="Females aged 0"]`)) == "1"
+}
