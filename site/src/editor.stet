@@ -19,6 +19,12 @@ pub view Editor(current: Plan, on.save: Plan, on.close) {
   // Taking an Edit has the form ask first if another tab has changed the same part.
   fn save(entries: calls.Edit<Entries>) { on.save(form_state.typed(entries).plan()) }
 
+  fn start_from(preset: Preset) {
+    is_own_work = not Preset.all.any(each => @plan == each.plan())
+    if is_own_work and not await may_replace() { return }
+    @draft.set(entries_for(preset.plan()))
+  }
+
   // A stray click outside doesn't close this kind of dialog. Escape does, but the draft is kept.
   <dialog.AlertDialog class="editor" aria-label="Your herd" on.close={on.close()}>
     <form
@@ -34,7 +40,7 @@ pub view Editor(current: Plan, on.save: Plan, on.close) {
         <div class="row" role="group" aria-label="Herds to start from">
           "Start from"
           for preset in Preset.all {
-            <button type="button" class="small" on.click={@draft.set(entries_for(preset.plan()))}>
+            <button type="button" class="small" on.click={await start_from(preset)}>
               {preset.title}
             </button>
           }
@@ -67,6 +73,15 @@ pub view Editor(current: Plan, on.save: Plan, on.close) {
       </footer>
     </form>
   </dialog.AlertDialog>
+}
+
+fn may_replace() -> Bool {
+  await dialog.confirm(
+    "Replace your own numbers?",
+    accept: "Replace them",
+    decline: "Keep them",
+    is_destructive: true,
+  )
 }
 
 fn outlook(entered: Plan?) -> Text {

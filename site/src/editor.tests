@@ -105,6 +105,7 @@ test "an entry that isn't a whole number in range stops the form" {
   }
 
   tab.click("A settled herd")
+  tab.click("Replace them")
   expect tab.value("Males aged 3") == "14"
   tab.click("Gather this herd")
   expect not tab.is_visible("Your herd")
@@ -170,6 +171,7 @@ test "each bad entry is told why under its own row, and nothing is saved" {
     < tab.bounding_box("Males aged 6").y
 
   tab.click("A settled herd")
+  tab.click("Replace them")
   expect tab.count(messages) == 0 and tab.count(css("input.wrong")) == 0
 }
 
@@ -210,6 +212,7 @@ test "unsent entries outlast any interruption, until they're gathered or cancele
     before = tab.texts(sum)
     tab.click("Edit herd")
     tab.click("Newly released")
+    if i > 0 { tab.click("Replace them") }
     tab.type("Females aged 15", "{i + 1}")
     tab.type("Males aged 15", "ma")
     if interruption is :escape | :escape_and_reload { tab.press("escape") }
@@ -273,4 +276,16 @@ test "one press on a starting herd doesn't wipe what a guide has typed" {
   tab.type("Females aged 0", "1")
   tab.click("Newly released")
   expect tab.value(css(`[aria-label="Females aged 0"]`)) == "1"
+  tab.click("Keep them")
+  expect tab.value("Females aged 0") == "1"
+  tab.click("Newly released")
+  tab.press("escape")
+  expect tab.value("Females aged 0") == "1"
+  tab.click("Newly released")
+  tab.click("Replace them")
+  expect tab.value("Females aged 0") == "3"
+
+  // From one starting herd to another, there's nothing to lose.
+  tab.click("An aging herd")
+  expect tab.value("Females aged 0") == "4"
 }
