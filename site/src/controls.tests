@@ -52,3 +52,13 @@ test "starting over can be undone, without losing a winter that was added since"
   tab.click("Undo")
   expect tab.count(harsh_winters) == 2 and tab.is_visible("Year 1")
 }
+
+test "going back to year 0 a second time doesn't take Undo away" {
+  tab = open_exhibit()
+  tab.click("Winter 3")
+  tab.click("Start over")
+  tab.click("Next year")
+  tab.click("Start over")
+  tab.click("Undo")
+  expect tab.attribute("Winter 3", "aria-pressed") == "true"
+}
