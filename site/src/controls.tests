@@ -62,3 +62,21 @@ test "going back to year 0 a second time doesn't take Undo away" {
   tab.click("Undo")
   expect tab.attribute("Winter 3", "aria-pressed") == "true"
 }
+
+test "every winter that's cleared can be brought back, whatever comes between two fresh starts" {
+  set_time_limit(120s)
+  tab = open_exhibit()
+  tab.click("Winter 3")
+  for (between, winters) in [("Play", 1), ("Winter 9", 2), ("Send a harsh winter", 3)] {
+    tab.click("Start over")
+    tab.click(between)
+    wait(500ms)
+    tab.click("Start over")
+    while tab.count("Undo") > 0 {
+      tab.press("f8")
+      tab.press("enter")
+    }
+
+    expect tab.count(harsh_winters) == winters
+  }
+}
