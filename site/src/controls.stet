@@ -19,7 +19,8 @@ pub view WinterControls() {
 }
 
 action start_over() {
-  restart if running
+  // Stopping an earlier call would take its Undo away.
+  overlap if running
 
   (cleared, year) = (exhibit.winters, clock.year)
   exhibit.clear_winters()
