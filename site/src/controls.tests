@@ -1,4 +1,4 @@
-import test_tabs { css, wait }
+import test_tabs { css, open_tab, wait }
 import ./looking { DrawnRow, drawn_row, open_exhibit, pyramid }
 
 with test_tabs
@@ -79,4 +79,15 @@ test "every winter that's cleared can be brought back, whatever comes between tw
 
     expect tab.count(harsh_winters) == winters
   }
+}
+
+test "a visitor's winters outlast a reload, but a new tab starts with none" {
+  tab = open_exhibit()
+  for winter in [3, 9, 12, 9] { tab.click("Winter {winter}") }
+  tab.reload()
+  expect tab.count(harsh_winters) == 2 and tab.attribute("Winter 12", "aria-pressed") == "true"
+  expect open_tab("/").count(harsh_winters) == 0
+  tab.click("Start over")
+  tab.reload()
+  expect tab.count(harsh_winters) == 0
 }
