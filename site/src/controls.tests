@@ -91,3 +91,10 @@ test "a visitor's winters outlast a reload, but a new tab starts with none" {
   tab.reload()
   expect tab.count(harsh_winters) == 0
 }
+
+test "winters that can't be saved are shown all the same" {
+  tab = open_exhibit()
+  tab.set_storage_full(true)
+  for winter in [3, 9] { tab.click("Winter {winter}") }
+  expect tab.count(harsh_winters) == 2
+}

@@ -4,17 +4,18 @@ import ./history { History, Plan, Winter, Winters }
 import ./layout { columns_for }
 import ./presets { Preset }
 
-// The guide's herd outlasts a reload. A visitor's winters don't.
+// The guide's herd is kept for good, and a visitor's winters until their tab is closed.
 live saved_plan = storage.slot("plan", Preset.settled.plan())
-pub var winters = Winters {}
+live saved_winters = storage.slot("winters", Winters {}, area: :session)
 
+pub live winters = @saved_winters.value
 pub live history = History(@saved_plan.value, @winters)
 pub live columns = columns_for(@history)
 
 pub fn set_plan(plan: Plan) { @saved_plan.set(plan) }
 
-pub fn add_winter(winter: Winter) { @winters = @winters.plus(winter) }
+pub fn add_winter(winter: Winter) { @saved_winters.set(@winters.plus(winter)) }
 
-pub fn remove_winter(winter: Winter) { @winters = @winters.without(winter) }
+pub fn remove_winter(winter: Winter) { @saved_winters.set(@winters.without(winter)) }
 
-pub fn clear_winters() { @winters = Winters {} }
+pub fn clear_winters() { @saved_winters.set(Winters {}) }

@@ -10,7 +10,7 @@ pub data Plan is Json { herd: Herd, rates: Rates }
 // Winter N comes just before the summer of year N, so year 0 has none.
 pub type Winter = Int where 1 <= it <= last_year
 
-pub data Winters { harsh: List<Winter> = [] }
+pub data Winters is Json { harsh: List<Winter> = [] }
 
 pub fn Winters.weather(self, year: Year) -> Weather {
   claim (result == :harsh) == any winter in @harsh { winter == year }
