@@ -63,3 +63,17 @@ test "nothing is traced on the hill until the herd is back in its rows" {
   wait(4s)
   expect tab.texts(heading) == ["35 missing at age 0"]
 }
+
+test "a notch that's closed from the timeline isn't followed when a later winter opens it" {
+  tab = open_at(2, [1])
+  tab.click("Trace age 1")
+  tab.click("Winter 1")
+  tab.click("Winter 2")
+  expect tab.count(heading) == 0
+
+  // One that's left open is still followed.
+  tab.click("Winter 1")
+  tab.click("Trace age 1")
+  tab.click("Winter 2")
+  expect tab.texts(heading) == ["28 missing at age 1"]
+}
