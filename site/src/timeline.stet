@@ -4,6 +4,7 @@ import ./census { last_year }
 import ./chart { Chart }
 import ./clock
 import ./exhibit
+import ./focus
 
 pub view Timeline() {
   <section class="timeline" aria-label="Timeline">
@@ -35,7 +36,7 @@ view WinterSwitches() {
         aria-label="Winter {winter}"
         aria-pressed={is_harsh}
         data-tip="Make winter {winter} {if is_harsh { "mild" } else { "harsh" }}"
-        on.click={if is_harsh { exhibit.remove_winter(winter) } else { exhibit.add_winter(winter) }}
+        on.click={if is_harsh { focus.make_mild(winter) } else { exhibit.add_winter(winter) }}
       >
         if is_harsh { <Icon name={icons.snowflake}/> } else { "{winter}" }
       </button>
