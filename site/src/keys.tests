@@ -1,5 +1,5 @@
 import test_tabs { css }
-import ./looking { open_exhibit }
+import ./looking { open_at, open_exhibit, point_at_row }
 
 with test_tabs
 
@@ -26,4 +26,11 @@ test "the keys do nothing behind a dialog" {
   tab.press("w")
   tab.press("escape")
   expect tab.is_visible("Year 0") and not tab.is_visible("Make the next winter harsh")
+}
+
+test "Escape brings back the list of notches, though the mouse was left on the pyramid" {
+  tab = open_at(2, [1])
+  point_at_row(tab, 2, 3)
+  tab.press("escape")
+  expect tab.is_visible("Trace age 1")
 }
