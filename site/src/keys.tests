@@ -1,5 +1,5 @@
 import test_tabs { css }
-import ./looking { open_at, open_exhibit, point_at_row }
+import ./looking { cell_point, chart, open_at, open_exhibit, point_at_row }
 
 with test_tabs
 
@@ -33,4 +33,20 @@ test "Escape brings back the list of notches, though the mouse was left on the p
   point_at_row(tab, 2, 3)
   tab.press("escape")
   expect tab.is_visible("Trace age 1")
+}
+
+test "wherever the mouse was left, the keyboard alone can trace another notch" {
+  set_time_limit(120s)
+  tab = open_at(2, [1])
+  for is_on_chart in [true, false] {
+    for is_pressed in [true, false] {
+      (x, y) = cell_point(tab, 2, 2)
+      if is_on_chart { tab.point_at(chart, x, y) } else { point_at_row(tab, 2, 3) }
+      if is_pressed { looking.press(tab) }
+      expect tab.texts(css(".trace h2")) == ["25 missing at age 2"]
+      tab.press("escape")
+      tab.press_in("Trace age 1", "enter")
+      expect tab.texts(css(".trace h2")) == ["28 missing at age 1"]
+    }
+  }
 }
