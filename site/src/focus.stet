@@ -60,3 +60,9 @@ pub fn make_mild(winter: Winter) {
 }
 
 pub fn let_go() { @followed_birth_year = none }
+
+// Puts away whichever card is showing. A pointer that's at rest is forgotten until it moves.
+pub fn dismiss() {
+  let_go()
+  @pointer = :away
+}

@@ -22,6 +22,6 @@ pub fn press(event: KeyEvent) {
     :send_winter => clock.send_winter()
     :next_year => clock.next_year()
     :previous_year => clock.previous_year()
-    :let_go => focus.let_go()
+    :let_go => focus.dismiss()
   }
 }
