@@ -19,3 +19,17 @@ test "of two echoes, the one that cost more calves has its mothers marked" {
   expect traced.threads.map(thread => thread.harm) == [:too_few_mothers(10), :too_few_mothers(23)]
   expect missing_parents(history, traced) == Parents { spot: Spot { year: 8, age: 3 }, sex: :cow }
 }
+
+test "cows who died long after a calving aren't marked as its missing mothers" {
+  var plan = Preset.aging.plan()
+  plan.rates.births_lost_when_harsh = 5
+  plan.rates.survival[0].harsh_toll = 5
+  history = History(plan, Winters { harsh: [1, 13] })
+
+  // The calves of year 6 lacked a mother who was born in year 1. By year 10 she'd have died anyway.
+  mothers = Spot { year: 10, age: 9 }
+  expect history.group(mothers).cows == history.mild_group(mothers).cows
+  expect missing_parents(history, trace_back(history, Spot { year: 9, age: 3 }))
+    == Parents { spot: Spot { year: 9, age: 8 }, sex: :cow }
+  expect missing_parents(history, trace_back(history, Spot { year: 13, age: 7 })) is none
+}
