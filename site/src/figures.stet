@@ -51,9 +51,7 @@ fn presence(bar: Bar, place: Int, is_ghost: Bool = false) -> F64 {
 }
 
 // A number that an animal keeps all its life.
-fn identity(bar: Bar, place: Int) -> Int {
-  bar.birth_year() * 200 + Int(bar.sex) * 100 + place
-}
+fn identity(bar: Bar, place: Int) -> Int { bar.birth_year() * 200 + Int(bar.sex) * 100 + place }
 
 fn in_row(bar: Bar, place: Int, layout: Layout, seconds: F64) -> Figure {
   animal = identity(bar, place)

@@ -22,9 +22,11 @@ pub data Writing { text: Text, x: F64, y: F64 }
 pub fn writing_after(time: Duration) -> List<Writing> {
   earlier = Lettering.paint.calls.size
   wait(time)
-  written = Lettering.paint.calls[earlier..].map(
-    call => Writing { text: call.args.text, x: call.args.x, y: call.args.y }
-  )
+  written = Lettering.paint.calls[earlier..].map(call => Writing {
+    text: call.args.text,
+    x: call.args.x,
+    y: call.args.y,
+  })
 
   // A wait can have several frames, and each begins with the same label.
   written[(written.find_last_where(label => label == written[0]) else 0)..]
