@@ -1,6 +1,6 @@
 // What the pyramid points out about a notch that's being traced.
 import ./blame { winters_never_help }
-import ./census { equal_groups_stay_equal }
+import ./census { Year, equal_groups_stay_equal }
 import ./herd { Sex }
 import ./history { History, Spot, generation_in }
 import ./tracing { Parents, Trace }
@@ -9,6 +9,15 @@ spec fn has_gap(history: History, spot: Spot, sex: Sex) -> Bool {
   left = history.actual[spot.year].herd.groups[spot.age]
   usual = history.mild[spot.year].herd.groups[spot.age]
   if sex == :cow { left.cows < usual.cows } else { left.bulls < usual.bulls }
+}
+
+// The parents' gap hasn't closed in any year up to `now`.
+spec fn stays_open(history: History, parents: Parents, now: Year) -> Bool {
+  then = parents.spot
+  every year in then.year..=now {
+    age = then.age + year - then.year
+    age <= 15 and has_gap(history, Spot { year, age }, parents.sex)
+  }
 }
 
 // The parents that the strongest echo comes from, while they leave a gap in the pyramid.
@@ -21,6 +30,7 @@ pub fn missing_parents(history: History, traced: Trace) -> Parents? {
         thread.parents() is some(lost)
           and lost.sex == marked.sex
           and lost.spot.birth_year() == marked.spot.birth_year()
+          and stays_open(history, lost, marked.spot.year)
       }
   }
 
