@@ -38,8 +38,18 @@ pub fn missing_parents(history: History, traced: Trace) -> Parents? {
   strongest = try echoes.max_by(thread => thread.gain)
   Parents { spot: then, sex } = try strongest.parents()
   spot = try generation_in(then.birth_year(), traced.spot.year)
-  if history.group(spot).count(sex) >= history.mild_group(spot).count(sex) { return none }
+  if not lacks(history, spot, sex) { return none }
+
+  // If their gap has closed since, this one was left by other animals.
+  for year in then.year..spot.year {
+    if not lacks(history, Spot { year, age: year - then.birth_year() }, sex) { return none }
+  }
+
   Parents { spot, sex }
+}
+
+fn lacks(history: History, spot: Spot, sex: Sex) -> Bool {
+  history.group(spot).count(sex) < history.mild_group(spot).count(sex)
 }
 
 // Where a notch opened. One that closed and opened again is dated from the latest time.
