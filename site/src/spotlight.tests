@@ -120,3 +120,14 @@ test "a notch that closed and opened again is dated from the second time"
   expect tab.texts(css(".blame h3")) == ["Winter 6"]
   expect opening_tags(tab) == [("opened in year 6", 11)]
 }
+
+test "a notch that opened among the females is marked there, though males have died since"
+    with Lettering = FakeLettering {} {
+  set_time_limit(120s)
+
+  // Winter 1 took a cow of this generation, and winter 2 a bull.
+  tab = open_still(Preset.settled.plan(), 2, [1, 2])
+  tab.click("Trace age 9")
+  expect labels(tab).filter(label => label.text == "opened in year 1").map(tag => tag.side)
+    == [:left]
+}
