@@ -78,6 +78,32 @@ pub fn opening_of(history: History, notch: Spot) -> Spot {
   spot
 }
 
+pub data Footprint { spot: Spot, sex: Sex }
+
+// Where a notch was in each year since it opened.
+pub fn footprints(history: History, notch: Spot) -> List<Footprint> {
+  spec opened = opening_of(history, notch)
+  claim never panics
+  claim result.size == notch.year - opened.year + 1
+  claim every i, print in result {
+    print.spot.year == opened.year + i and print.spot.age == opened.age + i
+  }
+
+  // No footprint is left where nobody was missing.
+  claim if history.missing(notch) > 0 {
+    every print in result { has_gap(history, print.spot, print.sex) }
+  }
+
+  sex = if lacks(history, notch, :bull) { Sex.bull } else { Sex.cow }
+  var found = List<Footprint>()
+  for year in opening_of(history, notch).year..=notch.year {
+    spot = Spot { year, age: year - notch.birth_year() }
+    found.push(Footprint { spot, sex })
+  }
+
+  found
+}
+
 // A visitor is never told that a notch opened in the first count, or in a mild year unless that's
 // when the generation was born.
 pub proof fn notches_open_for_a_reason(history: History, notch: Spot) {

@@ -3,7 +3,7 @@ import browser
 import ./herd { Sex }
 import ./history { History, Spot }
 import ./layout { Layout }
-import ./marks { missing_parents, opening_of }
+import ./marks { footprints, missing_parents }
 import ./scene { Season }
 import ./surface { Point, draw_trail, frost, ink, paper, set_font, write }
 import ./tracing { Trace }
@@ -28,7 +28,7 @@ pub fn draw_spotlight(
     dim_all_but(pen, layout, [level])
   }
 
-  draw_footprints(pen, layout, history, traced, level)
+  draw_footprints(pen, layout, history, traced.spot, level)
 }
 
 // Marks where the notch was in each year since it opened. `level` is how high it has climbed.
@@ -36,14 +36,14 @@ fn draw_footprints(
   pen: CanvasRenderingContext2D,
   layout: Layout,
   history: History,
-  traced: Trace,
+  notch: Spot,
   level: F64,
 ) {
-  first = opening_of(history, traced.spot)
-  footprints = traced.life.filter(spot => spot.year >= first.year)
-  lacks_bulls = history.group(traced.spot).bulls < history.mild_group(traced.spot).bulls
-  sex = if lacks_bulls { Sex.bull } else { Sex.cow }
-  points = footprints.map(spot => gap_in(layout, history, spot, sex, min(F64(spot.age), level)))
+  prints = footprints(history, notch)
+  first = prints[0].spot
+  points = prints.map(
+    print => gap_in(layout, history, print.spot, print.sex, min(F64(print.spot.age), level))
+  )
   draw_trail(pen, points, 4.5)
   below_row = layout.ground(min(F64(first.age), level)) + 16.0
   draw_tag(pen, layout, "opened in year {first.year}", (points[0].0, below_row), frost)
