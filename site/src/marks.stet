@@ -94,11 +94,17 @@ pub fn footprints(history: History, notch: Spot) -> List<Footprint> {
     every print in result { has_gap(history, print.spot, print.sex) }
   }
 
-  sex = if lacks(history, notch, :bull) { Sex.bull } else { Sex.cow }
+  // They keep to one side of the aisle where they can.
+  (side, other) = if lacks(history, notch, :bull) {
+    (Sex.bull, Sex.cow)
+  } else {
+    (Sex.cow, Sex.bull)
+  }
+
   var found = List<Footprint>()
   for year in opening_of(history, notch).year..=notch.year {
     spot = Spot { year, age: year - notch.birth_year() }
-    found.push(Footprint { spot, sex })
+    found.push(Footprint { spot, sex: if lacks(history, spot, side) { side } else { other } })
   }
 
   found
