@@ -1,5 +1,6 @@
 import ./history { Plan, Winters }
 import ./presets { Preset }
+import ./rates { Rates }
 import ./samples { herd_of, simple_rates }
 
 const founders = Plan { herd: herd_of([(3, 40, 4)]), rates: simple_rates }
@@ -54,4 +55,14 @@ test "every turn of a trail is at a notch that's blamed on the same winter" (
 ) {
   check_trails(History(plan, Winters { harsh }), year)
   check_trails(History(preset.plan(), Winters { harsh }), year)
+}
+
+test "an echo isn't traced to lost elders who would hardly have calved" {
+  var rates = Rates { ..simple_rates, adult_births: 100, elder_births: 1 }
+  rates.survival[3].harsh_toll = 100
+
+  // Winter 1 takes 10 female calves and 11 elders. In year 3 the 10 would each have had a calf.
+  plan = Plan { herd: herd_of([(0, 10, 0), (2, 0, 1), (11, 11, 0)]), rates }
+  expect History(plan, Winters { harsh: [1] }).missing(Spot { year: 3, age: 0 }) == 10
+  expect threads_at(plan, 1, 3, 0) == [(:too_few_mothers(21), [(3, 0), (3, 0), (3, 3), (1, 1)])]
 }
