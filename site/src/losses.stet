@@ -25,18 +25,19 @@ pub spec fn gain_without(history: History, winter: Winter, spot: Spot) -> Int {
   lost_to(history, winter, spot, :cow) + lost_to(history, winter, spot, :bull)
 }
 
+spec fn percent_who_calve(history: History, age: Int) -> Int {
+  rates = history.plan.rates
+  if age < 3 { 0 } else if age <= 10 { rates.adult_births } else { rates.elder_births }
+}
+
 // The lost cows of an age group, if the guide's rates have any of that age calve.
 pub spec fn lost_mothers(history: History, winter: Winter, spot: Spot) -> Int {
-  rates = history.plan.rates
-  percent = if spot.age < 3 {
-    0
-  } else if spot.age <= 10 {
-    rates.adult_births
-  } else {
-    rates.elder_births
-  }
+  if percent_who_calve(history, spot.age) > 0 { lost_to(history, winter, spot, :cow) } else { 0 }
+}
 
-  if percent > 0 { lost_to(history, winter, spot, :cow) } else { 0 }
+// What they would have borne that spring, in hundredths of a calf.
+pub spec fn lost_births(history: History, winter: Winter, spot: Spot) -> Int {
+  lost_mothers(history, winter, spot) * percent_who_calve(history, spot.age)
 }
 
 pub spec fn lost_mothers_below(history: History, winter: Winter, year: Year, age: Size) -> Int {

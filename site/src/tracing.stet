@@ -5,7 +5,7 @@ import ./census { Census, Year, has_sire, last_year, youngest_sire }
 import ./herd { Age, Sex, age_count, most_in_a_row, oldest_age }
 import ./history { History, Spot, Winter, generation_in, project }
 import ./losses {
-  actual_herd, gain_without, lost_mothers, lost_mothers_below, lost_to, spared_herd,
+  actual_herd, gain_without, lost_births, lost_mothers, lost_mothers_below, lost_to, spared_herd,
 }
 
 pub type Harm = killed(age: Int) | unborn | too_few_mothers(missing: Int) | no_father
@@ -20,11 +20,16 @@ pub data Thread { key winter: Winter, gain: Int, harm: Harm, trail: List<Spot> }
 pub data Trace { spot: Spot, life: List<Spot>, threads: List<Thread> }
 
 // Whether the winter took animals at `parents` who could have had the calves of year `born`.
-// They're cows, unless there was no bull.
+// Unless there was no bull, they're the cows who would have borne the most.
 spec fn are_lost_parents(history: History, winter: Winter, parents: Spot, born: Year) -> Bool {
   if born <= winter { return false }
   if has_grown_bull(actual_herd(history, born - 1)) {
-    parents.year == born and lost_mothers(history, winter, parents) > 0
+    parents.year == born
+      and lost_mothers(history, winter, parents) > 0
+      and every age in 0..age_count {
+        lost_births(history, winter, Spot { year: born, age })
+          <= lost_births(history, winter, parents)
+      }
   } else {
     parents.year == born - 1 and parents.age >= 2 and lost_to(history, winter, parents, :bull) > 0
   }
