@@ -7,6 +7,7 @@ import ./history { History, Spot, Winter, generation_in, project }
 import ./losses {
   actual_herd, gain_without, lost_births, lost_mothers, lost_mothers_below, lost_to, spared_herd,
 }
+import ./rates { Percent }
 
 pub type Harm = killed(age: Int) | unborn | too_few_mothers(missing: Int) | no_father
 
@@ -194,7 +195,12 @@ fn trail_to(history: History, spared: [Census], winter: Winter, start: Spot) -> 
   trail
 }
 
-data Gap { spot: Spot, count: Int where -most_in_a_row <= it <= most_in_a_row }
+// `chance` is how likely each of the lost animals was to be a parent. Any bull would have done.
+data Gap {
+  spot: Spot,
+  count: Int where -most_in_a_row <= it <= most_in_a_row,
+  chance: Percent = 100,
+}
 
 fn most_missed_parents(history: History, spared: [Census], winter: Winter, born: Year) -> Spot {
   proved require is_spared(history, spared, winter)
@@ -212,25 +218,36 @@ fn most_missed_parents(history: History, spared: [Census], winter: Winter, born:
     missing_fathers(history, spared, born - 1)
   }
 
-  // The winter took some of these parents, so the widest gap is a real one, and there's no panic.
-  prove any gap in gaps { gap.count > 0 }
-  widest = gaps.max_by(gap => gap.count) else panic("calves were lost, so some age can calve")
-  widest.spot
+  // The winter took some of these parents, so the worst gap is a real one, and there's no panic.
+  prove any gap in gaps { gap.count * gap.chance > 0 }
+  worst =
+    gaps.max_by(gap => gap.count * gap.chance) else panic("calves were lost, so some age can calve")
+  worst.spot
 }
 
 fn missing_mothers(history: History, spared: [Census], winter: Winter, year: Year) -> List<Gap> {
   proved require is_spared(history, spared, winter)
   claim every gap in result {
-    gap.spot.year == year and gap.count == lost_mothers(history, winter, gap.spot)
+    gap.spot.year == year
+      and gap.count == lost_mothers(history, winter, gap.spot)
+      and gap.chance > 0
+      and gap.count * gap.chance == lost_births(history, winter, gap.spot)
+  }
+
+  claim every age in 0..age_count {
+    lost_births(history, winter, Spot { year, age }) == 0
+      or any gap in result { gap.spot.age == age }
   }
 
   claim result.sum(gap => gap.count) == lost_mothers_below(history, winter, year, age_count)
 
   var gaps = List<Gap>()
   for age in 0..age_count {
-    if history.plan.rates.chance_to_calve(age) == 0 { continue }
+    chance = history.plan.rates.chance_to_calve(age)
+    if chance == 0 { continue }
     spot = Spot { year, age }
-    gaps.push(Gap { spot, count: spared[year].herd.groups[age].cows - history.group(spot).cows })
+    count = spared[year].herd.groups[age].cows - history.group(spot).cows
+    gaps.push(Gap { spot, count, chance })
   }
 
   gaps
@@ -241,6 +258,7 @@ fn missing_fathers(history: History, spared: [Census], year: Year) -> List<Gap> 
   claim every gap in result {
     gap.spot.year == year
       and gap.spot.age >= youngest_sire
+      and gap.chance == 100
       and gap.count == spared[year].herd.groups[gap.spot.age].bulls - history.group(gap.spot).bulls
   }
 
