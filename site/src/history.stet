@@ -97,6 +97,9 @@ pub fn Spot.birth_year(self) -> Int {
 
 // Where the generation born in `birth_year` is in `year`, if it's in the pyramid then.
 pub fn generation_in(birth_year: Int, year: Year) -> Spot? {
+  claim (result is not none) == (0 <= year - birth_year <= 15)
+  claim if result is some(spot) { spot.year == year and spot.age == year - birth_year }
+
   Spot { year, age: try Age.of(year - birth_year) }
 }
 

@@ -39,9 +39,9 @@ pub fn Tally.fills(self, place: Int, is_ghost: Bool) -> Bool {
 // old age have a bar too, one above the oldest.
 pub data Bar { season: Season, age: Int, sex: Sex, before: Tally, after: Tally }
 
-spec fn count_in(herd: Herd, bar: Bar) -> Int {
-  group = herd.groups.get(bar.age) else return 0
-  if bar.sex == :cow { group.cows } else { group.bulls }
+spec fn count_in(herd: Herd, age: Int, sex: Sex) -> Int {
+  group = herd.groups.get(age) else return 0
+  if sex == :cow { group.cows } else { group.bulls }
 }
 
 // The bars are in the order to draw them, from the top down.
@@ -53,8 +53,16 @@ pub fn bars(history: History, season: Season) -> List<Bar> {
   }
 
   claim every bar in result {
-    bar.after.alive == count_in(history.actual[season.year].herd, bar)
-      and bar.after.mild == count_in(history.mild[season.year].herd, bar)
+    bar.after.alive == count_in(history.actual[season.year].herd, bar.age, bar.sex)
+      and bar.after.mild == count_in(history.mild[season.year].herd, bar.age, bar.sex)
+  }
+
+  // It sets out from the last summer's count of the row below.
+  claim every bar in result {
+    if season.year > 0 {
+      bar.before.alive == count_in(history.actual[season.year - 1].herd, bar.age - 1, bar.sex)
+        and bar.before.mild == count_in(history.mild[season.year - 1].herd, bar.age - 1, bar.sex)
+    }
   }
 
   var found = List<Bar>()

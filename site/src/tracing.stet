@@ -123,6 +123,9 @@ fn thread_for(history: History, cause: Cause, spot: Spot) -> Thread {
 
 // The missing parents, if the winter came before this generation's time.
 pub fn Thread.parents(self) -> Parents? {
+  // They're where the trail turns after that birth.
+  claim if result is some(parents) { @trail.size > 2 and parents.spot == @trail[2] }
+
   Parents { spot: try @trail.get(2), sex: if @harm is :no_father { :bull } else { :cow } }
 }
 
