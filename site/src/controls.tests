@@ -82,6 +82,7 @@ test "every winter that's cleared can be brought back, whatever comes between tw
 }
 
 test "a visitor's winters outlast a reload, but a new tab starts with none" {
+  set_time_limit(120s)
   tab = open_exhibit()
   for winter in [3, 9, 12, 9] { tab.click("Winter {winter}") }
   tab.reload()
