@@ -17,7 +17,7 @@ test "on a phone the page fits, and a tap traces a notch until it's tapped again
   (x, y) = ledge_point(box.width, box.height, 0, 10)
   tab.finger_down(pyramid, x, y - 8.0)
   tab.finger_up()
-  expect tab.texts(heading) == ["35 missing at age 0"]
+  expect tab.texts(heading) == ["37 missing at age 0"]
   tab.finger_down(pyramid, x, y - 8.0)
   tab.finger_up()
   expect tab.count(heading) == 0

@@ -32,12 +32,27 @@ pub spec fn adult_cows(herd: Herd) -> Int { herd.groups[3..=10].sum(group => gro
 
 pub spec fn elder_cows(herd: Herd) -> Int { herd.groups[11..=15].sum(group => group.cows) }
 
-// Whether the cows of `herd` should bear this many calves, given that there was a bull. The grass
-// limits them first, and a harsh winter takes its share of what's left.
-pub spec fn are_calves(calves: Int, herd: Herd, rates: Rates, weather: Weather) -> Bool {
+// The calves that the grass allows the cows of `herd`, in ten-thousandths. It's all of those that
+// it feeds with ease, and 25% of the rest.
+pub spec fn allowed_by_grass(herd: Herd, rates: Rates) -> Int {
   conceived = adult_cows(herd) * rates.adult_births + elder_cows(herd) * rates.elder_births
+  with_ease = rates.calf_limit * 100
+  if conceived <= with_ease {
+    conceived * 100
+  } else {
+    with_ease * 100 + (conceived - with_ease) * 25
+  }
+}
+
+// In millionths of a calf. The grass comes first, then the ceiling of 120, and then a harsh winter.
+pub spec fn unrounded_calves(herd: Herd, rates: Rates, weather: Weather) -> Int {
   spared = if weather == :harsh { 100 - rates.births_lost_when_harsh } else { 100 }
-  is_rounded(calves, min(conceived, rates.calf_limit * 100) * spared)
+  min(allowed_by_grass(herd, rates), 120 * 10_000) * spared
+}
+
+// Whether the cows of `herd` should bear this many calves, given that there was a bull.
+pub spec fn are_calves(calves: Int, herd: Herd, rates: Rates, weather: Weather) -> Bool {
+  -1_000_000 < calves * 1_000_000 - unrounded_calves(herd, rates, weather) < 1_000_000
 }
 
 // An odd calf is female in an odd year, and male in an even one.

@@ -1,14 +1,19 @@
 // One year in a herd's life: winter kills some, the rest grow a year older, and calves are born.
 import ./called_for {
-  adult_cows, are_calves, are_half_female, are_survivors, elder_cows, has_grown_bull,
+  adult_cows, allowed_by_grass, are_calves, are_half_female, are_survivors, elder_cows,
+  has_grown_bull, unrounded_calves,
 }
-import ./herd { Age, Count, Group, Herd, Sex, age_count, oldest_age }
-import ./rates { CalfLimit, Rates, Weather, share_spared }
+import ./herd { Age, Count, Group, Herd, Sex, age_count, most_in_a_row, oldest_age }
+import ./rates { Rates, Weather, share_spared }
 
 pub const last_year = 40
 pub const youngest_sire = 2
 
+// The calves have to fit in their row.
+pub const most_calves = 2 * most_in_a_row
+
 pub type Year = Int where 0 <= it <= last_year
+type Calves = Int where 0 <= it <= most_calves
 
 // The herd as it's counted in summer. `deaths` has each animal at the age it was the summer before.
 pub data Census { herd: Herd, births: Group = Group {}, deaths: Herd = Herd {} }
@@ -45,8 +50,7 @@ pub fn next_census(last: Herd, rates: Rates, year: Year, weather: Weather) -> Ce
   claim result.follows(last)
   claim result.keeps_rates(last, rates, year, weather)
 
-  // However the fractions round, every calf has grass to eat and a mother of its own.
-  claim result.births.size() <= rates.calf_limit
+  // However the fractions round, every calf has a mother of its own.
   claim result.births.size() <= adult_cows(result.herd) + elder_cows(result.herd)
 
   (older, deaths) = pass_winter(last, rates, year, weather)
@@ -114,14 +118,22 @@ pub fn has_sire(herd: Herd) -> Bool {
   herd.groups[youngest_sire..].any(group => group.bulls > 0)
 }
 
-fn calves_born(mothers: Herd, rates: Rates, year: Year, weather: Weather) -> CalfLimit {
-  claim result <= rates.calf_limit
+fn calves_born(mothers: Herd, rates: Rates, year: Year, weather: Weather) -> Calves {
   claim result <= adult_cows(mothers) + elder_cows(mothers)
   claim are_calves(result, mothers, rates, weather)
 
-  hundredths = min(expected_calves(mothers, rates), rates.calf_limit * 100)
+  ten_thousandths = min(fed_calves(mothers, rates), most_calves * 10_000)
   spared = share_spared(rates.births_lost_when_harsh, weather)
-  (hundredths * spared + luck(year, 0, :cow) * 100) / 10_000
+  (ten_thousandths * spared + luck(year, 0, :cow) * 10_000) / 1_000_000
+}
+
+// In ten-thousandths of a calf. Beyond those that the grass feeds with ease, one in four is born.
+fn fed_calves(mothers: Herd, rates: Rates) -> Size {
+  claim result == allowed_by_grass(mothers, rates)
+
+  expected = expected_calves(mothers, rates) * 100
+  with_ease = min(expected, rates.calf_limit * 10_000)
+  with_ease + (expected - with_ease) / 4
 }
 
 // In hundredths of a calf.
@@ -147,7 +159,7 @@ spec fn expected_below(mothers: Herd, rates: Rates, age: Size) -> Int {
 }
 
 // An odd calf is female in odd years, and male in even ones.
-fn split_by_sex(calves: CalfLimit, year: Year) -> Group {
+fn split_by_sex(calves: Calves, year: Year) -> Group {
   claim result.size() == calves
 
   cows = (calves + year % 2) / 2
@@ -164,6 +176,25 @@ pub proof fn harmless_winter_changes_nothing(last: Herd, rates: Rates, year: Yea
     (pass_winter(last, rates, year, :harsh).0, pass_winter(last, rates, year, :mild).0)
   prove every age in 0..oldest_age { harsh.groups[age + 1] == mild.groups[age + 1] }
   prove calves_born(harsh, rates, year, :harsh) == calves_born(mild, rates, year, :mild)
+}
+
+// However crowded the grass, it can't hide a missing mother. Only the ceiling can, or a winter that
+// takes every birth.
+pub proof fn one_more_cow_means_more_calves(
+  fewer: Herd,
+  more: Herd,
+  rates: Rates,
+  weather: Weather,
+  age: Age,
+) {
+  require 3 <= age <= 10 and rates.adult_births > 0 or age >= 11 and rates.elder_births > 0
+  require every other in 0..age_count {
+    more.groups[other].cows == fewer.groups[other].cows + if other == age { 1 } else { 0 }
+  }
+
+  require unrounded_calves(fewer, rates, :mild) < 120 * 1_000_000
+  require weather == :mild or rates.births_lost_when_harsh < 100
+  claim unrounded_calves(fewer, rates, weather) < unrounded_calves(more, rates, weather)
 }
 
 // Who survives in one age group doesn't depend on the rest of the herd.

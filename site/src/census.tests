@@ -1,5 +1,5 @@
-import ./rates { Survival }
-import ./samples { herd_of, simple_rates }
+import ./rates { CalfLimit, Survival }
+import ./samples { crowded_rates, herd_of, simple_rates }
 
 const varied_rates = Rates {
   survival: [
@@ -43,9 +43,31 @@ test "no calves are born without a bull of two or more" {
   expect next_census(herd_of([(5, 20, 0), (2, 0, 1)]), simple_rates, 1, :mild).births.size() == 10
 }
 
-test "the grass limits the births" {
-  rates = Rates { ..simple_rates, calf_limit: 7 }
-  expect next_census(herd_of([(5, 60, 1)]), rates, 2, :mild).births == Group { cows: 3, bulls: 4 }
+fn crowded_births(cows: Count, grass: CalfLimit, weather: Weather) -> Int {
+  rates = Rates { ..crowded_rates, calf_limit: grass }
+  next_census(herd_of([(3, cows, 1)]), rates, 1, weather).births.size()
+}
+
+// Beyond the calves that the grass feeds with ease, one in four is born.
+test crowded_births {
+  19, 20, :mild  => 19
+  20, 20, :mild  => 20
+  24, 20, :mild  => 21
+  60, 20, :mild  => 30
+  60, 20, :harsh => 15
+  60, 0, :mild   => 15
+}
+
+test "an odd calf is male in an even year" {
+  expect next_census(herd_of([(5, 24, 1)]), crowded_rates, 2, :mild).births
+    == Group { cows: 10, bulls: 11 }
+}
+
+test "births are only rounded after a harsh winter has taken its share" {
+  // The grass allows 20¾ calves, and the winter leaves 10⅜, so 15 of 40 years should have 11.
+  herd = herd_of([(3, 23, 1)])
+  calves = List.filled_by(40, i => next_census(herd, crowded_rates, i + 1, :harsh).births.size())
+  expect (calves.sum() - 415).abs() <= 1
 }
 
 test "over the years, a lone animal dies about as often as its rate says" {

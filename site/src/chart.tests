@@ -19,8 +19,10 @@ test "a winter leaves a diagonal streak, and a dip in births that echoes" {
   tab = open_exhibit()
   tab.click("Winter 1")
   wait(1s)
+
+  // The next generation is one calf short, until that calf would have died anyway.
   for age in 0..=8 {
-    expect is_notched(tab, 1 + age, age) and not is_notched(tab, 2 + age, age)
+    expect is_notched(tab, 1 + age, age) and is_notched(tab, 2 + age, age) == (age <= 2)
   }
 
   expect births_reach(tab, 1, 0.1) and not births_reach(tab, 1, 0.3)

@@ -15,12 +15,12 @@ test "a harsh winter brings snow, and leaves a notch that climbs the pyramid" {
   wait(4s)
   expect tab.texts(css(".stage hgroup")) == ["Year 1 After a harsh winter"]
 
-  // A fifth of the usual 44 calves are born.
-  expect drawn_row(tab, 0) == DrawnRow { cows: 5, bulls: 4, missing: 35 }
+  // A fifth of the usual 46 calves are born.
+  expect drawn_row(tab, 0) == DrawnRow { cows: 5, bulls: 4, missing: 37 }
   tab.click("Next year")
   wait(2s)
-  expect drawn_row(tab, 0) == DrawnRow { cows: 22, bulls: 22 }
-  expect drawn_row(tab, 1) == DrawnRow { cows: 4, bulls: 3, missing: 28 }
+  expect drawn_row(tab, 0) == DrawnRow { cows: 22, bulls: 23, missing: 1 }
+  expect drawn_row(tab, 1) == DrawnRow { cows: 4, bulls: 3, missing: 30 }
 }
 
 test "a winter's switch makes it harsh, and then mild again" {
@@ -28,7 +28,7 @@ test "a winter's switch makes it harsh, and then mild again" {
   tab.type("Year", "1")
   tab.click("Winter 1")
   wait(1s)
-  expect drawn_row(tab, 0).missing == 35
+  expect drawn_row(tab, 0).missing == 37
   tab.click("Winter 1")
   wait(1s)
   expect drawn_row(tab, 0).missing == 0

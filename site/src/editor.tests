@@ -49,11 +49,11 @@ test "each rate that's entered has its effect" {
     tab.type(field, entry)
   }
 
-  // Of 40 adults and 20 elders, 36 and 4 would calve if there were grass enough.
-  expect tab.has_text(css(".outlook"), "95 bison. In mild years they'd have 33 calves next spring")
+  // Of 40 adults and 20 elders, 36 and 4 would calve. The grass allows 33, and a quarter of 7.
+  expect tab.has_text(css(".outlook"), "95 bison. In mild years they'd have 35 calves next spring")
   tab.click("Gather this herd")
   tab.click("Next year")
-  expect tab.texts(sum) == ["95", "+ 33", "− 25", "= 103"]
+  expect tab.texts(sum) == ["95", "+ 35", "− 25", "= 105"]
 
   // Half as many live, and a quarter of their 20 calves are lost.
   tab.click("Winter 1")

@@ -61,7 +61,7 @@ test "nothing is traced on the hill until the herd is back in its rows" {
   point_at_row(tab, 0, 12)
   expect tab.count(heading) == 0
   wait(4s)
-  expect tab.texts(heading) == ["35 missing at age 0"]
+  expect tab.texts(heading) == ["37 missing at age 0"]
 }
 
 test "a notch that's closed from the timeline isn't followed when a later winter opens it" {
@@ -75,5 +75,5 @@ test "a notch that's closed from the timeline isn't followed when a later winter
   tab.click("Winter 1")
   tab.click("Trace age 1")
   tab.click("Winter 2")
-  expect tab.texts(heading) == ["28 missing at age 1"]
+  expect tab.texts(heading) == ["30 missing at age 1"]
 }

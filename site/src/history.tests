@@ -1,5 +1,5 @@
 import ./presets { Preset }
-import ./samples { herd_of, simple_rates }
+import ./samples { crowded_plan, herd_of, simple_rates, teeming_plan }
 
 const founders = Plan { herd: herd_of([(3, 40, 4)]), rates: simple_rates }
 
@@ -12,11 +12,31 @@ test "a lost generation travels upward, and echoes when it would have calved" {
 
 test "the settled herd shows a notch, a rebound, an echo and then a recovery" {
   history = History(Preset.settled.plan(), Winters { harsh: [1] })
-  expect history.mild[1..].all(census => census.births.size() == 44)
-  expect history.missing(Spot { year: 1, age: 0 }) == 35
-  expect history.missing(Spot { year: 2, age: 0 }) == 0
-  expect history.missing(Spot { year: 4, age: 0 }) >= 8
-  expect history.actual[last_year].herd == history.mild[last_year].herd
+  expect history.mild[1..].all(census => 45 <= census.births.size() <= 47)
+  unborn = List.filled_by(last_year + 1, year => history.missing(Spot { year, age: 0 }))
+  expect unborn[1..=12] == [37, 1, 6, 12, 9, 10, 10, 10, 10, 8, 6, 4]
+  expect unborn[27..].sum() == 0
+  expect history.mild[last_year].herd.size() - history.actual[last_year].herd.size() == 1
+}
+
+test "crowded grass leaves a quarter of the echo" {
+  history = History(crowded_plan, Winters { harsh: [1] })
+  expect history.actual[3].births.size() == 25 and history.mild[3].births.size() == 30
+}
+
+test "a fertile herd has an echo, and so has one that has grown to crowd its grass" {
+  var fertile = Preset.settled.plan()
+  fertile.rates.adult_births = 70
+  early = History(fertile, Winters { harsh: [1] })
+  for year in 2..=12 { expect early.missing(Spot { year, age: 0 }) > 0 }
+  late = History(Preset.released.plan(), Winters { harsh: [25] })
+  for year in 26..=36 { expect late.missing(Spot { year, age: 0 }) > 0 }
+}
+
+test "no spring has more than 120 calves, and a harsh winter takes its share of those" {
+  history = History(teeming_plan, Winters { harsh: [3] })
+  expect history.mild[1..=3].map(census => census.births.size()) == [100, 100, 120]
+  expect history.actual[3].births.size() == 60
 }
 
 test "an empty herd stays empty" (rates: Rates, winters: Winters) {

@@ -46,7 +46,7 @@ test "wherever the mouse was left, the keyboard alone can trace another notch" {
       expect tab.texts(css(".trace h2")) == ["25 missing at age 2"]
       tab.press("escape")
       tab.press_in("Trace age 1", "enter")
-      expect tab.texts(css(".trace h2")) == ["28 missing at age 1"]
+      expect tab.texts(css(".trace h2")) == ["30 missing at age 1"]
     }
   }
 }

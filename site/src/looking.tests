@@ -18,10 +18,10 @@ pub fn open_exhibit() -> BrowserTab {
   tab
 }
 
-// A point on the ledge under an animal, in a pyramid whose widest row is 22. `place` counts from
+// A point on the ledge under an animal, in a pyramid whose widest row is 24. `place` counts from
 // the aisle, starting at 1 for the bulls and at -1 for the cows.
 pub fn ledge_point(width: F64, height: F64, age: Int, place: Int) -> (F64, F64) {
-  spacing = (width / 2.0 - 45.0) / 22.0
+  spacing = (width / 2.0 - 45.0) / 24.0
   x = width / 2.0 + F64(place).sign() * (17.0 + (F64(place.abs()) - 0.5) * spacing)
   (x, height * (0.89 - 0.05 * F64(age)) + 1.5)
 }
@@ -31,7 +31,7 @@ pub data DrawnRow { cows: Int, bulls: Int, missing: Int = 0 }
 pub fn drawn_row(tab: BrowserTab, age: Int) -> DrawnRow {
   box = tab.bounding_box(pyramid)
   var colors = List<TestColor>()
-  for place in -22..=22 {
+  for place in -24..=24 {
     (x, y) = ledge_point(box.width, box.height, age, place)
     colors.push(tab.color_at(pyramid, x, y))
   }

@@ -59,17 +59,18 @@ test "every count beside the pyramid is the history's, up to the last year"
 }
 
 // How many pixels wide the dark ink is, just past the end of the male calves' row.
-fn width_of_count(tab: BrowserTab) -> Int {
+fn width_of_count(tab: BrowserTab, length: Int) -> Int {
   box = tab.bounding_box(pyramid)
   y = ledge_point(box.width, box.height, 0, 22).1 - 12.0
+  end = ledge_point(box.width, box.height, 0, length).0 + 9.0
   inked = List.filled_by(28, i => i).filter(i => {
-    [-2.0, 0.0, 2.0].any(down => tab.color_at(pyramid, box.width - 28.0 + F64(i), y + down).g < 110)
+    [-2.0, 0.0, 2.0].any(down => tab.color_at(pyramid, end + F64(i), y + down).g < 110)
   })
 
   (inked.last() else return 0) - inked[0] + 1
 }
 
 test "the counts are really painted, clear of the animals and the canvas's edge" {
-  expect 10 <= width_of_count(open_still(Preset.settled.plan(), 0, [])) <= 18  // It's 22.
-  expect 3 <= width_of_count(open_still(Preset.settled.plan(), 1, [1])) <= 9   // It's 4.
+  expect 10 <= width_of_count(open_still(Preset.settled.plan(), 0, []), 22) <= 18  // It's 22.
+  expect 3 <= width_of_count(open_still(Preset.settled.plan(), 1, [1]), 23) <= 9   // It's 4.
 }

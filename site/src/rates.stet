@@ -29,7 +29,8 @@ pub data Rates is Json {
   adult_births: Percent,
   elder_births: Percent,
   births_lost_when_harsh: Percent,
-  calf_limit: CalfLimit,  // The prairie's grass feeds no more newborns than this.
+  // The calves that the grass feeds with ease. Saved herds and unsent entries have it by this name.
+  calf_limit: CalfLimit,
 }
 
 // The chance of living through a winter, in ten-thousandths.

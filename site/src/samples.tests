@@ -1,5 +1,6 @@
 // Herds and rates whose futures can be worked out by hand.
 import ./herd { Age, Count, Group, Herd }
+import ./history { Plan }
 import ./rates { Rates, Survival }
 
 // Each entry is an age, with its cows and its bulls.
@@ -22,4 +23,21 @@ pub const simple_rates = Rates {
   elder_births: 0,
   births_lost_when_harsh: 100,
   calf_limit: 120,
+}
+
+// Every adult cow calves, but the grass feeds only 20 with ease. A harsh winter halves the births.
+pub const crowded_rates = Rates {
+  ..simple_rates,
+  adult_births: 100,
+  births_lost_when_harsh: 50,
+  calf_limit: 20,
+}
+
+// It has 40 cows to calve in years 1 and 2, and 60 in year 3.
+pub const crowded_plan = Plan { herd: herd_of([(0, 20, 0), (3, 40, 1)]), rates: crowded_rates }
+
+// It has 100 cows to calve in years 1 and 2. The grass would allow year 3's 160 cows 127 calves.
+pub const teeming_plan = Plan {
+  herd: herd_of([(0, 60, 0), (2, 60, 1), (3, 40, 0)]),
+  rates: Rates { ..crowded_rates, calf_limit: 116 },
 }

@@ -18,8 +18,8 @@ test "an echo lights its own row and its mothers', and its trail on the chart le
   wait(1s)
 
   // A dimmed row has none of the ledges' own colors.
-  expect [0, 3, 4].map(age => drawn_row(tab, age).missing) == [10, 0, 22]
-  for (year, age) in [(4, 0), (4, 4), (1, 1)] { expect cell_color(tab, year, age) == trail_color }
+  expect [0, 3, 4].map(age => drawn_row(tab, age).missing) == [12, 24, 0]
+  for (year, age) in [(4, 0), (4, 3), (1, 0)] { expect cell_color(tab, year, age) == trail_color }
   expect cell_color(tab, 2, 0) != trail_color
 }
 
@@ -28,18 +28,17 @@ test "the pyramid marks the place where a notch opened" {
   point_at_row(tab, 3, 8)
   wait(1s)
 
-  // In year 1 the male calves' gap ran from the 5th place to the 22nd.
+  // In year 1 the male calves' gap ran from the 5th place to the 23rd.
   box = tab.bounding_box(pyramid)
-  (left, right) =
-    (ledge_point(box.width, box.height, 0, 13), ledge_point(box.width, box.height, 0, 14))
-  expect tab.color_at(pyramid, (left.0 + right.0) / 2.0, box.height * 0.87) == trail_color
+  middle = ledge_point(box.width, box.height, 0, 14).0
+  expect tab.color_at(pyramid, middle, box.height * 0.87) == trail_color
 }
 
 test "a notch on the chart can be traced without going to its year" {
   tab = open_at(0, [1])
   (x, y) = cell_point(tab, 2, 1)
   tab.point_at(chart, x, y)
-  expect tab.texts(css(".trace h2")) == ["28 missing at age 1"] and tab.is_visible("Year 0")
+  expect tab.texts(css(".trace h2")) == ["30 missing at age 1"] and tab.is_visible("Year 0")
 }
 
 // Winter 1 kills the only male as a calf. He would have fathered the calves of year 3.
@@ -56,11 +55,11 @@ test "missing mothers are marked on the females' side" with Lettering = FakeLett
   set_time_limit(120s)
   tab = open_still(Preset.settled.plan(), 4, [1])
   tab.click("Trace age 0")
-  expect parents_tags(tab) == [(:left, 5)]
+  expect parents_tags(tab) == [(:left, 4)]
 
   // The mothers' own notch isn't an echo.
   tab.click("Stop following")
-  tab.click("Trace age 4")
+  tab.click("Trace age 3")
   expect parents_tags(tab).is_empty()
 }
 

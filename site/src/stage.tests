@@ -31,7 +31,7 @@ test "with reduced motion, the herd is in its places at once" {
 test "a red calf stands in each living calf's place, and a pale one in each missing calf's" {
   tab = open_at(1, [1])
   box = tab.bounding_box(looking.pyramid)
-  coats = List.filled_by(22, i => {
+  coats = List.filled_by(23, i => {
     (x, y) = ledge_point(box.width, box.height, 0, i + 1)
     tab.color_at(looking.pyramid, x, y - 9.0)
   })

@@ -12,7 +12,7 @@ test "a year passes, and the sum and the pyramid agree" {
   tab.click("Next year")
   wait(2s)
   expect tab.texts(year_shown) == ["Year 1"]
-  expect tab.texts(css(".ledger dd")) == ["317", "+ 44", "− 46", "= 315"]
+  expect tab.texts(css(".ledger dd")) == ["317", "+ 46", "− 46", "= 317"]
   expect drawn_row(tab, 6) == DrawnRow { cows: 12, bulls: 9 }
   tab.click("Previous year")
   wait(1s)

@@ -1,7 +1,7 @@
 import test_tabs { css }
 import ./history { Plan }
 import ./looking { open_at, open_still, point_at_row, press }
-import ./samples { herd_of, simple_rates }
+import ./samples { crowded_plan, herd_of, simple_rates }
 
 with test_tabs
 
@@ -11,15 +11,15 @@ const blamed = css(".blame")
 test "hovering over a notch compares it with the mild years, and names its winter" {
   tab = open_at(2, [1, 20])
   point_at_row(tab, 1, 10)
-  expect tab.texts(heading) == ["28 missing at age 1"]
+  expect tab.texts(heading) == ["30 missing at age 1"]
   expect tab.texts(css(".comparison"))
-    == ["In year 2 this generation has 7 bison. With only mild winters it would have 35."]
-  expect tab.name_of(css(".life li:first-child")) == "Year 1: 9 of 44"
-  expect tab.name_of(css(".life li:last-child")) == "Year 2: 7 of 35"
+    == ["In year 2 this generation has 7 bison. With only mild winters it would have 37."]
+  expect tab.name_of(css(".life li:first-child")) == "Year 1: 9 of 46"
+  expect tab.name_of(css(".life li:last-child")) == "Year 2: 7 of 37"
   bars = tab.bounding_boxes(css(".life span"))
-  expect bars.map(bar => (44.0 * bar.height / bars[0].height).round()) == [44.0, 9.0, 35.0, 7.0]
+  expect bars.map(bar => (46.0 * bar.height / bars[0].height).round()) == [46.0, 9.0, 37.0, 7.0]
   expect tab.texts(blamed) == [
-    "Winter 1 Fewer calves were born in the spring that followed it. Without it, there would be 28 more here.",
+    "Winter 1 Fewer calves were born in the spring that followed it. Without it, there would be 30 more here.",
   ]
   expect tab.count(css(".caveat")) == 0
 
@@ -31,7 +31,7 @@ test "hovering over a notch compares it with the mild years, and names its winte
 
 test "nothing is traced over a full row, beside the pyramid, or once the pointer has left" {
   tab = open_at(2, [1])
-  point_at_row(tab, 0, 10)
+  point_at_row(tab, 8, 4)
   expect tab.count(heading) == 0
   point_at_row(tab, 2, 21)
   expect tab.count(heading) == 0
@@ -46,7 +46,7 @@ test "a notch that's clicked is followed as it climbs, until its winter is made 
   point_at_row(tab, 0, 10)
   press(tab)
   tab.click("Next year")
-  expect tab.texts(heading) == ["28 missing at age 1"]
+  expect tab.texts(heading) == ["30 missing at age 1"]
   tab.click("Make it mild: winter 1")
   expect tab.count(heading) == 0 and tab.attribute("Winter 1", "aria-pressed") == "false"
   tab.click("Winter 1")
@@ -56,17 +56,26 @@ test "a notch that's clicked is followed as it climbs, until its winter is made 
 test "two winters each get their own share, and the card says that those don't add up" {
   tab = open_at(2, [1, 2])
   point_at_row(tab, 1, 10)
-  expect tab.texts(heading) == ["34 missing at age 1"]
+  expect tab.texts(heading) == ["36 missing at age 1"]
   expect tab.texts(css(".blame h3")) == ["Winter 1", "Winter 2"]
   expect tab.texts(css(".blame b")) == ["6 more", "6 more"]
-  expect tab.has_text(css(".caveat"), "doesn't add up to 34.")
+  expect tab.has_text(css(".caveat"), "doesn't add up to 36.")
 }
 
 test "an echo is put down to the missing mothers" {
   tab = open_at(4, [1])
   point_at_row(tab, 0, -20)
   expect tab.texts(css(".blame p")) == [
-    "This is its echo. It left 33 fewer cows to give birth in year 4. Without it, there would be 10 more here.",
+    "This is its echo. It left 34 fewer cows to give birth in year 4. Without it, there would be 12 more here.",
+  ]
+}
+
+test "an echo is traced though the grass is crowded" {
+  tab = open_still(crowded_plan, 3, [1])
+  tab.click("Trace age 0")
+  expect tab.texts(heading) == ["5 missing at age 0"]
+  expect tab.texts(blamed) == [
+    "Winter 1 Make it mild This is its echo. It left 20 fewer cows to give birth in year 3. Without it, there would be 5 more here.",
   ]
 }
 
