@@ -1,5 +1,6 @@
 // How the herd's years are worked out, in a visitor's words.
 import widgets/shortcuts
+import ./census { most_calves }
 import ./keys
 
 pub view About() {
@@ -7,8 +8,11 @@ pub view About() {
     <h3>"A year in the herd"</h3>
     <p>
       "Winter comes first, and some animals die. Every survivor grows one year older. "
-      "In spring the cows aged three and up give birth, as far as the grass allows, "
-      "and in summer the herd is counted."
+      "In spring the cows aged three and up give birth, and in summer the herd is counted."
+    </p>
+    <p>
+      "The grass feeds only so many calves with ease, and beyond that number just one in four is "
+      "born. No spring has more than {most_calves} calves."
     </p>
     <h3>"Notches and echoes"</h3>
     <p>

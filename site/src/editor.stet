@@ -185,14 +185,18 @@ view BirthFields(edit entries: Draft<Entries>) {
       />
     </label>
     <label>
-      "Most calves the grass can feed"
+      "Calves the grass feeds with ease"
       <input
         inputmode="numeric"
         required
+        aria-describedby="grass-note"
         class.wrong={@entries.calf_limit.value() is none}
         value={edit @entries.calf_limit}
       />
     </label>
+    <small id="grass-note">
+      "Of the calves that the birth rates call for beyond that number, one in four is born."
+    </small>
     <label>
       "Percent of births lost to a harsh winter"
       <input

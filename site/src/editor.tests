@@ -5,6 +5,7 @@ import ./history { Plan }
 import ./looking { DrawnRow, drawn_row, open_at, open_exhibit, open_still }
 import ./presets { Preset }
 import ./rates { Rates, Survival }
+import ./samples { crowded_plan }
 
 with test_tabs
 
@@ -43,7 +44,7 @@ test "each rate that's entered has its effect" {
     ("Adults: a harsh winter kills", "50"),
     ("Percent of adult cows who calve", "90"),
     ("Percent of elder cows who calve", "20"),
-    ("Most calves the grass can feed", "33"),
+    ("Calves the grass feeds with ease", "33"),
     ("Percent of births lost to a harsh winter", "25"),
   ] {
     tab.type(field, entry)
@@ -82,7 +83,7 @@ test "every box is saved in its own place" {
   tab.type("Percent of adult cows who calve", "1")
   tab.type("Percent of elder cows who calve", "2")
   tab.type("Percent of births lost to a harsh winter", "3")
-  tab.type("Most calves the grass can feed", "4")
+  tab.type("Calves the grass feeds with ease", "4")
   tab.click("Gather this herd")
   rates = Rates {
     survival,
@@ -122,7 +123,7 @@ test "an entry that's out of range is told the range, and one at its limit is ta
     ("Elders: a harsh winter kills", 100),
     ("Percent of adult cows who calve", 100),
     ("Percent of elder cows who calve", 100),
-    ("Most calves the grass can feed", 120),
+    ("Calves the grass feeds with ease", 120),
     ("Percent of births lost to a harsh winter", 100),
   ] {
     tab.click("Edit herd")
@@ -146,7 +147,7 @@ test "each bad entry is told why under its own row, and nothing is saved" {
     ("Females aged 7", "2.5"),
     ("Males aged 2", ""),
     ("Young: males who survive", "many"),
-    ("Most calves the grass can feed", "200"),
+    ("Calves the grass feeds with ease", "200"),
   ] {
     tab.type(field, entry)
   }
@@ -288,4 +289,49 @@ test "one press on a starting herd doesn't wipe what a guide has typed" {
   // From one starting herd to another, there's nothing to lose.
   tab.click("An aging herd")
   expect tab.value("Females aged 0") == "4"
+}
+
+// These two are as the page stored them when the grass's number was still a hard limit.
+const old_saved_herd = `{"herd":{"groups":[`
+  + `{"cows":20,"bulls":0},{"cows":0,"bulls":0},{"cows":0,"bulls":0},{"cows":40,"bulls":1},`
+  + `{"cows":0,"bulls":0},{"cows":0,"bulls":0},{"cows":0,"bulls":0},{"cows":0,"bulls":0},`
+  + `{"cows":0,"bulls":0},{"cows":0,"bulls":0},{"cows":0,"bulls":0},{"cows":0,"bulls":0},`
+  + `{"cows":0,"bulls":0},{"cows":0,"bulls":0},{"cows":0,"bulls":0},{"cows":0,"bulls":0}]},`
+  + `"rates":{"survival":[{"cows":100,"bulls":100,"harsh_toll":100},`
+  + `{"cows":100,"bulls":100,"harsh_toll":0},{"cows":100,"bulls":100,"harsh_toll":0},`
+  + `{"cows":100,"bulls":100,"harsh_toll":0}],`
+  + `"adult_births":100,"elder_births":0,"births_lost_when_harsh":50,"calf_limit":20}}`
+
+const old_draft = `{"id":"b3bb0b6f-0045-493c-81b5-1cc762ab8d19","place":"/#herd","path":"/",`
+  + `"key":"herd[]","presets":[],"changes":[[["calf_limit"],`
+  + `"{\"kind\":\"number\",\"isOptional\":false,\"names\":[],\"parts\":[],`
+  + `\"rowKey\":null,\"hasPassword\":false}",`
+  + `[0,"44","44",null,false,[]],[0,"20","20",null,false,[]]]],`
+  + `"fields":{"calf_limit":[{"label":"Most calves the grass can feed","text":"20"}]},`
+  + `"changedAt":1803891600000}`
+
+test "a herd that was saved under the old limit keeps its numbers, and has an echo" {
+  tab = open_exhibit()
+  tab.store(:local, "plan", old_saved_herd)
+  tab.reload()
+  tab.click("Winter 1")
+  tab.type("Year", "3")
+  expect tab.texts(sum) == ["78", "+ 25", "− 0", "= 103"]
+  tab.click("Trace age 0")
+  expect tab.texts(css(".trace h2")) == ["5 missing at age 0"]
+  tab.click("Edit herd")
+  expect tab.value("Calves the grass feeds with ease") == "20"
+  tab.click("Gather this herd")
+  expect json.decode<Plan>(tab.stored(:local, "plan") else "") == crowded_plan
+}
+
+test "entries that were left unsent under the old limit are kept, and follow the new rule" {
+  tab = open_exhibit()
+  tab.store(:unsent, "stet-draft/b3bb0b6f-0045-493c-81b5-1cc762ab8d19", old_draft)
+  tab.reload()
+  tab.click("Edit herd")
+  expect tab.value("Calves the grass feeds with ease") == "20"
+
+  // The rates call for 50.61 calves, so the grass allows 27.65.
+  expect tab.has_text(css(".outlook"), "they'd have 28 calves next spring")
 }

@@ -11,3 +11,13 @@ test "the table gives each year's sum, beside the mild herd" {
   tab.click("Close")
   expect tab.count(css("tbody tr")) == 0
 }
+
+test "the editor and How it works each explain the one in four" {
+  tab = open_at(0, [])
+  tab.click("How it works")
+  expect tab.has_text(css(".about"), "with ease, and beyond that number just one in four is born.")
+  tab.click("Close")
+  tab.click("Edit herd")
+  expect tab.texts(css(".births small"))
+    == ["Of the calves that the birth rates call for beyond that number, one in four is born."]
+}
