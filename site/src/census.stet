@@ -127,6 +127,11 @@ fn calves_born(mothers: Herd, rates: Rates, year: Year, weather: Weather) -> Cal
   (ten_thousandths * spared + luck(year, 0, :cow) * 10_000) / 1_000_000
 }
 
+// Whether the ceiling cut the births of `herd`, which was `last` the summer before.
+pub fn is_cut_by_ceiling(last: Herd, herd: Herd, rates: Rates) -> Bool {
+  has_sire(last) and fed_calves(herd, rates) > most_calves * 10_000
+}
+
 // In ten-thousandths of a calf. Beyond those that the grass feeds with ease, one in four is born.
 fn fed_calves(mothers: Herd, rates: Rates) -> Size {
   claim result == allowed_by_grass(mothers, rates)

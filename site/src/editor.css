@@ -28,4 +28,6 @@ h3.bulls { grid-column: span 2; text-align: start }
 .births label { display: flex; align-items: center; justify-content: space-between; font-weight: 400 }
 .births input { flex: none; width: 4rem }
 
-.outlook { flex: 1 1 16rem; align-self: center; margin: 0; color: var(--faded-ink) }
+.forecast { flex: 1 1 16rem; align-self: center }
+.outlook { margin: 0; color: var(--faded-ink) }
+.ceiling { margin: 0; font-weight: 600; color: var(--rust) }

@@ -4,10 +4,10 @@ import drafts
 import editing { Draft }
 import form_state
 import widgets/dialog
-import ./census { last_year, youngest_sire }
+import ./census { last_year, most_calves, youngest_sire }
 import ./entries { Entries, entries_for }
 import ./herd { Group, age_count, most_in_a_row, oldest_age }
-import ./history { Plan, Winters, project }
+import ./history { Plan, Winters, first_year_at_ceiling, project }
 import ./presets { Preset }
 import ./rates { Stage, Survival }
 
@@ -15,6 +15,7 @@ pub view Editor(current: Plan, on.save: Plan, on.close) {
   // With a draft, a field that's out of range is told so in its type's own sentence.
   var draft = Draft.of(entries_for(current))
   live plan = @draft.value().map(entries => entries.plan())
+  live ceiling_year = if @plan is some(plan) { first_year_at_ceiling(plan) } else { none }
 
   // Taking an Edit has the form ask first if another tab has changed the same part.
   fn save(entries: calls.Edit<Entries>) { on.save(form_state.typed(entries).plan()) }
@@ -59,7 +60,15 @@ pub view Editor(current: Plan, on.save: Plan, on.close) {
         </div>
       </div>
       <footer>
-        <p class="outlook">{outlook(@plan)}</p>
+        <div class="forecast">
+          <p class="outlook">{outlook(@plan)}</p>
+          <p class="ceiling" role="status">
+            if @ceiling_year is some(year) {
+              "The ceiling of {most_calves} calves first cuts this herd's births in year {year}. "
+              "This can hide the echo."
+            }
+          </p>
+        </div>
         <button
           type="button"
           on.click={

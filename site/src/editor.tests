@@ -5,7 +5,7 @@ import ./history { Plan }
 import ./looking { DrawnRow, drawn_row, open_at, open_exhibit, open_still }
 import ./presets { Preset }
 import ./rates { Rates, Survival }
-import ./samples { crowded_plan }
+import ./samples { crowded_plan, teeming_plan }
 
 with test_tabs
 
@@ -289,6 +289,30 @@ test "one press on a starting herd doesn't wipe what a guide has typed" {
   // From one starting herd to another, there's nothing to lose.
   tab.click("An aging herd")
   expect tab.value("Females aged 0") == "4"
+}
+
+test "the editor warns of the ceiling as the guide types, and the herd can still be gathered" {
+  set_time_limit(120s)
+  warning = css(".ceiling")
+  var plan = teeming_plan
+  plan.rates.adult_births = 10
+  tab = open_still(plan, 0, [])
+  tab.click("Edit herd")
+  expect tab.texts(warning) == [""]
+  tab.type("Percent of adult cows who calve", "100")
+  expect tab.texts(warning) == [
+    "The ceiling of 120 calves first cuts this herd's births in year 3. This can hide the echo.",
+  ]
+  tab.click("Gather this herd")
+  expect json.decode<Plan>(tab.stored(:local, "plan") else "") == teeming_plan
+
+  tab.click("Edit herd")
+  expect tab.has_text(warning, "in year 3.")
+  for i, preset in Preset.all {
+    tab.click(preset.title)
+    if i == 0 { tab.click("Replace them") }
+    expect tab.texts(warning) == [""]
+  }
 }
 
 // These two are as the page stored them when the grass's number was still a hard limit.

@@ -1,6 +1,7 @@
 // A herd's forty years under a choice of harsh winters, beside the same herd in mild ones.
 import json { Json }
-import ./census { Census, Year, last_year, next_census }
+import ./called_for { allowed_by_grass, has_grown_bull }
+import ./census { Census, Year, is_cut_by_ceiling, last_year, next_census }
 import ./herd { Age, Group, Herd }
 import ./rates { Rates, Weather }
 
@@ -56,6 +57,29 @@ pub fn project(plan: Plan, winters: Winters) -> List<Census> {
   }
 
   years
+}
+
+// Whether the mild herd would have more than 120 calves that spring, were there no ceiling.
+spec fn passes_ceiling(plan: Plan, year: Year) -> Bool {
+  year > 0
+    and has_grown_bull(herd_in(plan, Winters {}, year - 1))
+    and allowed_by_grass(herd_in(plan, Winters {}, year), plan.rates) > 120 * 10_000
+}
+
+// The first year in which the ceiling cuts the mild herd's births.
+pub fn first_year_at_ceiling(plan: Plan) -> Year? {
+  claim if result is some(first) {
+    passes_ceiling(plan, first) and every year in 0..first { not passes_ceiling(plan, year) }
+  } else {
+    every year: Year { not passes_ceiling(plan, year) }
+  }
+
+  years = project(plan, Winters {})
+  for year in 1..=last_year {
+    if is_cut_by_ceiling(years[year - 1].herd, years[year].herd, plan.rates) { return year }
+  }
+
+  none
 }
 
 // Every count that the page shows comes from one of these.

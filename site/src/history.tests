@@ -39,6 +39,21 @@ test "no spring has more than 120 calves, and a harsh winter takes its share of 
   expect history.actual[3].births.size() == 60
 }
 
+test "the ceiling is only reported where it cuts the births, and never for a starting herd" {
+  for preset in Preset.all { expect first_year_at_ceiling(preset.plan()) is none }
+  expect first_year_at_ceiling(teeming_plan) == 3
+
+  // Exactly 120 calves aren't cut. A quarter of one more is, unless there's no bull.
+  var plan = Plan { herd: herd_of([(8, 60, 1), (9, 60, 0)]), rates: teeming_plan.rates }
+  plan.rates.calf_limit = 120
+  plan.rates.survival[0].cows = 0
+  expect project(plan, Winters {})[1].births.size() == 120 and first_year_at_ceiling(plan) is none
+  plan.herd.groups[7].cows = 1
+  expect first_year_at_ceiling(plan) == 1
+  plan.herd.groups[8].bulls = 0
+  expect first_year_at_ceiling(plan) is none
+}
+
 test "an empty herd stays empty" (rates: Rates, winters: Winters) {
   expect project(Plan { herd: Herd {}, rates }, winters)[last_year].herd.size() == 0
 }
