@@ -21,7 +21,8 @@ pub data Thread { key winter: Winter, gain: Int, harm: Harm, trail: List<Spot> }
 pub data Trace { spot: Spot, life: List<Spot>, threads: List<Thread> }
 
 // Whether the winter took animals at `parents` who could have had the calves of year `born`.
-// Unless there was no bull, they're the cows who would have borne the most.
+// They're the cows who would have borne the most or, if there was no bull, the generation that lost
+// the most bulls of 2 or more.
 spec fn are_lost_parents(history: History, winter: Winter, parents: Spot, born: Year) -> Bool {
   if born <= winter { return false }
   if has_grown_bull(actual_herd(history, born - 1)) {
@@ -32,7 +33,13 @@ spec fn are_lost_parents(history: History, winter: Winter, parents: Spot, born: 
           <= lost_births(history, winter, parents)
       }
   } else {
-    parents.year == born - 1 and parents.age >= 2 and lost_to(history, winter, parents, :bull) > 0
+    parents.year == born - 1
+      and parents.age >= 2
+      and lost_to(history, winter, parents, :bull) > 0
+      and every age in 2..age_count {
+        lost_to(history, winter, Spot { year: born - 1, age }, :bull)
+          <= lost_to(history, winter, parents, :bull)
+      }
   }
 }
 

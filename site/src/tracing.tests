@@ -35,6 +35,17 @@ test "if the winter killed the only bull, the trail leads through him" {
   expect threads_at(plan, 1, 4, 1) == [(:no_father, [(4, 1), (3, 0), (2, 2), (1, 1)])]
 }
 
+test "if no bull was left, the trail leads through the generation that lost the most" {
+  // Winter 1 takes one male calf, and the ten males who'd have been born that spring.
+  var plan = Plan { herd: herd_of([(3, 40, 0), (0, 0, 1), (15, 0, 1)]), rates: simple_rates }
+  expect History(plan, Winters { harsh: [1] }).missing(Spot { year: 4, age: 0 }) == 25
+  expect threads_at(plan, 1, 4, 0) == [(:no_father, [(4, 0), (4, 0), (3, 2), (1, 0)])]
+
+  // With eleven male calves, it's the older generation that lost more.
+  plan.herd.groups[0].bulls = 11
+  expect threads_at(plan, 1, 4, 0) == [(:no_father, [(4, 0), (4, 0), (3, 3), (1, 1)])]
+}
+
 fn check_trails(history: History, year: Year) {
   for age in 0..age_count {
     for thread in trace_back(history, Spot { year, age }).threads {
