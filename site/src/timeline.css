@@ -25,12 +25,15 @@ input { width: 100%; margin: 0; align-self: center }
 .winters button {
   display: grid;
   place-content: center;
+  justify-items: center;
+  gap: 1px;
   width: auto;
   height: 1.8rem;
   margin: 0 1px;
   border: 1px solid var(--rule);
   border-radius: 5px;
   font-size: 0.68rem;
+  line-height: 1;
   color: var(--faded-ink);
   background: var(--paper);
 }
@@ -41,6 +44,9 @@ input { width: 100%; margin: 0; align-self: center }
 /* Where forty numbers would crowd one row, only every fifth is written. */
 @media (60rem < width <= 76rem) {
   .winters button:not(:nth-child(5n), [aria-pressed="true"]) { font-size: 0 }
+
+  /* A white number can't be read where it spills out of its switch. */
+  .winters button[aria-pressed="true"] { margin: 0; font-size: 0.6rem }
 }
 
 @media (max-width: 60rem) {

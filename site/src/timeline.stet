@@ -38,7 +38,8 @@ view WinterSwitches() {
         data-tip="Make winter {winter} {if is_harsh { "mild" } else { "harsh" }}"
         on.click={if is_harsh { focus.make_mild(winter) } else { exhibit.add_winter(winter) }}
       >
-        if is_harsh { <Icon name={icons.snowflake}/> } else { "{winter}" }
+        if is_harsh { <Icon name={icons.snowflake}/> }
+        "{winter}"
       </button>
     }
   </div>

@@ -1,5 +1,5 @@
 import test_tabs { css, wait }
-import ./looking { DrawnRow, drawn_row, open_exhibit }
+import ./looking { DrawnRow, drawn_row, open_at, open_exhibit }
 
 with test_tabs
 
@@ -17,6 +17,17 @@ test "a year passes, and the sum and the pyramid agree" {
   tab.click("Previous year")
   wait(1s)
   expect drawn_row(tab, 5) == DrawnRow { cows: 13, bulls: 11 }
+}
+
+test "a harsh winter's switch keeps its number in sight, under a snowflake" {
+  tab = open_at(6, [1, 6, 38])
+  for (width, height) in [(1280, 800), (1000, 800), (390, 844)] {
+    tab.resize(width, height)
+    expect tab.texts(css(".winters [aria-pressed=true]")) == ["1", "6", "38"]
+    switch = tab.bounding_box("Winter 6")
+    flake = tab.bounding_box(css(`[aria-label="Winter 6"] svg`))
+    expect switch.y <= flake.y and flake.y + flake.height + 10.0 <= switch.y + switch.height
+  }
 }
 
 test "the years play until they're paused or the slider is moved" {
