@@ -5,9 +5,10 @@ import ./history { Spot, Winter, generation_in }
 import ./scene { bars }
 import ./tracing { trace_back }
 
-// The pointer is `level` rows up, and `reach` animals out from the aisle. The place is kept, and
-// not the notch, since the years may pass under a pointer that's standing still.
-pub type Pointer = away | on_pyramid(level: F64, reach: F64) | on_chart(Spot)
+// The pointer is `level` rows up, and `reach` animals out from the aisle, on a canvas where a gap's
+// count is as wide as `count_reach` animals. The place is kept, and not the notch, since the years
+// may pass under a pointer that's standing still.
+pub type Pointer = away | on_pyramid(level: F64, reach: F64, count_reach: F64) | on_chart(Spot)
 
 var pointer = Pointer.away
 var followed_birth_year: Int? = none
@@ -27,10 +28,10 @@ fn spot_under(place: Pointer) -> Spot? {
   match place {
     :away => none
     :on_chart(cell) => cell
-    :on_pyramid(level, reach) => {
+    :on_pyramid(level, reach, count_reach) => {
       if not clock.is_in_rows { return none }
       drawn = bars(exhibit.history, clock.season)
-      bar = try drawn.first_where(each => each.covers(level, reach))
+      bar = try drawn.first_where(each => each.covers(level, reach, count_reach))
       generation_in(bar.birth_year(), clock.year)
     }
   }

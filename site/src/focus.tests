@@ -41,12 +41,12 @@ test "however the years move, the generation that's traced is the one drawn unde
     tab.set_frame_rate(rate)
     if move.to_int() is none { tab.press(move) } else { tab.type("Year", move) }
     for _ in 0..frames {
-      counts = writing_after(1s / rate)
-        .filter(label => label.x < aisle and label.text.to_int() is not none)
+      counts =
+        writing_after(1s / rate).filter(label => label.x < aisle and label.text.ends_with(" alive"))
       expect counts.size == 3
       for count in counts {
         tab.point_at(pyramid, count.x, count.y)
-        expect tab.texts(css(".comparison .alive")) == ["{count.text} bison"]
+        expect tab.texts(css(".comparison .alive")) == [count.text.replace("alive", "bison")]
       }
     }
   }

@@ -5,8 +5,6 @@ import ./history { History }
 // The ages are written in an aisle between the cows and the bulls.
 pub const half_aisle = 17.0
 
-const room_for_counts = 28.0
-
 // `columns` is how many animals each side of a row has room for.
 pub data Layout { width: F64, height: F64, columns: Int }
 
@@ -35,7 +33,7 @@ pub fn Layout.reach_at(self, x: F64) -> F64 { ((x - @center()).abs() - half_aisl
 
 // The room that each animal takes up in its row.
 pub fn Layout.spacing(self) -> F64 {
-  room = max(@center() - half_aisle - room_for_counts, 1.0)
+  room = max(@center() - half_aisle - @room_for_counts(), 1.0)
   min(room / F64(@columns), @row_height() * 1.3)
 }
 
@@ -46,6 +44,18 @@ pub fn Layout.edge(self, sex: Sex, count: F64) -> F64 {
 
 // The length of a grown bull. Neighbors overlap a little, as they do in a herd.
 pub fn Layout.figure_width(self) -> F64 { min(@row_height() * 1.3, max(@spacing() * 1.5, 19.0)) }
+
+// How far past the end of its bar the last figure may reach.
+pub fn Layout.overhang(self) -> F64 { max(@figure_width() - @spacing(), 0.0) / 2.0 + 1.0 }
+
+// The size of the words beside a gap, of which two lines have to fit in a row.
+pub fn Layout.letter_size(self) -> Int { (@row_height() * 0.46).to_int_clamped(9, 11) }
+
+// There's room in this for "60 missing".
+pub fn Layout.count_width(self) -> F64 { F64(@letter_size()) * 6.0 + 6.0 }
+
+// This is kept free at each end of the widest row, even with no gap, so that the scale stays put.
+pub fn Layout.room_for_counts(self) -> F64 { @count_width() + max(@row_height() * 0.25, 11.0) }
 
 pub fn direction(sex: Sex) -> F64 {
   if sex is :cow { -1.0 } else { 1.0 }

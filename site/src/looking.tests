@@ -21,7 +21,8 @@ pub fn open_exhibit() -> BrowserTab {
 // A point on the ledge under an animal, in a pyramid whose widest row is 24. `place` counts from
 // the aisle, starting at 1 for the bulls and at -1 for the cows.
 pub fn ledge_point(width: F64, height: F64, age: Int, place: Int) -> (F64, F64) {
-  spacing = (width / 2.0 - 45.0) / 24.0
+  // A phone's counts are smaller.
+  spacing = (width / 2.0 - if width < 500.0 { 88.0 } else { 100.0 }) / 24.0
   x = width / 2.0 + F64(place).sign() * (17.0 + (F64(place.abs()) - 0.5) * spacing)
   (x, height * (0.89 - 0.05 * F64(age)) + 1.5)
 }

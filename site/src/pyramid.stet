@@ -1,9 +1,10 @@
 // Draws the chart that the animals stand in: its bars, ages and counts.
 import browser
-import ./herd { Sex, age_count }
-import ./layout { Layout, direction }
+import ./herd { Sex }
+import ./labels { ages, axis_area, captions, count_of }
+import ./layout { Layout }
 import ./scene { Bar }
-import ./surface { fill_box, frost, paper, write }
+import ./surface { fill_box, fill_rounded, frost, write }
 
 table ledge_color(sex: Sex) -> Str {
   :cow  => "#b5562f"
@@ -11,25 +12,8 @@ table ledge_color(sex: Sex) -> Str {
 }
 
 pub fn draw_axis(pen: CanvasRenderingContext2D, layout: Layout) {
-  top = layout.ground(F64(age_count)) + 4.0
-  pen.fill_style = "#7a5a36"
-  pen.begin_path()
-  pen.round_rect(layout.center() - 10.0, top, 20, layout.ground(0.0) - top + 3.0, [10])
-  pen.fill()
-  for age in 0..age_count {
-    write(
-      pen,
-      "{age}",
-      layout.center(),
-      layout.ground(F64(age)) - layout.row_height() * 0.35,
-      color: paper,
-    )
-  }
-
-  y = layout.ground(0.0) + 16.0
-  write(pen, "← FEMALES", layout.center() - 72.0, y)
-  write(pen, "AGE", layout.center(), y)
-  write(pen, "MALES →", layout.center() + 64.0, y)
+  fill_rounded(pen, axis_area(layout), 10.0, "#7a5a36")
+  for label in ages(layout) + captions(layout) { write(pen, label) }
 }
 
 pub fn draw_bar(pen: CanvasRenderingContext2D, layout: Layout, bar: Bar) {
@@ -41,8 +25,7 @@ pub fn draw_bar(pen: CanvasRenderingContext2D, layout: Layout, bar: Bar) {
   fill_box(pen, start, ground, end - start, 3.0, ledge_color(bar.sex))
   fill_box(pen, end, ground, mild_end - end, -height, "#bcdcf3")
   fill_box(pen, end, ground, mild_end - end, 3.0, frost)
-  if bar.mild_length() >= 0.5 {
-    x = mild_end + direction(bar.sex) * (11.0 + layout.figure_width() * 0.17)
-    write(pen, bar.length().to_fixed(0), x, ground - layout.row_height() * 0.35)
-  }
+  count = count_of(layout, bar) else return
+  if bar.has_gap() { fill_rounded(pen, count.area, 4.0, "rgb(255 250 240 / 0.8)") }
+  for line in count.lines { write(pen, line) }
 }

@@ -1,4 +1,5 @@
 import test_tabs { BrowserTab }
+import ./herd { age_count }
 import ./history { History, Plan, Spot, Winters }
 import ./looking { ledge_point, open_still, pyramid }
 import ./presets { Preset }
@@ -36,8 +37,11 @@ test "a row's count is of the living, and is 0 only where a winter has emptied i
 
   tab.click("Winter 1")
   harsh = labels(tab)
-  expect numbers_on(harsh, :left) == [(0, 0), (1, 0), (4, 40)]
-  expect numbers_on(harsh, :right) == [(0, 0), (1, 0), (4, 4)]
+  expect numbers_on(harsh, :left) == [(4, 40)] and numbers_on(harsh, :right) == [(4, 4)]
+  expect numbers_on(harsh, :left, word: "alive") == [(0, 0), (1, 0)]
+  expect numbers_on(harsh, :right, word: "alive") == [(0, 0), (1, 0)]
+  expect numbers_on(harsh, :left, word: "missing") == [(0, 10), (1, 3)]
+  expect numbers_on(harsh, :right, word: "missing") == [(0, 10), (1, 2)]
 }
 
 test "every count beside the pyramid is the history's, up to the last year"
@@ -48,29 +52,55 @@ test "every count beside the pyramid is the history's, up to the last year"
   for year in [1, 6, 13, 40] {
     tab.type("Year", "{year}")
     written = labels(tab)
-    rows = List.filled_by(age_count, age => Spot { year, age })
     for (sex, side) in [(Sex.cow, Side.left), (Sex.bull, Side.right)] {
-      expect numbers_on(written, side)
-        == rows
-          .filter(spot => history.mild_group(spot).count(sex) > 0)
-          .map(spot => (Int(spot.age), Int(history.group(spot).count(sex))))
+      var whole = List<(Int, Int)>(), alive = List<(Int, Int)>(), missing = List<(Int, Int)>()
+      for age in 0..age_count {
+        left = history.group(Spot { year, age }).count(sex)
+        usual = history.mild_group(Spot { year, age }).count(sex)
+        if left < usual {
+          alive.push((age, left))
+          missing.push((age, usual - left))
+        } else if left > 0 {
+          whole.push((age, left))
+        }
+      }
+
+      expect numbers_on(written, side) == whole
+      expect numbers_on(written, side, word: "alive") == alive
+      expect numbers_on(written, side, word: "missing") == missing
     }
   }
 }
 
-// How many pixels wide the dark ink is, just past the end of the male calves' row.
-fn width_of_count(tab: BrowserTab, length: Int) -> Int {
+test "beside a gap, each side says how many are alive and how many are missing"
+    with Lettering = FakeLettering {} {
+  set_time_limit(120s)
+  tab = open_still(Preset.settled.plan(), 6, [1, 6])
+  for (width, height) in [(1280, 800), (390, 844)] {
+    tab.resize(width, height)
+    calves = labels(tab).filter(label => label.row == 0 and label.side != :aisle)
+    expect calves.map(label => (label.side, label.text))
+      == [(:left, "3 alive"), (:left, "20 missing"), (:right, "3 alive"), (:right, "20 missing")]
+  }
+}
+
+// How many pixels wide the dark ink is past the male calves' row, on a line `up` from their ledge.
+fn width_of_count(tab: BrowserTab, length: Int, up: F64) -> Int {
   box = tab.bounding_box(pyramid)
-  y = ledge_point(box.width, box.height, 0, 22).1 - 12.0
-  end = ledge_point(box.width, box.height, 0, length).0 + 9.0
-  inked = List.filled_by(28, i => i).filter(i => {
-    [-2.0, 0.0, 2.0].any(down => tab.color_at(pyramid, end + F64(i), y + down).g < 110)
+  (x, y) = ledge_point(box.width, box.height, 0, length)
+  inked = List.filled_by(40, i => 2 * i).filter(i => {
+    [-2.0, 0.0, 2.0].any(down => tab.color_at(pyramid, x + 12.0 + F64(i), y - up + down).r < 110)
   })
 
   (inked.last() else return 0) - inked[0] + 1
 }
 
 test "the counts are really painted, clear of the animals and the canvas's edge" {
-  expect 10 <= width_of_count(open_still(Preset.settled.plan(), 0, []), 22) <= 18  // It's 22.
-  expect 3 <= width_of_count(open_still(Preset.settled.plan(), 1, [1]), 23) <= 9   // It's 4.
+  set_time_limit(120s)
+  expect 10 <= width_of_count(open_still(Preset.settled.plan(), 0, []), 22, 12.0) <= 18  // It's 22.
+
+  // These are "4 alive" and "19 missing".
+  tab = open_still(Preset.settled.plan(), 1, [1])
+  expect 28 <= width_of_count(tab, 23, 18.0) <= 44
+  expect 48 <= width_of_count(tab, 23, 6.0) <= 68
 }

@@ -1,6 +1,7 @@
 // Helpers for page tests, which read back the words and numbers that are written on the pyramid.
 import browser
 import test_tabs { BrowserTab, wait }
+import ./area { Area }
 import ./looking { pyramid }
 import ./surface { Lettering }
 
@@ -8,7 +9,7 @@ import ./surface { Lettering }
 pub data FakeLettering {}
 
 pub FakeLettering is Lettering {
-  fn paint(self, _pen: CanvasRenderingContext2D, _text: Str, _x: F64, _y: F64) {}
+  fn paint(self, _pen: CanvasRenderingContext2D, _text: Str, _area: Area) {}
 }
 
 pub type Side = left | aisle | right
@@ -16,7 +17,7 @@ pub type Side = left | aisle | right
 // `row` is the age that a label is level with, or -1 for the line under the calves.
 pub data Label { text: Text, side: Side, row: Int }
 
-pub data Writing { text: Text, x: F64, y: F64 }
+pub data Writing { text: Text, x: F64, y: F64, area: Area }
 
 // Waits, and returns all that's written in the last frame.
 pub fn writing_after(time: Duration) -> List<Writing> {
@@ -24,8 +25,9 @@ pub fn writing_after(time: Duration) -> List<Writing> {
   wait(time)
   written = Lettering.paint.calls[earlier..].map(call => Writing {
     text: call.args.text,
-    x: call.args.x,
-    y: call.args.y,
+    x: call.args.area.middle().0,
+    y: call.args.area.middle().1,
+    area: call.args.area,
   })
 
   // A wait can have several frames, and each begins with the same label.
@@ -45,10 +47,11 @@ pub fn labels(tab: BrowserTab) -> List<Label> {
   })
 }
 
-// The row of each number on one side, and the number, from the calves upward.
-pub fn numbers_on(written: [Label], side: Side) -> List<(Int, Int)> {
+// The row of each number on one side, and the number, from the calves upward. It's just those that
+// are followed by `word`, or else just the bare ones.
+pub fn numbers_on(written: [Label], side: Side, word: Str = "") -> List<(Int, Int)> {
   written
     .filter(label => label.side == side)
-    .filter_map(label => some((label.row, try label.text.to_int())))
+    .filter_map(label => some((label.row, try (try label.text.strip_suffix(word)).trim().to_int())))
     .sorted()
 }

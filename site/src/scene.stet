@@ -96,7 +96,13 @@ pub fn Bar.length(self) -> F64 { mix(F64(@before.alive), F64(@after.alive), @cha
 
 pub fn Bar.mild_length(self) -> F64 { mix(F64(@before.mild), F64(@after.mild), @change()) }
 
+pub fn Bar.gap_length(self) -> F64 { @mild_length() - @length() }
+
+pub fn Bar.has_gap(self) -> Bool { @gap_length() >= 0.5 }
+
 // Whether a point is on the bar as it's drawn now, or on the count that's written past its end.
-pub fn Bar.covers(self, level: F64, reach: F64) -> Bool {
-  @mild_length() > 0.0 and 0.0 <= level - @level() < 1.0 and reach <= @mild_length() + 2.0
+// The count of a gap is as wide as `count_reach` animals.
+pub fn Bar.covers(self, level: F64, reach: F64, count_reach: F64) -> Bool {
+  beyond = if @has_gap() { max(count_reach, 2.0) } else { 2.0 }
+  @mild_length() > 0.0 and 0.0 <= level - @level() < 1.0 and reach <= @mild_length() + beyond
 }

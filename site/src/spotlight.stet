@@ -1,11 +1,12 @@
 // Picks out the notch that's being traced on the pyramid, and the way that it came.
 import browser
+import ./area { Area, Point }
 import ./herd { Sex }
 import ./history { History, Spot }
 import ./layout { Layout }
 import ./marks { footprints, missing_parents }
 import ./scene { Season }
-import ./surface { Point, draw_trail, frost, ink, paper, set_font, write }
+import ./surface { Label, draw_trail, fill_rounded, frost, ink, paper, set_font, write }
 import ./tracing { Trace }
 
 pub fn draw_spotlight(
@@ -79,9 +80,7 @@ fn draw_tag(
   set_font(pen, 12)
   half = pen.measure_text(text).width / 2.0 + 9.0
   x = min(max(at.0, left_limit + half + 4.0), layout.width - half - 4.0)
-  pen.fill_style = color
-  pen.begin_path()
-  pen.round_rect(x - half, at.1 - 11.0, half * 2.0, 22, [11])
-  pen.fill()
-  write(pen, text, x, at.1, color: paper, size: 12)
+  area = Area.around((x, at.1), half * 2.0, 22.0)
+  fill_rounded(pen, area, 11.0, color)
+  write(pen, Label { text, area, color: paper, size: 12 })
 }

@@ -36,7 +36,8 @@ pub view Stage() {
 
 fn place_under(event: PointerEvent) -> Pointer {
   layout = Layout { width: event.width, height: event.height, columns: exhibit.columns }
-  :on_pyramid(layout.level_at(event.y), layout.reach_at(event.x))
+  count_reach = layout.room_for_counts() / layout.spacing()
+  :on_pyramid(layout.level_at(event.y), layout.reach_at(event.x), count_reach)
 }
 
 fn animate(canvas: HTMLCanvasElement) {

@@ -1,12 +1,11 @@
 // What the page's canvases share.
 import browser
 import math { tau }
+import ./area { Area, Point }
 
 pub const ink = "#33261a"
 pub const paper = "#fffaf0"
 pub const frost = "#1f66a3"
-
-pub type Point = (F64, F64)
 
 // A canvas's size in CSS pixels, and how many of the screen's pixels there are to each.
 pub data Surface { width: F64, height: F64, pixel_ratio: F64 }
@@ -39,32 +38,35 @@ pub fn fill_box(
   pen.fill_rect(x, y, width, height)
 }
 
-// Writes a label whose middle is at `x` and `y`.
-pub fn write(
-  pen: CanvasRenderingContext2D,
-  text: Str,
-  x: F64,
-  y: F64,
-  color: Str = ink,
-  size: Int = 11,
-) {
-  set_font(pen, size)
+pub fn fill_rounded(pen: CanvasRenderingContext2D, area: Area, radius: F64, color: Str) {
+  pen.fill_style = color
+  pen.begin_path()
+  pen.round_rect(area.left, area.top, area.width(), area.height(), [radius])
+  pen.fill()
+}
+
+// The text is centered in its area, and narrowed if a wide font would spill out of it.
+pub data Label { text: Text, area: Area, color: Text = ink, size: Int = 11 }
+
+pub fn write(pen: CanvasRenderingContext2D, label: Label) {
+  set_font(pen, label.size)
   pen.text_align = :center
   pen.text_baseline = :middle
-  pen.fill_style = color
-  Lettering.paint(pen, text, x, y)
+  pen.fill_style = label.color
+  Lettering.paint(pen, label.text, label.area)
 }
 
 // Words can't be read back from a canvas's pixels, so they go through a port that a test can fake.
 pub port Lettering {
-  paint(pen: CanvasRenderingContext2D, text: Str, x: F64, y: F64)
+  paint(pen: CanvasRenderingContext2D, text: Str, area: Area)
 }
 
 pub data CanvasLettering {}
 
 pub CanvasLettering is Lettering {
-  fn paint(self, pen: CanvasRenderingContext2D, text: Str, x: F64, y: F64) {
-    pen.fill_text(text, x, y)
+  fn paint(self, pen: CanvasRenderingContext2D, text: Str, area: Area) {
+    (x, y) = area.middle()
+    pen.fill_text(text, x, y, area.width())
   }
 }
 

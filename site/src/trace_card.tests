@@ -33,8 +33,10 @@ test "nothing is traced over a full row, beside the pyramid, or once the pointer
   tab = open_at(2, [1])
   point_at_row(tab, 8, 4)
   expect tab.count(heading) == 0
-  point_at_row(tab, 2, 21)
+  point_at_row(tab, 2, 23)
   expect tab.count(heading) == 0
+  point_at_row(tab, 2, 21)  // This is the far end of its count.
+  expect tab.count(heading) == 1
   point_at_row(tab, 2, 10)
   expect tab.count(heading) == 1
   tab.hover("Play")
