@@ -70,3 +70,11 @@ pub fn count_of(layout: Layout, bar: Bar) -> RowCount? {
 }
 
 fn line_of(layout: Layout, level: F64) -> F64 { layout.ground(level) - layout.row_height() * 0.35 }
+
+// All that a tag mustn't cover.
+pub fn written_areas(layout: Layout, bars: [Bar]) -> List<Area> {
+  var areas = bars.filter_map(bar => count_of(layout, bar)).map(count => count.area)
+  areas.push(axis_area(layout))
+  for caption in captions(layout) { areas.push(caption.area) }
+  areas
+}

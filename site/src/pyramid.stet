@@ -11,9 +11,14 @@ table ledge_color(sex: Sex) -> Str {
   :bull => "#55703f"
 }
 
-pub fn draw_axis(pen: CanvasRenderingContext2D, layout: Layout) {
+pub fn draw_labels(pen: CanvasRenderingContext2D, layout: Layout, bars: [Bar]) {
   fill_rounded(pen, axis_area(layout), 10.0, "#7a5a36")
   for label in ages(layout) + captions(layout) { write(pen, label) }
+  for bar in bars {
+    count = count_of(layout, bar) else continue
+    if bar.has_gap() { fill_rounded(pen, count.area, 4.0, "rgb(255 250 240 / 0.8)") }
+    for line in count.lines { write(pen, line) }
+  }
 }
 
 pub fn draw_bar(pen: CanvasRenderingContext2D, layout: Layout, bar: Bar) {
@@ -25,7 +30,4 @@ pub fn draw_bar(pen: CanvasRenderingContext2D, layout: Layout, bar: Bar) {
   fill_box(pen, start, ground, end - start, 3.0, ledge_color(bar.sex))
   fill_box(pen, end, ground, mild_end - end, -height, "#bcdcf3")
   fill_box(pen, end, ground, mild_end - end, 3.0, frost)
-  count = count_of(layout, bar) else return
-  if bar.has_gap() { fill_rounded(pen, count.area, 4.0, "rgb(255 250 240 / 0.8)") }
-  for line in count.lines { write(pen, line) }
 }

@@ -4,13 +4,14 @@ import ./looking {
   cell_color, cell_point, chart, drawn_row, ledge_point, open_at, open_still, point_at_row, pyramid,
 }
 import ./presets { Preset }
-import ./reading { FakeLettering, Side, labels }
+import ./reading { FakeLettering, Side, labels, writing_after }
 import ./samples { herd_of, simple_rates }
 import ./surface { Lettering }
 
 with test_tabs
 
 const trail_color = TestColor { r: 0x33, g: 0x26, b: 0x1a, a: 255 }
+const axis_color = TestColor { r: 0x7a, g: 0x5a, b: 0x36, a: 255 }
 
 test "an echo lights its own row and its mothers', and its trail on the chart leads to the winter" {
   tab = open_at(4, [1])
@@ -44,11 +45,10 @@ test "a notch on the chart can be traced without going to its year" {
 // Winter 1 kills the only male as a calf. He would have fathered the calves of year 3.
 const one_male = Plan { herd: herd_of([(3, 40, 0), (0, 0, 1)]), rates: simple_rates }
 
-// The side and row of each tag that marks missing parents. It's written one row above them.
+// The side and row of each tag that marks missing parents. It's one row above them, if there's
+// room.
 fn parents_tags(tab: BrowserTab) -> List<(Side, Int)> {
-  labels(tab)
-    .filter(label => label.text == "↓ their missing parents")
-    .map(tag => (tag.side, tag.row))
+  labels(tab).filter(label => label.text == "their missing parents").map(tag => (tag.side, tag.row))
 }
 
 test "missing mothers are marked on the females' side" with Lettering = FakeLettering {} {
@@ -91,7 +91,8 @@ test "a missing father is named, and marked on the males' side for as long as he
   expect tab.texts(css(".trace h2")) == ["20 missing at age 13"] and parents_tags(tab).is_empty()
 }
 
-// Each tag that says when a notch opened, and its row. It's written one row below that place.
+// Each tag that says when a notch opened, and its row. It's a row below that place, if there's
+// room.
 fn opening_tags(tab: BrowserTab) -> List<(Text, Int)> {
   labels(tab).filter(label => label.text.starts_with("opened")).map(tag => (tag.text, tag.row))
 }
@@ -117,7 +118,9 @@ test "a notch that closed and opened again is dated from the second time"
   tab = open_still(Preset.settled.plan(), 6, [1, 6])
   tab.click("Trace age 12")
   expect tab.texts(css(".blame h3")) == ["Winter 6"]
-  expect opening_tags(tab) == [("opened in year 6", 11)]
+
+  // The row below is too short to hold the tag, so it stands beside its own.
+  expect opening_tags(tab) == [("opened in year 6", 12)]
 }
 
 test "a notch that opened among the females is marked there, though males have died since"
@@ -129,4 +132,22 @@ test "a notch that opened among the females is marked there, though males have d
   tab.click("Trace age 9")
   expect labels(tab).filter(label => label.text == "opened in year 1").map(tag => tag.side)
     == [:left]
+}
+
+test "with age 12 traced, the tag covers nothing that's written, on a laptop or a phone"
+    with Lettering = FakeLettering {} {
+  set_time_limit(120s)
+  tab = open_still(Preset.settled.plan(), 6, [1, 6])
+  tab.click("Trace age 12")
+  for (width, height, lines) in [(1280, 800, 1), (390, 844, 2)] {
+    tab.resize(width, height)
+    written = writing_after(250ms)
+    (rest, tag) = (written[..written.size - lines], written[written.size - lines..])
+    expect tag.map(line => line.text).join(" ") == "opened in year 6"
+    expect rest.all(label => tag.all(line => label.area.is_clear_of(line.area)))
+
+    // The fake paints no letters, so the axis behind age 11 is bare. It's not dimmed, either.
+    eleven = rest.first_where(label => label.text == "11") else panic("every age is written")
+    expect tab.color_at(pyramid, eleven.x + 6.0, eleven.y) == axis_color
+  }
 }

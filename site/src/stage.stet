@@ -1,14 +1,17 @@
 // The main canvas, where the herd stands.
 import browser
+import ./area { Area }
 import ./clock
 import ./exhibit
 import ./figures { chart_opacity, figures }
 import ./focus { Pointer }
+import ./highlight { Highlight, highlight }
+import ./labels { written_areas }
 import ./layout { Layout }
 import ./prairie { draw_prairie, draw_snowfall }
-import ./pyramid { draw_axis, draw_bar }
+import ./pyramid { draw_bar, draw_labels }
 import ./scene
-import ./spotlight { draw_spotlight }
+import ./spotlight { dim_all_but, draw_marks }
 import ./sprites { Sprites }
 import ./surface { fit }
 
@@ -62,13 +65,32 @@ fn draw(pen: CanvasRenderingContext2D, layout: Layout, sprites: Sprites, seconds
   snow = clock.season.snow(exhibit.winters)
   draw_prairie(pen, layout, snow, seconds)
   pen.global_alpha = chart_opacity(clock.gathered)
-  draw_axis(pen, layout)
   for bar in bars { draw_bar(pen, layout, bar) }
   pen.global_alpha = 1
   for figure in figures(bars, layout, clock.gathered, seconds) { sprites.draw(pen, figure) }
-  if focus.traced is some(traced) and traced.spot.year == clock.year and clock.is_in_rows {
-    draw_spotlight(pen, layout, exhibit.history, clock.season, traced)
-  }
 
+  // The ages and counts go on after the dimming, so that they can all still be read.
+  highlighted = highlight_now(pen.canvas, layout)
+  if highlighted is some(marked) { dim_all_but(pen, layout, marked.lit_levels) }
+  pen.global_alpha = chart_opacity(clock.gathered)
+  draw_labels(pen, layout, bars)
+  pen.global_alpha = 1
+  if highlighted is some(marked) { draw_marks(pen, layout, marked, written_areas(layout, bars)) }
   draw_snowfall(pen, layout, snow, seconds)
+}
+
+fn highlight_now(canvas: HTMLCanvasElement, layout: Layout) -> Highlight? {
+  traced = try focus.traced
+  if traced.spot.year != clock.year or not clock.is_in_rows { return none }
+  highlight(layout, exhibit.history, clock.season, traced, overlays(canvas))
+}
+
+// Where the heading and the button lie over the canvas.
+fn overlays(canvas: HTMLCanvasElement) -> List<Area> {
+  origin = canvas.get_bounding_client_rect()
+  document.query_selector_all(".stage > :not(canvas)").map(part => {
+    box = part.get_bounding_client_rect()
+    (left, top) = (box.x - origin.x, box.y - origin.y)
+    Area { left, top, right: left + box.width, bottom: top + box.height }
+  })
 }

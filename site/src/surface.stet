@@ -49,7 +49,7 @@ pub fn fill_rounded(pen: CanvasRenderingContext2D, area: Area, radius: F64, colo
 pub data Label { text: Text, area: Area, color: Text = ink, size: Int = 11 }
 
 pub fn write(pen: CanvasRenderingContext2D, label: Label) {
-  set_font(pen, label.size)
+  pen.font = "600 {label.size}px system-ui, sans-serif"
   pen.text_align = :center
   pen.text_baseline = :middle
   pen.fill_style = label.color
@@ -70,16 +70,17 @@ pub CanvasLettering is Lettering {
   }
 }
 
-pub fn set_font(pen: CanvasRenderingContext2D, size: Int) {
-  pen.font = "600 {size}px system-ui, sans-serif"
-}
-
 // A line with a dot at each point. It has a pale edge, so that it shows on any color.
-pub fn draw_trail(pen: CanvasRenderingContext2D, points: [Point], dot_radius: F64) {
+pub fn draw_trail(
+  pen: CanvasRenderingContext2D,
+  points: [Point],
+  dot_radius: F64,
+  color: Str = ink,
+) {
   pen.line_join = :round
-  for (color, edge) in [(paper, 1.5), (ink, 0.0)] {
-    pen.stroke_style = color
-    pen.fill_style = color
+  for (coat, edge) in [(paper[..], 1.5), (color, 0.0)] {
+    pen.stroke_style = coat
+    pen.fill_style = coat
     pen.line_width = 2.0 + 2.0 * edge
     pen.begin_path()
     for (x, y) in points { pen.line_to(x, y) }
