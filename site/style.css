@@ -40,8 +40,9 @@ body { background: var(--paper) }
 .stage canvas { position: absolute; width: 100%; height: 100% }
 
 .stage > button { position: absolute; top: 0.9rem; right: 1rem; border-color: transparent; background: rgb(255 250 240 / 0.7) }
-.stage hgroup { position: absolute; top: 0.8rem; left: 1.2rem; pointer-events: none }
-.stage h2 { font-family: var(--font-heading); font-size: clamp(1.5rem, 3.4vw, 3.2rem); line-height: 1.1; font-variant-numeric: lining-nums }
+/* The heading has to end above the oldest row, whose count can reach the canvas's edge. */
+.stage hgroup { position: absolute; top: 0.6rem; left: 1.2rem; display: flex; align-items: baseline; gap: 0.75rem; pointer-events: none }
+.stage h2 { font-family: var(--font-heading); font-size: clamp(1.5rem, min(3.4vw, 5vh), 3.2rem); line-height: 1.1; font-variant-numeric: lining-nums }
 .stage hgroup p { margin: 0; color: var(--ink) }
 
 .story {
@@ -81,8 +82,9 @@ tr:has(.harsh-year) { --row-background: var(--ice) }
   .masthead, .stage, .winter-controls, .ledger, .notes, .guide-tools { grid-area: auto / span 2 }
   .masthead { padding: 0 }
   .stage { height: clamp(24rem, 105vw, 36rem); margin-inline: -1rem }
-  .stage hgroup { top: 0.3rem; left: 1rem }
-  .stage hgroup p { font-size: 0.75rem }
+  .stage hgroup { top: 0.1rem; left: 1rem; display: block }
+  .stage h2 { line-height: 1 }
+  .stage hgroup p { font-size: 0.75rem; line-height: 1 }
   .story { display: contents }
   .guide-tools { order: 2 }
 

@@ -1,4 +1,4 @@
-import test_tabs { open_blank_tab, wait }
+import test_tabs { css, open_blank_tab, wait }
 import ./looking { DrawnRow, drawn_row, ledge_point, open_at, open_exhibit }
 
 with test_tabs
@@ -38,4 +38,15 @@ test "a red calf stands in each living calf's place, and a pale one in each miss
 
   expect coats[..4].all(coat => coat.r > 160 and coat.g < 140)
   expect coats[4..].all(coat => coat.r > 215 and coat.b > 245)
+}
+
+test "the heading ends above the oldest row's count" {
+  tab = open_at(1, [1])
+  for (width, height) in [
+    (1280, 800), (1280, 640), (1920, 1080), (800, 1000), (390, 844), (360, 740),
+  ] {
+    tab.resize(width, height)
+    (heading, box) = (tab.bounding_box(css(".stage hgroup")), tab.bounding_box(looking.pyramid))
+    expect heading.y + heading.height <= box.y + box.height * 0.1
+  }
 }
