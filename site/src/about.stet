@@ -8,9 +8,7 @@ pub view About() {
     <h3>"A year in the herd"</h3>
     <p>
       "Winter comes first, and some animals die. Every survivor grows one year older. "
-      "In spring the cows aged three and up give birth, and in summer the herd is counted."
-    </p>
-    <p>
+      "In spring the cows aged three and up give birth, and in summer the herd is counted. "
       "The grass feeds only so many calves with ease, and beyond that number just one in four is "
       "born. No spring has more than {most_calves} calves."
     </p>
