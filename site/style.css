@@ -69,6 +69,7 @@ body { background: var(--paper) }
 .editor .field-error { grid-column: 1 / -1; margin: 0 }
 
 .reading { width: min(49rem, 100vw - 1rem); max-width: none }
+.reading:has(table) { width: min(58rem, 100vw - 1rem) }
 .reading > header { display: flex; align-items: center; justify-content: space-between }
 .reading h2 { margin: 0; font: 700 1.6rem var(--font-heading) }
 tr:has(.harsh-year) { --row-background: var(--ice) }

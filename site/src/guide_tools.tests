@@ -6,10 +6,20 @@ with test_tabs
 test "the table gives each year's sum, beside the mild herd" {
   tab = open_at(0, [1])
   tab.click("All years")
-  expect tab.texts(css("tbody tr", showing: "Harsh")) == ["1 Harsh 317 9 103 223 317"]
-  expect tab.texts(css("tbody tr", showing: "Mild"))[0] == "2 Mild 223 45 29 239 318"
+  expect tab.texts(css("tbody tr", showing: "Harsh")) == ["1 Harsh 317 9 103 223 317 46"]
+  expect tab.texts(css("tbody tr", showing: "Mild"))[0] == "2 Mild 223 45 29 239 318 46"
   tab.click("Close")
   expect tab.count(css("tbody tr")) == 0
+}
+
+test "the echo's calves are written beside the mild herd's, by the chart and in the table" {
+  tab = open_at(0, [1])
+  expect tab.texts(css(".calves-born")) == ["Calves born from year 1 on"]
+  tab.type("Year", "7")
+  expect tab.texts(css(".calves-born")) == ["Calves born: 36 Mild herd: 46"]
+  tab.click("All years")
+  expect tab.texts(css("thead th:is(:nth-child(4), :last-child)")) == ["+ Born", "Born if all mild"]
+  expect tab.texts(css("tbody tr", showing: "Mild"))[5] == "7 Mild 243 36 36 243 325 46"
 }
 
 test "the editor and How it works each explain the one in four" {

@@ -16,6 +16,9 @@ input { width: 100%; margin: 0; align-self: center }
 .caption { margin: 0; font-size: 0.8rem; font-weight: 600; color: var(--faded-ink) }
 .chart-caption { display: grid; grid-template-rows: 7fr 3fr; align-items: center }
 .chart-caption small { display: block; font-size: 0.75rem; font-weight: 400 }
+.calves-born { line-height: 1.2 }
+.born { color: var(--rust) }
+.usual { color: var(--frost) }
 .winters-caption { align-self: center; color: var(--frost) }
 
 /* Year 0 has a column but no winter. */
@@ -53,7 +56,8 @@ input { width: 100%; margin: 0; align-self: center }
   .timeline { display: contents }
   .timeline > :global(canvas), .caption, .winters { grid-column: span 2; order: 1 }
   .chart-caption { display: block }
-  .chart-caption span:last-child::after { content: " are along the bottom."; font-weight: 400 }
+  .calves-born { display: flex; gap: 0.3rem; align-items: baseline }
+  .calves-born::after { content: "(along the bottom)"; font-size: 0.75rem; font-weight: 400 }
   .winters { grid-template-columns: repeat(10, minmax(0, 1fr)); gap: 3px 1px }
   .winters button:first-child { grid-column: auto }
   .winters button { height: 2.1rem; font-size: 0.8rem }

@@ -10,9 +10,11 @@ pub view Timeline() {
   <section class="timeline" aria-label="Timeline">
     <p class="caption winters-caption">"Harsh winters"</p>
     <WinterSwitches/>
-    <div class="caption chart-caption" aria-hidden="true">
-      <span>"Every generation" <small>"climbs from age 0 to 15. Blue is missing."</small></span>
-      <span>"Calves born"</span>
+    <div class="caption chart-caption">
+      <span aria-hidden="true">
+        "Every generation" <small>"climbs from age 0 to 15. Blue is missing."</small>
+      </span>
+      <CalvesBorn/>
     </div>
     <Chart/>
     <Transport/>
@@ -25,6 +27,20 @@ pub view Timeline() {
       on.input={clock.jump_to(value)}
     />
   </section>
+}
+
+view CalvesBorn() {
+  live born = exhibit.history.actual[clock.year].births.size()
+  live usual = exhibit.history.mild[clock.year].births.size()
+
+  <span class="calves-born">
+    if clock.year == 0 {
+      "Calves born " <small>"from year 1 on"</small>
+    } else {
+      "Calves born: " <b class="born">"{@born} "</b>
+      <small>"Mild herd: " <b class="usual">"{@usual}"</b></small>
+    }
+  </span>
 }
 
 view WinterSwitches() {

@@ -16,6 +16,7 @@ pub data YearRow {
   died: Int,
   herd: Int,
   mild: Int,
+  mild_born: Int,
 }
 
 pub YearRow is fields.Fields
@@ -30,6 +31,7 @@ fn row_for(history: History, year: Winter) -> YearRow {
     died: census.deaths.size(),
     herd: census.herd.size(),
     mild: history.mild[year].herd.size(),
+    mild_born: history.mild[year].births.size(),
   }
 }
 
@@ -43,6 +45,7 @@ pub view YearTable() {
     data_table.column("died", "− Died", width: column_width),
     data_table.column("herd", "= Herd", width: column_width),
     data_table.column("mild", "If all mild", width: column_width),
+    data_table.column("mild_born", "Born if all mild", width: 144),
   ]
   live years = data_table.table(@rows, row => "{row.year}", @columns, is_paged: false)
 
