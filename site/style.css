@@ -90,5 +90,5 @@ tr:has(.harsh-year) { --row-background: var(--ice) }
   .guide-tools { order: 2 }
 
   /* A fixed height keeps the chart below from moving under the pointer. */
-  .notes { height: 21rem }
+  .notes { height: 23rem }
 }

@@ -1,4 +1,10 @@
-.trace { display: grid; gap: 0.6rem }
+.trace { display: flex; flex-direction: column; max-height: 100% }
+
+/* Only this scrolls, since a pointer can't both rest on a notch and scroll its card. */
+.account { display: grid; gap: 0.6rem; min-height: 0; margin-top: 0.4rem; overflow-y: auto }
+
+/* It has its line even when empty, or showing it could push a winter out of sight. */
+.out-of-sight { flex: none; height: 1.5rem; font-weight: 600; line-height: 1.5rem; color: var(--frost) }
 
 header { display: flex; align-items: center; justify-content: space-between }
 h2 { margin: 0; font: 700 1.4rem / 1.9rem var(--font-heading); color: var(--frost) }
@@ -21,5 +27,9 @@ b.mild { color: var(--frost) }
 .bars .alive { background: var(--rust) }
 
 .blame { margin: 0; padding: 0.55rem 0.75rem; border-radius: 8px; background: var(--ice) }
-.caveat, .hint { color: var(--faded-ink) }
+.caveat, .hint { font-size: 0.875rem; line-height: 1.35; color: var(--faded-ink) }
 .hint { font-style: italic }
+
+@media (max-width: 60rem) {
+  .bars { height: 3rem }
+}

@@ -1,4 +1,5 @@
 // Tells the story of one notch.
+import browser
 import icons { Icon }
 import ./exhibit
 import ./focus
@@ -8,6 +9,14 @@ import ./tracing { Thread, Trace }
 pub view TraceCard(traced: Trace) {
   live spot = traced.spot
   live is_followed = focus.followed == @spot
+  var out_of_sight = 0
+
+  fn watch(account: HTMLElement) {
+    loop {
+      @out_of_sight = count_cut_off(account)
+      _ = await Window.next_frame()
+    }
+  }
 
   <article class="trace">
     <header>
@@ -18,24 +27,40 @@ pub view TraceCard(traced: Trace) {
         </button>
       }
     </header>
-    <p class="comparison">
-      "In year {@spot.year} this generation has "
-      <b class="alive">"{exhibit.history.group(@spot).size()} bison"</b>
-      ". With only mild winters it would have "
-      <b class="mild">"{exhibit.history.mild_group(@spot).size()}"</b>
-      "."
-    </p>
-    <Life life={traced.life}/>
-    <ul>
-      for thread in traced.threads.sorted_by(each => -each.gain) {
-        <Blame thread={thread} born={@spot.birth_year()} can_remove={@is_followed}/>
+    <div class="account" key={@spot.birth_year()} on.mount={await watch(element)}>
+      <p class="comparison">
+        "In year {@spot.year} this generation has "
+        <b class="alive">"{exhibit.history.group(@spot).size()} bison"</b>
+        ". With only mild winters it would have "
+        <b class="mild">"{exhibit.history.mild_group(@spot).size()}"</b>
+        "."
+      </p>
+      <Life life={traced.life}/>
+      <ul>
+        for thread in traced.threads.sorted_by(each => -each.gain) {
+          <Blame thread={thread} born={@spot.birth_year()} can_remove={@is_followed}/>
+        }
+      </ul>
+    </div>
+    <p class="out-of-sight">
+      if @out_of_sight > 0 {
+        "{@out_of_sight.with_noun("winter is", "winters are")} out of sight."
       }
-    </ul>
+    </p>
     if caveat(traced, exhibit.history.missing(@spot)) is some(text) { <p class="caveat">{text}</p> }
     if not @is_followed {
       <p class="hint">"Click the notch to follow it through the years."</p>
     }
   </article>
+}
+
+// How many winters aren't wholly inside the part of the card that scrolls, give or take a pixel.
+fn count_cut_off(account: HTMLElement) -> Int {
+  frame = account.get_bounding_client_rect()
+  account.query_selector_all(".blame").count(winter => {
+    box = winter.get_bounding_client_rect()
+    box.y < frame.y - 1.0 or box.y + box.height > frame.y + frame.height + 1.0
+  })
 }
 
 // The generation's size in each year so far, in front of its size in the mild years.

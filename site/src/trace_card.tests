@@ -1,12 +1,14 @@
-import test_tabs { css }
+import test_tabs { BrowserTab, css, wait }
 import ./history { Plan }
-import ./looking { open_at, open_still, point_at_row, press }
+import ./looking { cell_point, chart, open_at, open_still, point_at_row, press }
+import ./presets { Preset }
 import ./samples { crowded_plan, herd_of, simple_rates }
 
 with test_tabs
 
 const heading = css(".trace h2")
 const blamed = css(".blame")
+const out_of_sight = css(".out-of-sight")
 
 test "hovering over a notch compares it with the mild years, and names its winter" {
   tab = open_at(2, [1, 20])
@@ -100,4 +102,42 @@ test "a notch that neither winter's removal would fill is blamed on neither" {
   point_at_row(tab, 8, 1)
   expect tab.count(blamed) == 0
   expect tab.has_text(css(".caveat"), "No single winter is to blame.")
+}
+
+// How many of the matches lie wholly within the top and the bottom of `frame`.
+fn count_within(tab: BrowserTab, target: Str, frame: Str) -> Int {
+  outer = tab.bounding_box(frame)
+  tab.bounding_boxes(target)
+    .count(box => outer.y - 1.0 <= box.y and box.y + box.height <= outer.y + outer.height + 1.0)
+}
+
+test "a hovered card keeps its caveat and hint in sight, and counts the winters that aren't" {
+  set_time_limit(120s)
+  tab = open_still(Preset.settled.plan(), 14, [1, 2, 3, 9])
+  for (width, height, in_sight, notice) in [
+    (1280, 800, 2, "2 winters are out of sight."),
+    (1280, 900, 3, "1 winter is out of sight."),
+    (1280, 1100, 4, ""),
+    (390, 844, 1, "3 winters are out of sight."),
+  ] {
+    tab.resize(width, height)
+    (x, y) = cell_point(tab, 14, 2)
+    tab.point_at(chart, x, y)
+    wait(500ms)
+    expect tab.texts(heading) == ["24 missing at age 2"] and tab.count(blamed) == 4
+    expect count_within(tab, css(".trace > :is(.caveat, .hint, .out-of-sight)"), css(".notes")) == 3
+    expect count_within(tab, blamed, css(".account")) == in_sight
+    expect tab.texts(out_of_sight) == [notice]
+  }
+}
+
+test "a followed card scrolls to its last winter, and counts those that have gone off the top" {
+  tab = open_still(Preset.settled.plan(), 14, [1, 2, 3, 9])
+  tab.resize(1280, 800)
+  tab.click("Trace age 2")
+  tab.scroll_by(css(".account"), 0.0, 1000.0)
+  wait(500ms)
+  expect count_within(tab, css(".blame:last-child"), css(".account")) == 1
+  expect count_within(tab, blamed, css(".account")) == 3
+  expect tab.texts(out_of_sight) == ["1 winter is out of sight."]
 }
