@@ -1,7 +1,10 @@
 // Herds and rates whose futures can be worked out by hand.
 import ./herd { Age, Count, Group, Herd }
-import ./history { Plan }
+import ./history { Plan, Winter, Winters }
+import ./lesson { Lesson, Name }
+import ./presets { Preset }
 import ./rates { Rates, Survival }
+import ./setup { Setup }
 
 // Each entry is an age, with its cows and its bulls.
 pub fn herd_of(entries: [(Age, Count, Count)]) -> Herd {
@@ -40,4 +43,12 @@ pub const crowded_plan = Plan { herd: herd_of([(0, 20, 0), (3, 40, 1)]), rates: 
 pub const teeming_plan = Plan {
   herd: herd_of([(0, 60, 0), (2, 60, 1), (3, 40, 0)]),
   rates: Rates { ..crowded_rates, calf_limit: 116 },
+}
+
+pub fn settled_with(harsh: [Winter]) -> Setup {
+  Setup { plan: Preset.settled.plan(), winters: Winters { harsh } }
+}
+
+pub fn lesson_of(name: Name, harsh: [Winter]) -> Lesson {
+  Lesson { name, setup: settled_with(harsh) }
 }
