@@ -60,8 +60,8 @@ body { background: var(--paper) }
 
 .notes { flex: 1; min-height: 0; margin: 0 -0.25rem; padding: 0 0.25rem; overflow-y: auto; font-size: 0.95rem; outline: none }
 
-.guide-tools { display: flex; flex-wrap: wrap; justify-content: space-between; padding-top: 0.5rem; border-top: 1px solid var(--rule) }
-.guide-tools button { padding-inline: 0.35rem }
+.guide-tools { display: flex; flex-wrap: wrap; justify-content: space-between; padding-top: 0.25rem; border-top: 1px solid var(--rule) }
+.guide-tools button { flex-direction: column; gap: 0.1rem; height: auto; padding: 0.2rem 0.35rem; line-height: 1.2 }
 
 /* A toast sits above those buttons, and not over them. */
 .toasts { --toasts-inset: auto 1rem 4rem auto }
@@ -70,6 +70,7 @@ body { background: var(--paper) }
 
 .reading { width: min(49rem, 100vw - 1rem); max-width: none }
 .reading:has(table) { width: min(58rem, 100vw - 1rem) }
+.reading:has(.lesson-list) { width: min(36rem, 100vw - 1rem) }
 .reading > header { display: flex; align-items: center; justify-content: space-between }
 .reading h2 { margin: 0; font: 700 1.6rem var(--font-heading) }
 tr:has(.harsh-year) { --row-background: var(--ice) }

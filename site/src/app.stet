@@ -3,11 +3,13 @@ import widgets/dialog
 import widgets/toasts
 import widgets/tooltips
 import ./controls { WinterControls }
+import ./exhibit
 import ./field_notes { FieldNotes }
 import ./focus
 import ./guide_tools { GuideTools }
 import ./keys
 import ./ledger { Ledger }
+import ./lessons { LessonHeading }
 import ./stage { Stage }
 import ./surface { CanvasLettering, Lettering }
 import ./timeline { Timeline }
@@ -22,7 +24,11 @@ view Page() {
   <main class="exhibit light" on.keydown={keys.press(event)}>
     <header class="masthead">
       <h1>"A Herd Through Time"</h1>
-      <p>"One hard winter leaves a notch that a bison herd carries for years."</p>
+      if exhibit.lesson is some(lesson) {
+        <LessonHeading lesson={lesson}/>
+      } else {
+        <p>"One hard winter leaves a notch that a bison herd carries for years."</p>
+      }
     </header>
     <Stage/>
     <Timeline/>

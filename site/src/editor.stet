@@ -11,7 +11,7 @@ import ./history { Plan, Winters, first_year_at_ceiling, project }
 import ./presets { Preset }
 import ./rates { Stage, Survival }
 
-pub view Editor(current: Plan, on.save: Plan, on.close) {
+pub view Editor(current: Plan, draft_name: Str, on.save: Plan, on.close) {
   // With a draft, a field that's out of range is told so in its type's own sentence.
   var draft = Draft.of(entries_for(current))
   live plan = @draft.value().map(entries => entries.plan())
@@ -47,7 +47,7 @@ pub view Editor(current: Plan, on.save: Plan, on.close) {
           }
         </div>
       </header>
-      <drafts.Autosave name="herd"/>
+      <drafts.Autosave name={draft_name}/>
       <div class="parts">
         <HerdFields groups={edit @draft.groups}/>
         <div class="stack">

@@ -1,21 +1,53 @@
 // The herd that's on show, and the winters that visitors have sent it.
+import json { Json }
+import page
 import storage
 import ./history { History, Plan, Winter, Winters }
 import ./layout { columns_for }
+import ./lesson { Lesson }
+import ./library
 import ./presets { Preset }
+import ./setup { Setup }
 
-// The guide's herd is kept for good, and a visitor's winters until their tab is closed.
+// One opening of a lesson. `shown` is what visitors have made of it.
+data Visit is Json { id: Text, lesson: Lesson, shown: Setup }
+
+// The guide's herd is kept for good, and a visitor's winters until their tab is closed. Both are
+// left alone while a lesson is open.
 live saved_plan = storage.slot("plan", Preset.settled.plan())
 live saved_winters = storage.slot("winters", Winters {}, area: :session)
+live saved_visit = storage.slot<Visit?>("visit", none, area: :session)
 
-pub live winters = @saved_winters.value
-pub live history = History(@saved_plan.value, @winters)
+live visit = @saved_visit.value
+pub live visit_id = @visit?.id
+
+// Another tab may have saved over the lesson since it was opened.
+pub live lesson = @visit.map(open => library.kept.find(open.lesson.name) else open.lesson)
+
+pub live shown = @visit?.shown else Setup { plan: @saved_plan.value, winters: @saved_winters.value }
+pub live is_changed = @lesson is some(open) and not @shown.matches(open.setup)
+pub live winters = @shown.winters
+pub live history = History(@shown.plan, @winters)
 pub live columns = columns_for(@history)
 
-pub fn set_plan(plan: Plan) { @saved_plan.set(plan) }
+pub fn open_lesson(chosen: Lesson) {
+  @saved_visit.set(Visit { id: page.uuid(), lesson: chosen, shown: chosen.setup })
+}
 
-pub fn add_winter(winter: Winter) { @saved_winters.set(@winters.plus(winter)) }
+pub fn close_lesson() { @saved_visit.set(none) }
 
-pub fn remove_winter(winter: Winter) { @saved_winters.set(@winters.without(winter)) }
+pub fn set_plan(plan: Plan) {
+  open = @visit else return @saved_plan.set(plan)
+  @saved_visit.set(Visit { ..open, shown: Setup { ..open.shown, plan } })
+}
 
-pub fn clear_winters() { @saved_winters.set(Winters {}) }
+fn set_winters(chosen: Winters) {
+  open = @visit else return @saved_winters.set(chosen)
+  @saved_visit.set(Visit { ..open, shown: Setup { ..open.shown, winters: chosen } })
+}
+
+pub fn add_winter(winter: Winter) { set_winters(@winters.plus(winter)) }
+
+pub fn remove_winter(winter: Winter) { set_winters(@winters.without(winter)) }
+
+pub fn clear_winters() { set_winters(Winters {}) }

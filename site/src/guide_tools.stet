@@ -7,12 +7,16 @@ import ./editor { Editor }
 import ./exhibit
 import ./focus
 import ./history { Plan }
+import ./lesson_list { LessonList }
 import ./year_table { YearTable }
 
-type Tool = editor | years | about
+type Tool = editor | lessons | years | about
 
 pub view GuideTools() {
   var open: Tool? = none
+
+  // Entries that are typed in a lesson stay apart from the guide's own, and from other lessons'.
+  live draft_name = if exhibit.visit_id is some(id) { "lesson {id}" } else { "herd" }
 
   fn gather(plan: Plan) {
     @open = none
@@ -25,6 +29,9 @@ pub view GuideTools() {
     <button class="ghost small" on.click={@open = :editor}>
       <Icon name={icons.pencil}/>"Edit herd"
     </button>
+    <button class="ghost small" on.click={@open = :lessons}>
+      <Icon name={icons.book_open}/>"Lessons"
+    </button>
     <button class="ghost small" on.click={@open = :years}>
       <Icon name={icons.list_ordered}/>"All years"
     </button>
@@ -34,10 +41,15 @@ pub view GuideTools() {
   </footer>
   match @open {
     some(:editor) => <Editor
+      key={@draft_name}
+      draft_name={@draft_name}
       current={exhibit.history.plan}
       on.save={gather(value)}
       on.close={@open = none}
     />
+    some(:lessons) => <Reading title="Your lessons" on.close={@open = none}>
+      <LessonList on.open={@open = none}/>
+    </Reading>
     some(:years) => <Reading title="The herd, year by year" on.close={@open = none}>
       <YearTable/>
     </Reading>

@@ -7,6 +7,15 @@ pub const most_lessons = 20
 
 pub type Refusal = taken(Lesson) | full
 
+pub Refusal is Shown {
+  fn text(self) -> Text {
+    match self {
+      :taken(other) => "“{other.name}” is already kept."
+      :full => "This browser keeps up to {most_lessons} lessons. Delete one to make room."
+    }
+  }
+}
+
 pub type Shelf { lessons: Map<Text, Lesson> = Map() }
   claim @lessons.size <= most_lessons
 

@@ -1,0 +1,79 @@
+// Where a guide saves a lesson, and finds those that are kept.
+import unicode
+import ./exhibit
+import ./lesson { Lesson, Name, longest_name }
+import ./lessons
+import ./library
+import ./shelf { most_lessons }
+
+// `on.open` is sent once a lesson has been opened.
+pub view LessonList(on.open) {
+  live listed = library.kept.by_name()
+
+  <div class="lesson-list">
+    <SaveForm on.save={await on.open()}/>
+    <h3>"Kept in this browser " <small>"{@listed.size} of {most_lessons}"</small></h3>
+    if library.is_unreadable {
+      <p class="alert danger">"The lessons that were kept here are damaged, and can't be read."</p>
+    } else if @listed.is_empty() {
+      <p class="muted">"No lessons are kept yet."</p>
+    }
+    <ul class="list" tabindex="-1">
+      for lesson in @listed key lesson.name { <Row lesson={lesson} on.open={on.open()}/> }
+    </ul>
+  </div>
+}
+
+view SaveForm(on.save) {
+  var typed: Text = exhibit.lesson?.name else ""
+  var problem = ""
+
+  fn save() {
+    @problem = ""
+    name = Name.of(unicode.trim(@typed)) else {
+      @problem = "Enter a name of 1 to {longest_name} characters."
+      return
+    }
+
+    saved = await library.keep(Lesson { name, setup: exhibit.shown }) catch refusal {
+      @problem = "{refusal}"
+      return
+    }
+
+    lessons.open(saved else return)
+    await on.save()
+  }
+
+  <form on.submit={await save()}>
+    <label>
+      "Lesson name"
+      <input autofocus autocomplete="off" value={edit @typed} on.input={@problem = ""}/>
+    </label>
+    <button class="primary">"Save lesson"</button>
+    <small>"This keeps the herd, rates and harsh winters that are on show."</small>
+    <p class="danger" role="alert">{@problem}</p>
+  </form>
+}
+
+view Row(lesson: Lesson, on.open) {
+  live winters = lesson.setup.winters.harsh.size.with_noun("harsh winter", "harsh winters")
+
+  <li>
+    <div class="summary">
+      <b>{lesson.name}</b>
+      <small>"{lesson.setup.plan.herd.size()} bison, {@winters}"</small>
+    </div>
+    <div class="row">
+      <button
+        class="small"
+        aria-label="Open {lesson.name}"
+        on.click={
+          lessons.open(lesson)
+          on.open()
+        }
+      >
+        "Open"
+      </button>
+    </div>
+  </li>
+}

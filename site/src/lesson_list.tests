@@ -1,0 +1,66 @@
+import test_tabs { role }
+import ./samples { lesson_of }
+import ./teaching { lesson_name, listed, new_tab, on_show, save_as, stock, stored }
+
+with test_tabs
+
+test "saving keeps what's on show under a trimmed name, and opens it at year 0" {
+  tab = new_tab()
+  for winter in [1, 6] { tab.click("Winter {winter}") }
+  tab.type("Year", "12")
+  for name in ["   ", "a".repeat(41)] {
+    save_as(tab, name)
+    expect tab.has_text(role(:alert), "Enter a name of 1 to 40 characters.")
+  }
+
+  expect tab.is_visible("No lessons are kept yet.")
+  save_as(tab, " {"a".repeat(40)} ")
+  expect stored(tab) == [lesson_of("a".repeat(40), [1, 6])]
+  expect tab.texts(lesson_name) == ["a".repeat(40)] and on_show(tab) == "Year 0 = 317 [1 6]"
+}
+
+test "with twenty kept, a new name is refused, and replacing one still works" {
+  tab = new_tab()
+  stock(tab, List.filled_by(20, i => lesson_of("Lesson {i + 1}", [1])))
+  before = stored(tab)
+  save_as(tab, "Another")
+  expect tab.has_text(role(:alert), "This browser keeps up to 20 lessons.")
+  expect stored(tab) == before and tab.count(lesson_name) == 0
+  save_as(tab, "Lesson 1")
+  tab.click("Replace it")
+  expect stored(tab)[0] == lesson_of("Lesson 1", []) and stored(tab)[1..] == before[1..]
+}
+
+test "two tabs each save a lesson, and each lists both, with only its own open" {
+  (one, other) = (new_tab(), new_tab())
+  for tab in [one, other] { tab.click("Lessons") }
+  save_as(other, "Birch")
+  save_as(one, "Aspen")
+  expect listed(one) == ["Aspen", "Birch"] and listed(other) == ["Aspen", "Birch"]
+  expect one.texts(lesson_name) == ["Aspen"] and other.texts(lesson_name) == ["Birch"]
+}
+
+test "a tab that hasn't heard of another's lessons erases none of them unasked" {
+  tab = new_tab()
+  stock(tab, [lesson_of("Birch", [2])], is_heard: false)
+  save_as(tab, "Aspen")
+  expect stored(tab) == [lesson_of("Aspen", []), lesson_of("Birch", [2])]
+
+  stock(tab, [lesson_of("Cedar", [3])], is_heard: false)
+  save_as(tab, "CEDAR")
+  expect tab.is_visible("Replace “Cedar”?")
+
+  // The other tab saves again before the answer, so the yes was to something else.
+  stock(tab, [lesson_of("cedar", [4])], is_heard: false)
+  tab.click("Replace it")
+  expect tab.is_visible("Replace “cedar”?")
+  tab.click("Leave it")
+  expect stored(tab) == [lesson_of("cedar", [4])]
+}
+
+test "damaged lessons are said to be so" {
+  tab = new_tab()
+  tab.store(:unsent, "lessons", `{"lessons":{"aspen":`)
+  tab.click("Lessons")
+  expect tab.is_visible("The lessons that were kept here are damaged, and can't be read.")
+}

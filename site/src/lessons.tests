@@ -1,0 +1,75 @@
+import test_tabs
+import ./samples { lesson_of }
+import ./teaching {
+  gather_preset, lesson_name, new_tab, on_show, open_lesson, open_with, save_as, stock, stored,
+}
+
+with test_tabs
+
+test "visitors change a lesson in their tab alone, and closing it brings back what was there" {
+  set_time_limit(120s)
+  tab = new_tab()
+  kept = [lesson_of("Other", [3]), lesson_of("Two winters", [1, 6])]
+  stock(tab, kept)
+  gather_preset(tab, "Newly released")
+  tab.click("Winter 10")
+  open_lesson(tab, "Other")
+  open_lesson(tab, "Two winters")
+  expect on_show(tab) == "Year 0 = 317 [1 6]" and not tab.is_visible("changed")
+  tab.click("Winter 20")
+  gather_preset(tab, "An aging herd")
+  tab.reload()
+  expect on_show(tab) == "Year 0 = 251 [1 6 20]" and tab.is_visible("changed")
+  expect tab.texts(lesson_name) == ["Two winters"]
+  expect on_show(new_tab()) == "Year 0 = 38 []"
+
+  tab.click("Close lesson")
+  expect on_show(tab) == "Year 0 = 38 [10]" and tab.count(lesson_name) == 0
+  expect stored(tab) == kept
+}
+
+test "a lesson is marked until its herd, rates and winters all match again" {
+  set_time_limit(120s)
+  tab = open_with(lesson_of("Two winters", [1, 6]))
+  tab.click("Winter 1")
+  for births in ["52", "51"] {
+    expect tab.is_visible("changed")
+    tab.click("Edit herd")
+    tab.type("Percent of adult cows who calve", births)
+    tab.click("Gather this herd")
+    if births == "52" { tab.click("Winter 1") }
+  }
+
+  expect not tab.is_visible("changed")
+}
+
+test "the guide's unsent entries and a lesson's never mix" {
+  set_time_limit(120s)
+  tab = new_tab()
+  stock(tab, [lesson_of("Aspen", [1])])
+  tab.click("Edit herd")
+  tab.type("Females aged 0", "1")
+  tab.press("escape")
+  for ending in ["escape", "Gather this herd", "Cancel"] {
+    open_lesson(tab, "Aspen")
+    tab.click("Edit herd")
+    expect tab.value("Females aged 0") == "22"
+    tab.type("Females aged 0", "2")
+    tab.reload()
+    tab.click("Edit herd")
+    expect tab.value("Females aged 0") == "2"
+    if ending == "escape" { tab.press(ending) } else { tab.click(ending) }
+  }
+
+  tab.click("Close lesson")
+  tab.click("Edit herd")
+  expect tab.value("Females aged 0") == "1" and tab.stored(:local, "plan") is none
+}
+
+test "if another tab saves over the open lesson, what's on show stays, and is marked" {
+  (one, other) = (open_with(lesson_of("Aspen", [1])), new_tab())
+  other.click("Winter 2")
+  save_as(other, "Aspen")
+  other.click("Replace it")
+  expect on_show(one) == "Year 0 = 317 [1]" and one.is_visible("changed")
+}
