@@ -1,4 +1,5 @@
 form { display: grid; grid-template-columns: minmax(0, 1fr) auto; gap: 0.3rem 0.5rem; align-items: end; max-width: none }
+form > button { align-self: end }
 form > :is(small, p) { grid-column: span 2; margin: 0 }
 
 h3 { margin: 0.9rem 0 0.3rem; font-size: 1rem }
@@ -8,4 +9,4 @@ ul { outline: none }
 li { flex-wrap: wrap; gap: 0.3rem 1rem }
 .summary { flex: 1 1 12rem; min-width: 0 }
 .summary b { white-space: pre-wrap; overflow-wrap: anywhere }
-.row { --gap: 0.3rem }
+.row { flex: none; --gap: 0.3rem }

@@ -13,6 +13,12 @@ pub view LessonList(on.open) {
   <div class="lesson-list">
     <SaveForm on.save={await on.open()}/>
     <h3>"Kept in this browser " <small>"{@listed.size} of {most_lessons}"</small></h3>
+    if library.is_unstored {
+      <p class="alert danger">
+        "The latest changes to these lessons couldn't be stored. They'll be lost if this tab is "
+        "reloaded or closed."
+      </p>
+    }
     if library.is_unreadable {
       <p class="alert danger">"The lessons that were kept here are damaged, and can't be read."</p>
     } else if @listed.is_empty() {

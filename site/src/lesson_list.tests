@@ -1,4 +1,4 @@
-import test_tabs { role }
+import test_tabs { css, role }
 import ./samples { lesson_of }
 import ./teaching { lesson_name, listed, new_tab, on_show, save_as, stock, stored }
 
@@ -63,4 +63,16 @@ test "damaged lessons are said to be so" {
   tab.store(:unsent, "lessons", `{"lessons":{"aspen":`)
   tab.click("Lessons")
   expect tab.is_visible("The lessons that were kept here are damaged, and can't be read.")
+}
+
+test "if the browser won't store a lesson, the list says so until a later save has stored it" {
+  tab = new_tab()
+  tab.set_storage_full(true)
+  save_as(tab, "Aspen")
+  tab.click("Lessons")
+  expect tab.has_text(css(".alert"), "couldn't be stored.") and stored(tab) == []
+  tab.set_storage_full(false)
+  save_as(tab, "Birch")
+  tab.click("Lessons")
+  expect tab.count(css(".alert")) == 0 and stored(tab).size == 2
 }

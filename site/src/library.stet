@@ -10,6 +10,7 @@ live saved = storage.slot("lessons", Shelf(), area: :unsent)
 
 pub live kept = @saved.value
 pub live is_unreadable = @saved.is_unreadable
+pub live is_unstored = @saved.has_failed
 
 // Asks before replacing a lesson, and again if another tab has changed it by the time of the answer.
 // Returns none if the guide declines.
