@@ -12,7 +12,7 @@ pub view WinterControls() {
       <Icon name={icons.snowflake}/>
       "Send a harsh winter"
     </button>
-    <button disabled={clock.year == 0 and exhibit.winters.harsh.is_empty()} on.click={start_over()}>
+    <button disabled={clock.year == 0 and exhibit.is_as_started} on.click={start_over()}>
       "Start over"
     </button>
   </div>
@@ -22,13 +22,26 @@ action start_over() {
   // Stopping an earlier call would take its Undo away.
   overlap if running
 
-  (cleared, year) = (exhibit.winters, clock.year)
-  exhibit.clear_winters()
+  (before, start, year) = (exhibit.shown, exhibit.start, clock.year)
+  exhibit.show(start)
   focus.let_go()
   clock.jump_to(0)
-  if cleared.harsh.is_empty() { return }
-  if await toasts.show_with_button("Every winter is mild again.", "Undo") {
-    for winter in cleared.harsh { exhibit.add_winter(winter) }
+  if before.matches(start) { return }
+  news = if exhibit.lesson is none {
+    "Every winter is mild again."
+  } else {
+    "The lesson is as it was saved."
+  }
+
+  if await toasts.show_with_button(news, "Undo") {
+    exhibit.show(exhibit.shown.with_restored(before, start))
     clock.jump_to(year)
   }
+}
+
+// Once a lesson has been opened or closed, Undo would put its winters into some other herd.
+task withdraw_undo {
+  restart on exhibit.visit_id
+
+  start_over.stop()
 }

@@ -25,7 +25,12 @@ pub live visit_id = @visit?.id
 pub live lesson = @visit.map(open => library.kept.find(open.lesson.name) else open.lesson)
 
 pub live shown = @visit?.shown else Setup { plan: @saved_plan.value, winters: @saved_winters.value }
-pub live is_changed = @lesson is some(open) and not @shown.matches(open.setup)
+
+// This is what Start over goes back to.
+pub live start = @lesson?.setup else Setup { plan: @saved_plan.value, winters: Winters {} }
+pub live is_as_started = @shown.matches(@start)
+pub live is_changed = @lesson is not none and not @is_as_started
+
 pub live winters = @shown.winters
 pub live history = History(@shown.plan, @winters)
 pub live columns = columns_for(@history)
@@ -50,4 +55,7 @@ pub fn add_winter(winter: Winter) { set_winters(@winters.plus(winter)) }
 
 pub fn remove_winter(winter: Winter) { set_winters(@winters.without(winter)) }
 
-pub fn clear_winters() { set_winters(Winters {}) }
+pub fn show(setup: Setup) {
+  if setup.plan != @shown.plan { set_plan(setup.plan) }
+  set_winters(setup.winters)
+}

@@ -23,6 +23,12 @@ test "visitors change a lesson in their tab alone, and closing it brings back wh
   expect tab.texts(lesson_name) == ["Two winters"]
   expect on_show(new_tab()) == "Year 0 = 38 []"
 
+  tab.click("Start over")
+  expect on_show(tab) == "Year 0 = 317 [1 6]" and not tab.is_visible("changed")
+  expect tab.is_disabled("Start over")
+  tab.click("Undo")
+  expect on_show(tab) == "Year 0 = 251 [1 6 20]"
+
   tab.click("Close lesson")
   expect on_show(tab) == "Year 0 = 38 [10]" and tab.count(lesson_name) == 0
   expect stored(tab) == kept
@@ -72,4 +78,25 @@ test "if another tab saves over the open lesson, what's on show stays, and is ma
   save_as(other, "Aspen")
   other.click("Replace it")
   expect on_show(one) == "Year 0 = 317 [1]" and one.is_visible("changed")
+  one.click("Start over")
+  expect on_show(one) == "Year 0 = 317 [2]" and not one.is_visible("changed")
+}
+
+test "undoing Start over goes back to the year, but never reaches into or out of a lesson" {
+  set_time_limit(120s)
+  tab = open_with(lesson_of("Two winters", [1, 6]))
+  tab.click("Winter 1")
+  tab.type("Year", "4")
+  tab.click("Start over")
+  tab.click("Undo")
+  expect on_show(tab) == "Year 4 = 321 [6]"
+
+  tab.click("Start over")
+  tab.click("Close lesson")
+  expect tab.count("Undo") == 0
+  tab.click("Winter 9")
+  tab.click("Start over")
+  expect tab.count("Undo") == 1
+  open_lesson(tab, "Two winters")
+  expect tab.count("Undo") == 0
 }

@@ -2,6 +2,7 @@
 import json { Json }
 import ./census { Year, last_year }
 import ./history { Plan, Winters, herd_in }
+import ./rates { Weather }
 
 pub data Setup is Json { plan: Plan, winters: Winters }
 
@@ -24,4 +25,28 @@ pub proof fn matching_gives_same_years(shown: Setup, saved: Setup, year: Year) {
   claim herd_in(shown.plan, shown.winters, year) == herd_in(saved.plan, saved.winters, year)
 
   if year > 0 { matching_gives_same_years(shown, saved, year - 1) }
+}
+
+// Undoes a fresh start that went from `before` to `start`. It puts back just what that changed, so
+// a winter that was picked since isn't lost.
+pub fn Setup.with_restored(self, before: Setup, start: Setup) -> Setup {
+  claim if @matches(start) { result.matches(before) }
+  claim result.plan == if before.plan == start.plan { @plan } else { before.plan }
+  claim every year: Year {
+    result.winters.weather(year) == restored_weather(self, before, start, year)
+  }
+
+  var winters = @winters
+  for winter in 1..=last_year {
+    was = before.winters.weather(winter)
+    if was == start.winters.weather(winter) { continue }
+    winters = if was is :harsh { winters.plus(winter) } else { winters.without(winter) }
+  }
+
+  Setup { plan: if before.plan == start.plan { @plan } else { before.plan }, winters }
+}
+
+spec fn restored_weather(now: Setup, before: Setup, start: Setup, year: Year) -> Weather {
+  was = before.winters.weather(year)
+  if was == start.winters.weather(year) { now.winters.weather(year) } else { was }
 }

@@ -10,3 +10,9 @@ test "a setup matches only if its herd, rates and winters all do, in whatever or
   other_rates.plan.rates.calf_limit = 45
   expect not other_herd.matches(saved) and not other_rates.matches(saved)
 }
+
+test "undoing a fresh start brings back harsh and mild winters, and keeps those changed since" {
+  (before, start, now) =
+    (settled_with([6, 7, 20]), settled_with([1, 6, 7]), settled_with([1, 6, 9]))
+  expect now.with_restored(before, start).matches(settled_with([6, 9, 20]))
+}
