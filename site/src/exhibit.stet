@@ -21,8 +21,10 @@ live saved_visit = storage.slot<Visit?>("visit", none, area: :session)
 live visit = @saved_visit.value
 pub live visit_id = @visit?.id
 
-// Another tab may have saved over the lesson since it was opened.
-pub live lesson = @visit.map(open => library.kept.find(open.lesson.name) else open.lesson)
+// The kept lesson may have changed since it was opened. If it's deleted, the tab's own copy stays.
+live kept = if @visit is some(open) { library.kept.find(open.lesson.name) } else { none }
+pub live is_kept = @kept is not none
+pub live lesson = if @is_kept { @kept } else { @visit?.lesson }
 
 pub live shown = @visit?.shown else Setup { plan: @saved_plan.value, winters: @saved_winters.value }
 
@@ -34,6 +36,14 @@ pub live is_changed = @lesson is not none and not @is_as_started
 pub live winters = @shown.winters
 pub live history = History(@shown.plan, @winters)
 pub live columns = columns_for(@history)
+
+task update_copy {
+  restart on @kept
+
+  if @visit is some(open) and @kept is some(newest) and newest != open.lesson {
+    @saved_visit.set(Visit { ..open, lesson: newest })
+  }
+}
 
 pub fn open_lesson(chosen: Lesson) {
   @saved_visit.set(Visit { id: page.uuid(), lesson: chosen, shown: chosen.setup })

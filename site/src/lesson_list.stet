@@ -80,6 +80,13 @@ view Row(lesson: Lesson, on.open) {
       >
         "Open"
       </button>
+      <button
+        class="ghost small"
+        aria-label="Delete {lesson.name}"
+        on.click={library.delete(lesson.name)}
+      >
+        "Delete"
+      </button>
     </div>
   </li>
 }

@@ -1,9 +1,11 @@
 // Opening and closing a lesson, and the heading that names it.
 import icons { Icon }
+import widgets/toasts
 import ./clock
 import ./exhibit
 import ./focus
 import ./lesson { Lesson }
+import ./library
 
 pub fn open(lesson: Lesson) {
   exhibit.open_lesson(lesson)
@@ -13,6 +15,11 @@ pub fn open(lesson: Lesson) {
 fn close() {
   exhibit.close_lesson()
   gather()
+}
+
+fn keep(lesson: Lesson) {
+  kept = await library.keep(lesson) catch refusal { return toasts.show("{refusal}", kind: :error) }
+  open(kept else return)
 }
 
 fn gather() {
@@ -25,6 +32,9 @@ pub view LessonHeading(lesson: Lesson) {
     <h2><Icon name={icons.book_open}/><span>{lesson.name}</span></h2>
     <div class="row">
       <button class="small" on.click={close()}>"Close lesson"</button>
+      if not exhibit.is_kept {
+        <button class="small" on.click={await keep(lesson)}>"Keep this lesson"</button>
+      }
       <span role="status">
         if exhibit.is_changed { <span class="badge warning">"changed"</span> }
       </span>

@@ -2,8 +2,9 @@
 // tab has saved.
 import storage
 import widgets/dialog
+import widgets/toasts
 import ./lesson { Lesson }
-import ./shelf { Refusal, Shelf }
+import ./shelf { Shelf }
 
 // This area outlasts a crash of the browser.
 live saved = storage.slot("lessons", Shelf(), area: :unsent)
@@ -12,8 +13,8 @@ pub live kept = @saved.value
 pub live is_unreadable = @saved.is_unreadable
 pub live is_unstored = @saved.has_failed
 
-// Asks before replacing a lesson, and again if another tab has changed it by the time of the answer.
-// Returns none if the guide declines.
+// Asks before replacing a lesson, and again if another tab has changed it by the time of the
+// answer. Returns none if the guide declines.
 pub fn keep(lesson: Lesson) -> Lesson? {
   var agreed: Lesson? = none
   loop {
@@ -36,4 +37,20 @@ fn may_replace(lesson: Lesson) -> Bool {
     decline: "Leave it",
     is_destructive: true,
   )
+}
+
+pub action delete(name: Text) {
+  // Stopping an earlier call would take its Undo away.
+  overlap if running
+
+  deleted = @saved.change(it => it.remove(name)) else return
+  var news = "“{deleted.name}” was deleted."
+  while await toasts.show_with_button(news, "Undo") {
+    _ = await keep(deleted) catch refusal {
+      news = "“{deleted.name}” can't come back yet. {refusal}"
+      continue
+    }
+
+    return
+  }
 }

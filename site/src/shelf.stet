@@ -60,3 +60,11 @@ pub fn Shelf.keep(edit self, lesson: Lesson, replacing: Lesson?) {
 
   @lessons[name_key(lesson.name)] = lesson
 }
+
+// Returns the lesson that was there.
+pub fn Shelf.remove(edit self, name: Str) -> Lesson? {
+  claim result == old @find(name) and @find(name) is none
+  claim @spares_others(old self, name)
+
+  @lessons.swap_remove(name_key(name))
+}
