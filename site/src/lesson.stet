@@ -1,10 +1,110 @@
 // What a guide prepares for a group.
 import json { Json }
 import unicode
+import ./census { Year }
+import ./herd { Age }
+import ./history { History, Spot, Winters, herd_in }
 import ./setup { Setup }
 
 pub const longest_name = 40
+pub const longest_caption = 200
+pub const most_stops = 8
 
 pub type Name = Text where 1 <= it.char_count() <= longest_name and unicode.trim(it) == it
+pub type Caption = Text where 1 <= it.char_count() <= longest_caption and unicode.trim(it) == it
 
-pub data Lesson is Json { name: Name, setup: Setup }
+// `age` is that of the notch which is followed there.
+pub data Stop is Json { year: Year, age: Age? = none, caption: Caption }
+
+// The stops are in no order.
+pub data Lesson is Json { name: Name, setup: Setup, stops: List<Stop> = [] }
+  where stops.size <= most_stops and are_one_to_a_year(stops)
+
+fn are_one_to_a_year(stops: [Stop]) -> Bool {
+  claim result == every later in 0..stops.size {
+    every earlier in 0..later { stops[earlier].year != stops[later].year }
+  }
+
+  for later, stop in stops {
+    if stops[..later].any(earlier => earlier.year == stop.year) { return false }
+  }
+
+  true
+}
+
+pub fn Lesson.stop_in(self, year: Year) -> Stop? {
+  claim if result is some(found) { @stops.has(found) and found.year == year }
+  claim every stop in @stops {
+    if stop.year == year { result == stop }
+  }
+
+  @stops.first_where(stop => stop.year == year)
+}
+
+pub fn Lesson.stop_after(self, year: Year) -> Stop? {
+  claim if result is some(next) { @stops.has(next) and next.year > year }
+  claim every stop in @stops {
+    if stop.year > year { result is some(next) and next.year <= stop.year }
+  }
+
+  @stops.filter(stop => stop.year > year).min_by(stop => stop.year)
+}
+
+pub fn Lesson.stop_before(self, year: Year) -> Stop? {
+  claim if result is some(last) { @stops.has(last) and last.year < year }
+  claim every stop in @stops {
+    if stop.year < year { result is some(last) and last.year >= stop.year }
+  }
+
+  @stops.filter(stop => stop.year < year).max_by(stop => stop.year)
+}
+
+// Stops are counted by year, from 1.
+pub fn Lesson.number_of(self, stop: Stop) -> Int { @stops.count(other => other.year <= stop.year) }
+
+// Adds, rewords or removes the stop in `year`.
+pub fn Lesson.with_stop(self, year: Year, wanted: Stop?) -> Lesson? {
+  require if wanted is some(stop) { stop.year == year }
+  claim (result is none) == (wanted is not none and @stop_in(year) is none and @stops.size == 8)
+  claim if result is some(edited) {
+    edited.name == @name and edited.setup == @setup and every other: Year {
+      edited.stop_in(other) == if other == year { wanted } else { @stop_in(other) }
+    }
+  }
+
+  var stops = @stops
+  if stops.find_where(stop => stop.year == year) is some(at) { _ = stops.remove(at) }
+  if wanted is some(stop) {
+    if stops.size == most_stops { return none }
+    stops.push(stop)
+  }
+
+  Lesson { ..self, stops }
+}
+
+// Whether the age group is smaller than in the mild herd.
+pub spec fn has_notch(setup: Setup, year: Year, age: Age) -> Bool {
+  (left, usual) = (herd_in(setup.plan, setup.winters, year), herd_in(setup.plan, Winters {}, year))
+  left.groups[age].size() < usual.groups[age].size()
+}
+
+// This lesson as it's saved over `earlier`, whose stops it takes.
+pub fn Lesson.with_stops_of(self, earlier: Lesson) -> Lesson {
+  claim result.name == @name and result.setup == @setup and result.stops.size == earlier.stops.size
+  claim every i, stop in earlier.stops {
+    result.stops[i]
+      == if stop.age is some(age) and has_notch(@setup, stop.year, age) {
+        stop
+      } else {
+        Stop { ..stop, age: none }
+      }
+  }
+
+  history = History(@setup.plan, @setup.winters)
+  stops = earlier.stops.map(stop => Stop { ..stop, age: stop.notch_in(history) })
+  Lesson { ..self, stops }
+}
+
+fn Stop.notch_in(self, history: History) -> Age? {
+  if history.missing(Spot { year: @year, age: try @age }) > 0 { @age } else { none }
+}

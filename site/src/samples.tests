@@ -1,7 +1,7 @@
 // Herds and rates whose futures can be worked out by hand.
 import ./herd { Age, Count, Group, Herd }
 import ./history { Plan, Winter, Winters }
-import ./lesson { Lesson, Name }
+import ./lesson { Lesson, Name, Stop }
 import ./presets { Preset }
 import ./rates { Rates, Survival }
 import ./setup { Setup }
@@ -51,4 +51,14 @@ pub fn settled_with(harsh: [Winter]) -> Setup {
 
 pub fn lesson_of(name: Name, harsh: [Winter]) -> Lesson {
   Lesson { name, setup: settled_with(harsh) }
+}
+
+pub const two_winters = Lesson {
+  name: "Two winters",
+  setup: settled_with([1, 6]),
+  stops: [
+    Stop { year: 12, age: 6, caption: "Both winters meet." },
+    Stop { year: 1, caption: "The first winter." },
+    Stop { year: 4, age: 0, caption: "Its echo." },
+  ],
 }

@@ -1,17 +1,21 @@
 // The lessons that a browser keeps.
 import json { Json }
 import unicode { name_key }
-import ./lesson { Lesson }
+import ./census { Year }
+import ./lesson { Lesson, Stop, most_stops }
+import ./setup { Setup }
 
 pub const most_lessons = 20
 
-pub type Refusal = taken(Lesson) | full
+pub type Refusal = taken(Lesson) | full | too_many_stops | changed_elsewhere
 
 pub Refusal is Shown {
   fn text(self) -> Text {
     match self {
       :taken(other) => "“{other.name}” is already kept."
       :full => "This browser keeps up to {most_lessons} lessons. Delete one to make room."
+      :too_many_stops => "A lesson has up to {most_stops} stops. Remove one to make room."
+      :changed_elsewhere => "Another tab has just changed this lesson, so this wasn't saved."
     }
   }
 }
@@ -67,4 +71,34 @@ pub fn Shelf.remove(edit self, name: Str) -> Lesson? {
   claim @spares_others(old self, name)
 
   @lessons.swap_remove(name_key(name))
+}
+
+// Where a guide is editing a stop, with what was on show and the stop that was there as they began.
+pub data StopPlace { name: Text, shown: Setup, year: Year, seen: Stop? }
+
+pub fn Shelf.set_stop(edit self, place: StopPlace, wanted: Stop?) {
+  require if wanted is some(stop) { stop.year == place.year }
+  spec there = old @find(place.name)
+
+  // A caption never lands on years that it wasn't written for, or on one that the guide hasn't
+  // seen.
+  claim succeeds
+    == (there is some(lesson)
+      and lesson.setup.matches(place.shown)
+      and lesson.stop_in(place.year) == place.seen
+      and lesson.with_stop(place.year, wanted) is not none)
+  claim if fails { identical(self, old self) }
+  claim if succeeds and there is some(lesson) {
+    @find(place.name) == lesson.with_stop(place.year, wanted)
+  }
+
+  claim @spares_others(old self, place.name)
+
+  lesson = @find(place.name) else fail Refusal.changed_elsewhere
+  if not lesson.setup.matches(place.shown) or lesson.stop_in(place.year) != place.seen {
+    fail Refusal.changed_elsewhere
+  }
+
+  edited = lesson.with_stop(place.year, wanted) else fail Refusal.too_many_stops
+  @lessons[name_key(place.name)] = edited
 }

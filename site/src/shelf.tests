@@ -1,4 +1,4 @@
-import ./samples { lesson_of }
+import ./samples { lesson_of, settled_with, two_winters }
 
 test "a name that differs only in capitals is taken, and only the lesson agreed to is replaced" {
   (first, second, third) = (lesson_of("Élan", [1]), lesson_of("éLAN", [2]), lesson_of("élan", [3]))
@@ -22,4 +22,19 @@ test "lessons are listed by name, whatever their capitals and accents" {
   var shelf = Shelf()
   for name in ["Fir", "Élan", "Birch", "aspen"] { shelf.keep(lesson_of(name, []), none) }
   expect shelf.by_name().map(lesson => lesson.name) == ["aspen", "Birch", "Élan", "Fir"]
+}
+
+test "a stop isn't set if the lesson, or that stop, is no longer what the guide saw" {
+  var shelf = Shelf()
+  place = StopPlace { name: "Two winters", shown: settled_with([6, 1]), year: 5, seen: none }
+  stop = Stop { year: 5, caption: "Five." }
+  expect shelf.set_stop(place, stop) fails :changed_elsewhere
+  shelf.keep(two_winters, none)
+  expect shelf.set_stop(
+    StopPlace { ..place, shown: settled_with([6]) },
+    stop,
+  ) fails :changed_elsewhere
+  shelf.set_stop(place, stop)
+  expect shelf.set_stop(place, Stop { ..stop, caption: "Other." }) fails :changed_elsewhere
+  expect shelf.find("Two winters")?.stop_in(5) == stop
 }
