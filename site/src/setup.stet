@@ -38,6 +38,15 @@ pub fn Setup.with_restored(self, before: Setup, start: Setup) -> Setup {
 
   var winters = @winters
   for winter in 1..=last_year {
+    invariant every year: Year {
+      winters.weather(year)
+        == if year < winter {
+          restored_weather(self, before, start, year)
+        } else {
+          @winters.weather(year)
+        }
+    }
+
     was = before.winters.weather(winter)
     if was == start.winters.weather(winter) { continue }
     winters = if was is :harsh { winters.plus(winter) } else { winters.without(winter) }
