@@ -25,6 +25,7 @@ body { background: var(--paper) }
   grid-template:
     "stage masthead" auto
     "stage story" minmax(0, 1fr)
+    "stops story" auto
     "timeline story" auto / minmax(0, 1fr) clamp(21rem, 26vw, 27rem);
   height: 100dvh;
   min-height: 40rem;
@@ -88,7 +89,8 @@ tr:has(.harsh-year) { --row-background: var(--ice) }
   .stage h2 { line-height: 1 }
   .stage hgroup p { font-size: 0.75rem; line-height: 1 }
   .story { display: contents }
-  .guide-tools { order: 2 }
+  .stops, .notes { order: 1 }
+  .guide-tools { order: 3 }
 
   /* A fixed height keeps the chart below from moving under the pointer. */
   .notes { height: 23rem }

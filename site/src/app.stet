@@ -11,6 +11,7 @@ import ./keys
 import ./ledger { Ledger }
 import ./lessons { LessonHeading }
 import ./stage { Stage }
+import ./stop_bar { StopBar }
 import ./surface { CanvasLettering, Lettering }
 import ./timeline { Timeline }
 import ./trace_card { TraceCard }
@@ -32,6 +33,7 @@ view Page() {
     </header>
     <Stage/>
     <Timeline/>
+    if exhibit.lesson is not none { <StopBar/> }
     <aside class="story">
       <WinterControls/>
       <Ledger/>

@@ -1,7 +1,9 @@
 // The page's passing time.
 import ./census { Year }
 import ./exhibit
-import ./history { Winter }
+import ./focus
+import ./history { Spot, Winter }
+import ./lesson { Stop }
 import ./playhead { Playhead }
 import ./scene { Season }
 
@@ -37,8 +39,28 @@ task run {
     @elapsed += passed
     stride = passed / seconds_to_gather
     @walked = if @is_grazing { max(@walked - stride, 0.0) } else { min(@walked + stride, 1.0) }
+    before = @playhead.year
     @playhead.tick(passed, exhibit.winters)
+    pause_at_stop(before)
   }
+}
+
+// Playing sets out from a stop, and pauses at any other that it comes to.
+fn pause_at_stop(came_from: Year) {
+  if @year == came_from { return }
+  stop = exhibit.unchanged_lesson?.stop_in(@year) else return
+  @playhead.pause()
+  follow_notch_of(stop)
+}
+
+fn follow_notch_of(stop: Stop) {
+  focus.dismiss()
+  if stop.age is some(age) { focus.follow(Spot { year: stop.year, age }) }
+}
+
+pub fn go_to_stop(stop: Stop) {
+  @playhead.jump_to(stop.year)
+  follow_notch_of(stop)
 }
 
 pub fn begin_again() {
@@ -50,15 +72,19 @@ pub fn begin_again() {
 pub fn graze_or_gather() { @is_grazing = not @is_grazing }
 
 pub fn play_or_pause() {
+  before = @playhead.year
   if @is_playing { @playhead.pause() } else { @playhead.play() }
+  pause_at_stop(before)
 }
 
 // Makes the coming winter harsh, and plays on through it.
 pub fn send_winter() {
-  exhibit.add_winter(Winter.of(@year + 1) else return)
+  before = @playhead.year
+  exhibit.add_winter(Winter.of(before + 1) else return)
   @is_grazing = false
   @playhead.play()
   @playhead.step()
+  pause_at_stop(before)
 }
 
 pub fn next_year() {

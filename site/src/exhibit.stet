@@ -33,6 +33,9 @@ pub live start = @lesson?.setup else Setup { plan: @saved_plan.value, winters: W
 pub live is_as_started = @shown.matches(@start)
 pub live is_changed = @lesson is not none and not @is_as_started
 
+// A changed lesson's captions may be untrue, so its stops are put away.
+pub live unchanged_lesson = if @is_changed { none } else { @lesson }
+
 pub live winters = @shown.winters
 pub live history = History(@shown.plan, @winters)
 pub live columns = columns_for(@history)

@@ -5,6 +5,8 @@ import ./lesson { Lesson }
 import ./shelf { Shelf }
 
 pub const lesson_name = css(".lesson h2")
+pub const stop_words = css(".stops .words")
+pub const card = css(".trace h2")
 
 // Opens a tab with nothing in motion.
 pub fn new_tab(address: Str = "/", browser: Str = "tab") -> BrowserTab {
@@ -59,4 +61,21 @@ pub fn gather_preset(tab: BrowserTab, title: Str) {
 pub fn on_show(tab: BrowserTab) -> Text {
   (year, bison) = (tab.texts(css(".stage h2"))[0], tab.texts(css(".ledger div:last-child dd"))[0])
   "{year} {bison} [{tab.texts(css(".winters [aria-pressed=true]")).join(" ")}]"
+}
+
+// Walks through the stops of `samples.two_winters`, from year 0.
+pub fn expect_two_winters(tab: BrowserTab) {
+  expect on_show(tab) == "Year 0 = 317 [1 6]" and tab.is_disabled("Previous stop")
+  tab.click("Next stop")
+  expect on_show(tab) == "Year 1 = 223 [1 6]" and tab.count(card) == 0
+  expect tab.texts(stop_words) == ["Stop 1 of 3 The first winter."]
+  tab.click("Next stop")
+  expect on_show(tab) == "Year 4 = 241 [1 6]" and tab.texts(card) == ["12 missing at age 0"]
+  expect tab.texts(stop_words) == ["Stop 2 of 3 Its echo."]
+  expect tab.texts(css(".blame :is(h3, b)")) == ["Winter 1", "12 more"]
+  tab.click("Next stop")
+  expect on_show(tab) == "Year 12 = 170 [1 6]" and tab.texts(card) == ["19 missing at age 6"]
+  expect tab.texts(stop_words) == ["Stop 3 of 3 Both winters meet."]
+  expect tab.texts(css(".blame :is(h3, b)")) == ["Winter 6", "16 more", "Winter 1", "1 more"]
+  expect tab.is_disabled("Next stop")
 }

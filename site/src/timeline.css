@@ -54,7 +54,7 @@ input { width: 100%; margin: 0; align-self: center }
 
 @media (max-width: 60rem) {
   .timeline { display: contents }
-  .timeline > :global(canvas), .caption, .winters { grid-column: span 2; order: 1 }
+  .timeline > :global(canvas), .caption, .winters { grid-column: span 2; order: 2 }
   .chart-caption { display: block }
   .calves-born { display: flex; gap: 0.3rem; align-items: baseline }
   .calves-born::after { content: "(along the bottom)"; font-size: 0.75rem; font-weight: 400 }
