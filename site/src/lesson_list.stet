@@ -63,11 +63,12 @@ view SaveForm(on.save) {
 
 view Row(lesson: Lesson, on.open) {
   live winters = lesson.setup.winters.harsh.size.with_noun("harsh winter", "harsh winters")
+  live stops = lesson.stops.size.with_noun("stop", "stops")
 
   <li>
     <div class="summary">
       <b>{lesson.name}</b>
-      <small>"{lesson.setup.plan.herd.size()} bison, {@winters}"</small>
+      <small>"{lesson.setup.plan.herd.size()} bison, {@winters}, {@stops}"</small>
     </div>
     <div class="row">
       <button

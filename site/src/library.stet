@@ -3,8 +3,8 @@
 import storage
 import widgets/dialog
 import widgets/toasts
-import ./lesson { Lesson }
-import ./shelf { Shelf }
+import ./lesson { Lesson, Stop }
+import ./shelf { Shelf, StopPlace }
 
 // This area outlasts a crash of the browser.
 live saved = storage.slot("lessons", Shelf(), area: :unsent)
@@ -38,6 +38,8 @@ fn may_replace(lesson: Lesson) -> Bool {
     is_destructive: true,
   )
 }
+
+pub fn set_stop(place: StopPlace, wanted: Stop?) { @saved.change(it => it.set_stop(place, wanted)) }
 
 pub action delete(name: Text) {
   // Stopping an earlier call would take its Undo away.

@@ -1,16 +1,16 @@
 import test_tabs { wait }
-import ./samples { lesson_of }
+import ./samples { lesson_of, two_winters }
 import ./teaching { lesson_name, listed, new_tab, open_with, save_as, stock, stored }
 
 with test_tabs
 
 test "deleting can be undone for ten seconds, even once the list is closed" {
   tab = new_tab()
-  both = [lesson_of("Aspen", [1]), lesson_of("Birch", [2])]
+  both = [lesson_of("Birch", [2]), two_winters]
   stock(tab, both)
   tab.click("Lessons")
-  tab.click("Delete Aspen")
-  expect listed(tab) == ["Birch"] and stored(tab) == both[1..]
+  tab.click("Delete Two winters")
+  expect listed(tab) == ["Birch"] and stored(tab) == both[..1]
   wait(9s)
   tab.click("Undo")
   expect stored(tab) == both
@@ -18,7 +18,7 @@ test "deleting can be undone for ten seconds, even once the list is closed" {
   tab.click("Lessons")
   tab.click("Delete Birch")
   wait(11s)
-  expect tab.count("Undo") == 0 and stored(tab) == both[..1]
+  expect tab.count("Undo") == 0 and stored(tab) == both[1..]
 }
 
 test "Undo asks before it replaces a lesson that another tab has given the same name" {

@@ -8,6 +8,7 @@ p { margin: 0; font-size: 0.95rem; line-height: 1.25; overflow-wrap: anywhere }
 
 .buttons { display: grid; grid-template-columns: auto auto; gap: 0.3rem }
 .buttons button { gap: 0.2rem }
+.edit { grid-column: span 2 }
 .next:enabled { border-color: var(--rust); color: var(--paper); background: var(--rust) }
 
 @media (max-width: 60rem) {

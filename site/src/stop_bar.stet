@@ -1,13 +1,31 @@
 // The open lesson's stops: this year's caption, and the way to the others.
 import icons { Icon }
+import widgets/toasts
 import ./clock
 import ./exhibit
-import ./lesson { Lesson }
+import ./focus
+import ./herd { Age }
+import ./lesson { Lesson, most_stops }
+import ./shelf { Refusal, StopPlace }
+import ./stop_editor { StopEditor }
 
 pub view StopBar() {
   live lesson = exhibit.unchanged_lesson
   live previous = @lesson?.stop_before(clock.year)
   live next = @lesson?.stop_after(clock.year)
+  var editing: (StopPlace, Age?)? = none
+
+  fn edit_stop() {
+    open = @lesson else return
+    seen = open.stop_in(clock.year)
+    if seen is none and open.stops.size == most_stops {
+      return toasts.show("{Refusal.too_many_stops}", kind: :warning)
+    }
+
+    clock.jump_to(clock.year)  // This holds the year still.
+    place = StopPlace { name: open.name, shown: exhibit.shown, year: clock.year, seen }
+    @editing = (place, if seen is some(stop) { stop.age } else { focus.followed?.age })
+  }
 
   <section class="stops" aria-label="Stops">
     <div class="words" role="status">
@@ -34,8 +52,16 @@ pub view StopBar() {
       >
         "Next stop"<Icon name={icons.chevron_right}/>
       </button>
+      if exhibit.is_kept {
+        <button class="small edit" disabled={@lesson is none} on.click={edit_stop()}>
+          if @lesson?.stop_in(clock.year) is none { "Add a stop" } else { "Edit stop" }
+        </button>
+      }
     </div>
   </section>
+  if @editing is some((place, age)) {
+    <StopEditor place={place} age={age} on.close={@editing = none}/>
+  }
 }
 
 view Words(lesson: Lesson) {

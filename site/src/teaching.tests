@@ -1,7 +1,7 @@
 // Helpers for page tests of lessons.
 import json
 import test_tabs { BrowserTab, css, open_blank_tab }
-import ./lesson { Lesson }
+import ./lesson { Lesson, Stop }
 import ./shelf { Shelf }
 
 pub const lesson_name = css(".lesson h2")
@@ -78,4 +78,13 @@ pub fn expect_two_winters(tab: BrowserTab) {
   expect tab.texts(stop_words) == ["Stop 3 of 3 Both winters meet."]
   expect tab.texts(css(".blame :is(h3, b)")) == ["Winter 6", "16 more", "Winter 1", "1 more"]
   expect tab.is_disabled("Next stop")
+}
+
+pub fn add_stop(tab: BrowserTab, stop: Stop) {
+  tab.type("Year", "{stop.year}")
+  if tab.is_visible("Stop following") { tab.click("Stop following") }
+  if stop.age is some(age) { tab.click("Trace age {age}") }
+  tab.click("Add a stop")
+  tab.type("Caption", stop.caption)
+  tab.click("Save stop")
 }
