@@ -108,3 +108,14 @@ pub fn Lesson.with_stops_of(self, earlier: Lesson) -> Lesson {
 fn Stop.notch_in(self, history: History) -> Age? {
   if history.missing(Spot { year: @year, age: try @age }) > 0 { @age } else { none }
 }
+
+// Lists the years of some stops, as in "1, 4 and 12".
+pub fn in_words(years: [Year]) -> Text {
+  var words = ""
+  for i, year in years {
+    if i > 0 { words.add(if i == years.size - 1 { " and " } else { ", " }) }
+    words.add("{year}")
+  }
+
+  words
+}

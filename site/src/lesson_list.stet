@@ -41,7 +41,7 @@ view SaveForm(on.save) {
       return
     }
 
-    saved = await library.keep(Lesson { name, setup: exhibit.shown }) catch refusal {
+    saved = await library.keep(Lesson { name, setup: exhibit.shown }, :stay) catch refusal {
       @problem = "{refusal}"
       return
     }

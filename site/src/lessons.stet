@@ -18,7 +18,7 @@ fn close() {
 }
 
 fn keep(lesson: Lesson) {
-  kept = await library.keep(lesson) catch refusal { return toasts.show("{refusal}", kind: :error) }
+  kept = await library.keep(lesson, :go) catch refusal { return toasts.show("{refusal}", kind: :error) }
   open(kept else return)
 }
 

@@ -3,7 +3,7 @@
 import storage
 import widgets/dialog
 import widgets/toasts
-import ./lesson { Lesson, Stop }
+import ./lesson { Lesson, Stop, in_words }
 import ./shelf { Shelf, StopPlace }
 
 // This area outlasts a crash of the browser.
@@ -13,30 +13,50 @@ pub live kept = @saved.value
 pub live is_unreadable = @saved.is_unreadable
 pub live is_unstored = @saved.has_failed
 
+// What becomes of the stops of a lesson that's replaced.
+pub table OldStops | warning: Str {
+  stay             | "It will take the herd, rates and winters that are on show, and keep its stops."
+  go               | "The lesson that's kept under that name will be lost, along with its stops."
+}
+
 // Asks before replacing a lesson, and again if another tab has changed it by the time of the
-// answer. Returns none if the guide declines.
-pub fn keep(lesson: Lesson) -> Lesson? {
+// answer. Returns the lesson as it's kept, or none if the guide declines.
+pub fn keep(offered: Lesson, old_stops: OldStops) -> Lesson? {
   var agreed: Lesson? = none
   loop {
     replacing = copy agreed
+    donor = if old_stops is :stay { replacing } else { none }
+    lesson = if donor is some(earlier) { offered.with_stops_of(earlier) } else { offered }
     @saved.change(it => it.keep(lesson, replacing)) catch :taken(other) {
-      if not await may_replace(other) { return none }
+      if not await may_replace(other, old_stops) { return none }
       agreed = other
       continue
     }
 
+    if donor is some(earlier) { tell_of_lost_notches(earlier, lesson) }
     return lesson
   }
 }
 
-fn may_replace(lesson: Lesson) -> Bool {
+fn may_replace(lesson: Lesson, old_stops: OldStops) -> Bool {
   await dialog.confirm(
     "Replace “{lesson.name}”?",
-    detail: "A lesson is already kept under that name.",
+    detail: old_stops.warning,
     accept: "Replace it",
     decline: "Leave it",
     is_destructive: true,
   )
+}
+
+fn tell_of_lost_notches(earlier: Lesson, saved: Lesson) {
+  years = earlier.stops.filter(stop => not saved.stops.has(stop)).map(stop => stop.year).sorted()
+  news = match years {
+    [] => return
+    [year] => "Year {year}'s notch is gone, so that stop now follows none."
+    else => "The notches of years {in_words(years)} are gone, so those stops now follow none."
+  }
+
+  toasts.show(news, kind: :warning, duration: 0s)
 }
 
 pub fn set_stop(place: StopPlace, wanted: Stop?) { @saved.change(it => it.set_stop(place, wanted)) }
@@ -48,7 +68,7 @@ pub action delete(name: Text) {
   deleted = @saved.change(it => it.remove(name)) else return
   var news = "“{deleted.name}” was deleted."
   while await toasts.show_with_button(news, "Undo") {
-    _ = await keep(deleted) catch refusal {
+    _ = await keep(deleted, :go) catch refusal {
       news = "“{deleted.name}” can't come back yet. {refusal}"
       continue
     }

@@ -1,6 +1,6 @@
-import test_tabs { wait }
+import test_tabs { css, wait }
 import ./samples { lesson_of, two_winters }
-import ./teaching { lesson_name, listed, new_tab, open_with, save_as, stock, stored }
+import ./teaching { card, lesson_name, listed, new_tab, open_with, save_as, stock, stored }
 
 with test_tabs
 
@@ -58,4 +58,44 @@ test "a lesson that's deleted stays open as it last was, and can be kept again" 
   expect one.texts(lesson_name) == ["Aspen"] and stored(one) == []
   one.click("Keep this lesson")
   expect stored(one) == [lesson_of("Aspen", [2])] and not one.is_visible("Keep this lesson")
+}
+
+test "saving over a lesson asks, keeps its stops, and says which has lost its notch" {
+  set_time_limit(120s)
+  tab = open_with(two_winters)
+  tab.click("Winter 1")
+  save_as(tab, " two WINTERS ")
+  tab.click("Leave it")
+  expect stored(tab) == [two_winters]
+  tab.click("Save lesson")
+  tab.click("Replace it")
+  expect stored(tab).map(lesson => (lesson.name, lesson.setup.winters.harsh))
+    == [("two WINTERS", [6])]
+  expect tab.is_visible("Year 4's notch is gone, so that stop now follows none.")
+  for (caption, heading) in [
+    ("The first winter.", ""),
+    ("Its echo.", ""),
+    ("Both winters meet.", "18 missing at age 6"),
+  ] {
+    tab.click("Next stop")
+    expect tab.is_visible(caption) and tab.texts(card).join("") == heading
+  }
+
+  // The notch doesn't come back with its winter.
+  tab.click("Winter 1")
+  save_as(tab, "Two winters")
+  tab.click("Replace it")
+  expect stored(tab)[0].stops.map(stop => stop.age) == [6, none, none]
+}
+
+test "saving over takes the stops of the lesson that's replaced, and a new name has none" {
+  set_time_limit(120s)
+  tab = open_with(two_winters)
+  for winter in [1, 6] { tab.click("Winter {winter}") }
+  save_as(tab, "Mild")
+  expect stored(tab) == [lesson_of("Mild", []), two_winters]
+  save_as(tab, "Two winters")
+  tab.click("Replace it")
+  expect stored(tab)[1].stops.size == 3
+  expect tab.has_text(css(".toast"), "The notches of years 4 and 12 are gone")
 }

@@ -5,7 +5,7 @@ import ./clock
 import ./exhibit
 import ./focus
 import ./herd { Age }
-import ./lesson { Lesson, most_stops }
+import ./lesson { Lesson, in_words, most_stops }
 import ./shelf { Refusal, StopPlace }
 import ./stop_editor { StopEditor }
 
@@ -65,7 +65,7 @@ pub view StopBar() {
 }
 
 view Words(lesson: Lesson) {
-  live years = lesson.stops.map(stop => stop.year).sorted().map(year => "{year}")
+  live years = lesson.stops.map(stop => stop.year).sorted()
 
   if lesson.stop_in(clock.year) is some(stop) {
     <h3>"Stop {lesson.number_of(stop)} of {lesson.stops.size}"</h3>
@@ -74,7 +74,7 @@ view Words(lesson: Lesson) {
     <p class="hint">"This lesson has no stops yet."</p>
   } else {
     <p class="hint">
-      "This lesson stops in {if @years.size == 1 { "year" } else { "years" }} {@years.join(", ")}."
+      "This lesson stops in {if @years.size == 1 { "year" } else { "years" }} {in_words(@years)}."
     </p>
   }
 }

@@ -7,7 +7,7 @@ with test_tabs
 
 test "Next stop and Previous stop go to the nearest stop, and follow its notch or none" {
   tab = open_with(two_winters)
-  expect tab.texts(stop_words) == ["This lesson stops in years 1, 4, 12."]
+  expect tab.texts(stop_words) == ["This lesson stops in years 1, 4 and 12."]
   expect_two_winters(tab)
   tab.type("Year", "9")
   tab.click("Previous stop")
