@@ -83,7 +83,7 @@ pub fn Lesson.with_stop(self, year: Year, wanted: Stop?) -> Lesson? {
 }
 
 // Whether the age group is smaller than in the mild herd.
-pub spec fn has_notch(setup: Setup, year: Year, age: Age) -> Bool {
+spec fn has_notch(setup: Setup, year: Year, age: Age) -> Bool {
   (left, usual) = (herd_in(setup.plan, setup.winters, year), herd_in(setup.plan, Winters {}, year))
   left.groups[age].size() < usual.groups[age].size()
 }
@@ -105,6 +105,15 @@ pub fn Lesson.with_stops_of(self, earlier: Lesson) -> Lesson {
   Lesson { ..self, stops }
 }
 
+pub fn Lesson.has_its_notches(self) -> Bool {
+  claim result == every stop in @stops {
+    if stop.age is some(age) { has_notch(@setup, stop.year, age) }
+  }
+
+  history = History(@setup.plan, @setup.winters)
+  @stops.all(stop => stop.notch_in(history) == stop.age)
+}
+
 fn Stop.notch_in(self, history: History) -> Age? {
   if history.missing(Spot { year: @year, age: try @age }) > 0 { @age } else { none }
 }
@@ -113,7 +122,10 @@ fn Stop.notch_in(self, history: History) -> Age? {
 pub fn in_words(years: [Year]) -> Text {
   var words = ""
   for i, year in years {
-    if i > 0 { words.add(if i == years.size - 1 { " and " } else { ", " }) }
+    if i > 0 {
+      words.add(if i == years.size - 1 { " and " } else { ", " })
+    }
+
     words.add("{year}")
   }
 

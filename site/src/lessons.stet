@@ -18,7 +18,10 @@ fn close() {
 }
 
 fn keep(lesson: Lesson) {
-  kept = await library.keep(lesson, :go) catch refusal { return toasts.show("{refusal}", kind: :error) }
+  kept = await library.keep(lesson, :go) catch refusal {
+    return toasts.show("{refusal}", kind: :error)
+  }
+
   open(kept else return)
 }
 

@@ -25,7 +25,7 @@ pub fn keep(offered: Lesson, old_stops: OldStops) -> Lesson? {
   var agreed: Lesson? = none
   loop {
     replacing = copy agreed
-    donor = if old_stops is :stay { replacing } else { none }
+    donor = if old_stops is :stay { copy replacing } else { none }
     lesson = if donor is some(earlier) { offered.with_stops_of(earlier) } else { offered }
     @saved.change(it => it.keep(lesson, replacing)) catch :taken(other) {
       if not await may_replace(other, old_stops) { return none }
