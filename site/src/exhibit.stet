@@ -10,7 +10,10 @@ import ./presets { Preset }
 import ./setup { Setup }
 
 // One opening of a lesson. `shown` is what visitors have made of it.
-data Visit is Json { id: Text, lesson: Lesson, shown: Setup }
+data Visit is Json { id: Text, source: Source, lesson: Lesson, shown: Setup }
+
+// A link's lesson has nothing to do with a kept one of the same name.
+pub type Source is Json = list | link
 
 // The guide's herd is kept for good, and a visitor's winters until their tab is closed. Both are
 // left alone while a lesson is open.
@@ -22,7 +25,7 @@ live visit = @saved_visit.value
 pub live visit_id = @visit?.id
 
 // The kept lesson may have changed since it was opened. If it's deleted, the tab's own copy stays.
-live kept = if @visit is some(open) { library.kept.find(open.lesson.name) } else { none }
+live kept = if @visit is some(open) and open.source is :list { library.kept.find(open.lesson.name) } else { none }
 pub live is_kept = @kept is not none
 pub live lesson = if @is_kept { @kept } else { @visit?.lesson }
 
@@ -48,8 +51,8 @@ task update_copy {
   }
 }
 
-pub fn open_lesson(chosen: Lesson) {
-  @saved_visit.set(Visit { id: page.uuid(), lesson: chosen, shown: chosen.setup })
+pub fn open_lesson(chosen: Lesson, source: Source) {
+  @saved_visit.set(Visit { id: page.uuid(), source, lesson: chosen, shown: chosen.setup })
 }
 
 pub fn close_lesson() { @saved_visit.set(none) }

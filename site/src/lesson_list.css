@@ -10,3 +10,4 @@ li { flex-wrap: wrap; gap: 0.3rem 1rem }
 .summary { flex: 1 1 12rem; min-width: 0 }
 .summary b { white-space: pre-wrap; overflow-wrap: anywhere }
 .row { flex: none; --gap: 0.3rem }
+.address { flex-basis: 100% }

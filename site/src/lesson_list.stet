@@ -4,6 +4,7 @@ import ./exhibit
 import ./lesson { Lesson, Name, longest_name }
 import ./lessons
 import ./library
+import ./sharing
 import ./shelf { most_lessons }
 
 // `on.open` is sent once a lesson has been opened.
@@ -65,6 +66,16 @@ view Row(lesson: Lesson, on.open) {
   live winters = lesson.setup.winters.harsh.size.with_noun("harsh winter", "harsh winters")
   live stops = lesson.stops.size.with_noun("stop", "stops")
 
+  // The link is shown too, since a browser may refuse to copy it.
+  var address: Text? = none
+  var is_copied = false
+
+  fn copy_link() {
+    whole = sharing.address_of(lesson)
+    @is_copied = await Clipboard.write(whole)
+    @address = whole
+  }
+
   <li>
     <div class="summary">
       <b>{lesson.name}</b>
@@ -81,6 +92,9 @@ view Row(lesson: Lesson, on.open) {
       >
         "Open"
       </button>
+      <button class="small" aria-label="Copy link to {lesson.name}" on.click={await copy_link()}>
+        "Copy link"
+      </button>
       <button
         class="ghost small"
         aria-label="Delete {lesson.name}"
@@ -89,5 +103,13 @@ view Row(lesson: Lesson, on.open) {
         "Delete"
       </button>
     </div>
+    if @address is some(whole) {
+      <label class="address">
+        <span role="status">
+          if @is_copied { "The link is copied." } else { "This browser wouldn't copy the link, so copy it from here." }
+        </span>
+        <input readonly value={whole}/>
+      </label>
+    }
   </li>
 }

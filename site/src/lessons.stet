@@ -2,13 +2,13 @@
 import icons { Icon }
 import widgets/toasts
 import ./clock
-import ./exhibit
+import ./exhibit { Source }
 import ./focus
 import ./lesson { Lesson }
 import ./library
 
-pub fn open(lesson: Lesson) {
-  exhibit.open_lesson(lesson)
+pub fn open(lesson: Lesson, source: Source = :list) {
+  exhibit.open_lesson(lesson, source)
   gather()
 }
 
