@@ -78,6 +78,7 @@ tr:has(.harsh-year) { --row-background: var(--ice) }
 
 .about h3 { margin: 0.9rem 0 0.2rem }
 .about p { margin: 0 }
+.about p + p { margin-top: 0.4rem }
 
 /* In one column, what a visitor needs while watching goes first, just under the pyramid. */
 @media (max-width: 60rem) {

@@ -2,6 +2,8 @@
 import widgets/shortcuts
 import ./census { most_calves }
 import ./keys
+import ./lesson { most_stops }
+import ./shelf { most_lessons }
 
 pub view About() {
   <div class="about">
@@ -23,6 +25,22 @@ pub view About() {
       "The years are run again with one harsh winter taken away. If the age group comes out "
       "larger, that winter is blamed. There are no dice, so nothing else can make the difference. "
       "The herds and their rates are imaginary."
+    </p>
+    <h3>"Lessons"</h3>
+    <p>
+      "Under Lessons, a guide can save the herd, rates and harsh winters that are on show. This "
+      "browser keeps up to {most_lessons}. A lesson opens in one tab, where visitors can still change "
+      "it without touching the kept one. It's then marked “changed”, until it matches again or you "
+      "press Start over. Closing it brings back your own herd and winters."
+    </p>
+    <p>
+      "A lesson has up to {most_stops} stops. Go to a year, follow a notch if you like, and press Add "
+      "a stop to give it a caption. Next stop and Previous stop walk through them, and Play pauses "
+      "at each. They're put away while the lesson is changed."
+    </p>
+    <p>
+      "Copy link gives an address that holds the whole lesson, to open in any browser. Nothing is "
+      "kept there until you press Keep this lesson."
     </p>
     <h3>"Keys"</h3>
     <shortcuts.Sheet commands={keys.commands}/>

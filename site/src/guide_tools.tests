@@ -31,3 +31,11 @@ test "the editor and How it works each explain the one in four" {
   expect tab.texts(css(".births small"))
     == ["Of the calves that the birth rates call for beyond that number, one in four is born."]
 }
+
+test "How it works explains lessons, their stops and their links" {
+  tab = open_at(0, [])
+  tab.click("How it works")
+  for words in ["keeps up to 20.", "up to 8 stops.", "until you press Keep this lesson."] {
+    expect tab.has_text(css(".about"), words)
+  }
+}
