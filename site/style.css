@@ -46,6 +46,11 @@ body { background: var(--paper) }
 .stage h2 { font-family: var(--font-heading); font-size: clamp(1.5rem, min(3.4vw, 5vh), 3.2rem); line-height: 1.1; font-variant-numeric: lining-nums }
 .stage hgroup p { margin: 0; color: var(--ink) }
 
+/* A lesson's stops take some of the stage's height. */
+@media (width > 60rem) {
+  .exhibit:has(.stops) .stage h2 { font-size: clamp(1.4rem, min(3.4vw, 5vh - 0.55rem), 3.2rem) }
+}
+
 .story {
   grid-area: story;
   display: flex;

@@ -54,7 +54,7 @@ view SaveForm(on.save) {
   <form on.submit={await save()}>
     <label>
       "Lesson name"
-      <input autofocus autocomplete="off" value={edit @typed} on.input={@problem = ""}/>
+      <input autocomplete="off" value={edit @typed} on.input={@problem = ""}/>
     </label>
     <button class="primary">"Save lesson"</button>
     <small>"This keeps the herd, rates and harsh winters that are on show."</small>

@@ -31,6 +31,13 @@ fn gather() {
 }
 
 pub view LessonHeading(lesson: Lesson) {
+  // On a phone, a lesson is opened from the foot of the page, far below its name and its herd.
+  task come_into_view {
+    restart on exhibit.visit_id
+
+    Window.scroll("html", 0, 0)
+  }
+
   <section class="lesson" aria-label="The open lesson">
     <h2><Icon name={icons.book_open}/><span>{lesson.name}</span></h2>
     <div class="row">

@@ -1,5 +1,5 @@
-import test_tabs
-import ./samples { lesson_of }
+import test_tabs { wait }
+import ./samples { lesson_of, two_winters }
 import ./teaching {
   gather_preset, lesson_name, new_tab, on_show, open_lesson, open_with, save_as, stock, stored,
 }
@@ -99,4 +99,20 @@ test "undoing Start over goes back to the year, but never reaches into or out of
   expect tab.count("Undo") == 1
   open_lesson(tab, "Two winters")
   expect tab.count("Undo") == 0
+}
+
+test "on a phone, opening a lesson brings its name into sight" {
+  tab = new_tab()
+  tab.resize(390, 844)
+  stock(tab, [two_winters])
+  for _ in 0..2 {
+    open_lesson(tab, "Two winters")
+    wait(500ms)
+    expect 0.0 < tab.bounding_box(lesson_name).y < 100.0
+  }
+}
+
+test "random use never breaks a lesson" {
+  set_time_limit(120s)
+  open_with(two_winters).run_random_steps(40)
 }

@@ -1,5 +1,7 @@
 import test_tabs { css, open_blank_tab, wait }
 import ./looking { DrawnRow, drawn_row, ledge_point, open_at, open_exhibit }
+import ./samples { two_winters }
+import ./teaching { open_with }
 
 with test_tabs
 
@@ -40,8 +42,8 @@ test "a red calf stands in each living calf's place, and a pale one in each miss
   expect coats[4..].all(coat => coat.r > 215 and coat.b > 245)
 }
 
-test "the heading ends above the oldest row's count" {
-  tab = open_at(1, [1])
+test "the heading ends above the oldest row's count, in a lesson too" {
+  tab = if each(false, true) { open_with(two_winters) } else { open_at(1, [1]) }
   for (width, height) in [
     (1280, 800), (1280, 640), (1920, 1080), (800, 1000), (390, 844), (360, 740),
   ] {
