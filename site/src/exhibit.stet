@@ -25,7 +25,12 @@ live visit = @saved_visit.value
 pub live visit_id = @visit?.id
 
 // The kept lesson may have changed since it was opened. If it's deleted, the tab's own copy stays.
-live kept = if @visit is some(open) and open.source is :list { library.kept.find(open.lesson.name) } else { none }
+live kept = if @visit is some(open) and open.source is :list {
+  library.kept.find(open.lesson.name)
+} else {
+  none
+}
+
 pub live is_kept = @kept is not none
 pub live lesson = if @is_kept { @kept } else { @visit?.lesson }
 

@@ -106,7 +106,11 @@ view Row(lesson: Lesson, on.open) {
     if @address is some(whole) {
       <label class="address">
         <span role="status">
-          if @is_copied { "The link is copied." } else { "This browser wouldn't copy the link, so copy it from here." }
+          if @is_copied {
+            "The link is copied."
+          } else {
+            "This browser wouldn't copy the link, so copy it from here."
+          }
         </span>
         <input readonly value={whole}/>
       </label>
