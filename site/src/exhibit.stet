@@ -6,6 +6,7 @@ import ./history { History, Plan, Winter, Winters }
 import ./layout { columns_for }
 import ./lesson { Lesson }
 import ./library
+import ./notches { Reruns }
 import ./presets { Preset }
 import ./setup { Setup }
 
@@ -46,6 +47,7 @@ pub live unchanged_lesson = if @is_changed { none } else { @lesson }
 
 pub live winters = @shown.winters
 pub live history = History(@shown.plan, @winters)
+pub live reruns = Reruns(@history)
 pub live columns = columns_for(@history)
 
 task update_copy {

@@ -5,6 +5,20 @@ p { margin: 0 }
 b { color: var(--frost) }
 
 .hint { font-style: italic; color: var(--faded-ink) }
-.notches { display: grid; grid-template-columns: repeat(auto-fill, minmax(5.6rem, 1fr)); gap: 0.3rem }
-.notches button { justify-content: space-between; padding-inline: 0.5rem; background: var(--ice) }
+.notches { display: grid; grid-template-columns: repeat(auto-fill, minmax(5.75rem, 1fr)); gap: 0.3rem }
+
+/* The winter has a word and a line of its own, so that it isn't read as the age or the count. */
+.notches button {
+  display: grid;
+  grid-template-columns: auto auto;
+  place-content: center space-between;
+  gap: 0;
+  height: 2rem;
+  padding: 0 0.35rem;
+  line-height: 1.1;
+  text-align: start;
+  background: var(--ice);
+}
+
+.notches small { grid-column: span 2; font-size: 0.72rem; line-height: inherit; color: var(--faded-ink) }
 .notches button:hover { background: #c9e2f5 }

@@ -3,16 +3,15 @@ import ./census { Year }
 import ./clock
 import ./exhibit
 import ./focus
-import ./herd { age_count }
 import ./history { History, Spot }
+import ./notches { Notch }
 
 data Note { title: Text, body: Text }
 
 pub view FieldNotes() {
   live note = note_for(exhibit.history, clock.year)
-  live rows = List.filled_by(age_count, age => Spot { year: clock.year, age })
-  live notches = @rows.filter(spot => exhibit.history.missing(spot) > 0)
-  live missing = @notches.sum(spot => exhibit.history.missing(spot))
+  live notches = exhibit.reruns.notches_in(clock.year)
+  live missing = @notches.sum(notch => notch.missing)
 
   <article class="field-notes">
     <h2>{@note.title}</h2>
@@ -24,14 +23,22 @@ pub view FieldNotes() {
       </p>
       <p class="hint">"Point at a notch to trace it back, or pick one:"</p>
       <div class="notches">
-        for spot in @notches key spot.age {
-          <button class="small" aria-label="Trace age {spot.age}" on.click={focus.follow(spot)}>
-            "Age {spot.age} " <b>"−{exhibit.history.missing(spot)}"</b>
-          </button>
-        }
+        for notch in @notches key notch.spot.age { <NotchButton notch={notch}/> }
       </div>
     }
   </article>
+}
+
+view NotchButton(notch: Notch) {
+  blamed = if notch.winter is some(winter) { "winter {winter}" } else { "no single winter" }
+
+  <button
+    class="small"
+    aria-label="Trace age {notch.spot.age}, {notch.missing} missing, {blamed}"
+    on.click={focus.follow(notch.spot)}
+  >
+    "Age {notch.spot.age} " <b>"−{notch.missing}"</b> " " <small>{blamed}</small>
+  </button>
 }
 
 fn note_for(history: History, year: Year) -> Note {

@@ -1,11 +1,21 @@
-import test_tabs { css }
+import test_tabs { BrowserTab, css }
 import ./history { Plan }
-import ./looking { open_at, open_exhibit, open_still }
+import ./looking { notch_button, open_at, open_exhibit, open_still }
+import ./presets { Preset }
 import ./samples { herd_of, simple_rates, teeming_plan }
+import ./teaching { card, gather_preset, new_tab, save_as }
 
 with test_tabs
 
 const title = css(".field-notes h2")
+const buttons = css(".notches button")
+
+// The ages on the buttons that name this winter, in the order that they're shown.
+fn ages_naming(tab: BrowserTab, winter: Int) -> List<Int> {
+  tab.texts(buttons)
+    .filter(text => text.ends_with(" winter {winter}"))
+    .map(text => text.words().list()[1].to_int() else panic("the age is a button's second word"))
+}
 
 test "the notes tell one winter's story, from before it comes until its echo has died away" {
   tab = open_exhibit()
@@ -32,10 +42,12 @@ test "every notch is listed, and can be traced from the keyboard" {
   expect tab.has_text(css(".field-notes"), "the herd is 12 calves short")
   expect tab.texts(css(".shortfall"))
     == ["With only mild winters there would be 321 bison. The pale figures are the 80 missing."]
-  expect tab.texts(css(".notches button"))[..5]
-    == ["Age 0 −12", "Age 1 −4", "Age 2 −1", "Age 3 −24", "Age 4 −22"]
-  expect tab.count(css(".notches button")) == 12
-  tab.press_in("Trace age 3", "enter")
+  expect tab.texts(buttons)[..5] == [
+    "Age 0 −12 winter 1", "Age 1 −4 winter 1", "Age 2 −1 winter 1", "Age 3 −24 winter 1",
+    "Age 4 −22 winter 1",
+  ]
+  expect tab.count(buttons) == 12 and ages_naming(tab, 1).size == 12
+  tab.press_in(notch_button(3), "enter")
   expect tab.texts(css(".trace h2")) == ["24 missing at age 3"]
   tab.click("Stop following")
   expect tab.texts(title) == ["An echo in the births"]
@@ -45,6 +57,88 @@ test "a herd that a winter wiped out can still be traced" {
   tab = open_still(Plan { herd: herd_of([(0, 2, 1)]), rates: simple_rates }, 1, [1])
   expect tab.texts(title) == ["The prairie is empty"]
   expect tab.texts(css(".ledger dd")) == ["3", "+ 0", "− 3", "= 0"]
-  tab.click("Trace age 1")
+  tab.click(notch_button(1))
   expect tab.texts(css(".blame b")) == ["3 more"]
+}
+
+test "a second winter is named from its own year on, where it cost the most" {
+  tab = open_still(Preset.settled.plan(), 5, [1, 6])
+  expect tab.count(buttons) == 11 and ages_naming(tab, 1).size == 11
+  tab.click("Next year")
+  expect tab.count(buttons) == 15
+  expect ages_naming(tab, 6) == [0, 1, 3, 4, 12, 13, 14]
+  expect ages_naming(tab, 1) == [2, 5, 6, 7, 8, 9, 10, 11]
+}
+
+test "a tie names the earlier winter, whichever was picked first" {
+  tab = open_still(Preset.settled.plan(), 12, [1, 6])
+  shown = tab.texts(buttons)
+  expect shown.size == 15
+  expect ages_naming(tab, 6) == [0, 1, 3, 6, 7, 9, 10]
+  expect ages_naming(tab, 1) == [2, 4, 5, 8, 11, 12, 13, 14]
+  expect shown[6] == "Age 6 −19 winter 6" and shown[2] == "Age 2 −16 winter 1"
+  for button in ["Winter 1", "Winter 6", "Winter 6", "Winter 1"] { tab.click(button) }
+  expect tab.texts(buttons) == shown
+}
+
+test "the buttons keep up as winters are made mild and harsh" {
+  tab = open_still(Preset.settled.plan(), 12, [1, 6])
+  tab.click("Winter 6")
+  expect tab.count(buttons) == 14 and ages_naming(tab, 1).size == 14
+  expect tab.count(notch_button(10)) == 0
+  expect tab.texts(notch_button(6)) == ["Age 6 −3 winter 1"]
+  tab.click("Winter 6")
+  tab.click("Winter 1")
+  expect tab.count(buttons) == 11 and ages_naming(tab, 6).size == 11
+  expect tab.texts(notch_button(6)) == ["Age 6 −18 winter 6"]
+
+  // They also keep up with a change that was made while a card stood in their place.
+  tab.click(notch_button(6))
+  tab.click("Winter 1")
+  tab.click("Stop following")
+  expect tab.texts(notch_button(2)) == ["Age 2 −16 winter 1"]
+}
+
+test "a lesson's buttons name its winters, and a screen reader hears all three numbers" {
+  set_time_limit(120s)
+  tab = new_tab()
+  for button in ["Winter 1", "Winter 6"] { tab.click(button) }
+  save_as(tab, "Two winters")
+  tab.type("Year", "20")
+  expect tab.count(buttons) == 16
+  expect ages_naming(tab, 1) == [1, 9, 10, 11, 12, 13]
+  expect ages_naming(tab, 6) == [0, 2, 3, 4, 5, 6, 7, 8, 14, 15]
+  last = css(".notches button:last-child")
+  expect tab.name_of(last) == "Trace age 15, 2 missing, winter 6"
+  tab.click(last)
+  expect tab.texts(card) == ["2 missing at age 15"] and tab.is_visible("Stop following")
+
+  // The lesson is changed, and then closed, which brings back the tab's own two winters.
+  tab.click("Stop following")
+  tab.click("Winter 6")
+  expect ages_naming(tab, 6).is_empty() and tab.texts(notch_button(0))[0].ends_with("winter 1")
+  tab.click("Close lesson")
+  tab.type("Year", "20")
+  expect ages_naming(tab, 1) == [1, 9, 10, 11, 12, 13]
+}
+
+test "the buttons keep up with the herd" {
+  set_time_limit(120s)
+  tab = open_still(Preset.released.plan(), 14, [3, 10])
+  expect tab.count(buttons) == 12
+  expect ages_naming(tab, 10) == [0, 1, 4, 5]
+  expect ages_naming(tab, 3) == [2, 3, 6, 7, 8, 9, 11, 12]
+  gather_preset(tab, "An aging herd")
+  tab.type("Year", "14")
+  expect tab.count(buttons) == 14
+  expect ages_naming(tab, 10) == [4, 5]
+  expect ages_naming(tab, 3) == [0, 1, 2, 3, 6, 7, 8, 9, 10, 11, 12, 13]
+}
+
+test "a notch that no single winter is to blame for has its button, which names none" {
+  tab = open_still(Preset.settled.plan(), 3, [1, 2])
+  expect tab.texts(notch_button(8)) == ["Age 8 −1 no single winter"]
+  expect tab.name_of(notch_button(8)) == "Trace age 8, 1 missing, no single winter"
+  tab.click(notch_button(8))
+  expect tab.has_text(css(".caveat"), "No single winter is to blame.")
 }

@@ -1,6 +1,6 @@
 import test_tabs { css, wait }
 import ./history { Plan }
-import ./looking { open_at, open_exhibit, open_still, point_at_row, pyramid }
+import ./looking { notch_button, open_at, open_exhibit, open_still, point_at_row, pyramid }
 import ./rates { Rates, Survival }
 import ./reading { FakeLettering, writing_after }
 import ./samples { herd_of, simple_rates }
@@ -66,14 +66,14 @@ test "nothing is traced on the hill until the herd is back in its rows" {
 
 test "a notch that's closed from the timeline isn't followed when a later winter opens it" {
   tab = open_at(2, [1])
-  tab.click("Trace age 1")
+  tab.click(notch_button(1))
   tab.click("Winter 1")
   tab.click("Winter 2")
   expect tab.count(heading) == 0
 
   // One that's left open is still followed.
   tab.click("Winter 1")
-  tab.click("Trace age 1")
+  tab.click(notch_button(1))
   tab.click("Winter 2")
   expect tab.texts(heading) == ["30 missing at age 1"]
 }

@@ -1,5 +1,5 @@
 import test_tabs { css }
-import ./looking { cell_point, chart, open_at, open_exhibit, point_at_row }
+import ./looking { cell_point, chart, notch_button, open_at, open_exhibit, point_at_row }
 
 with test_tabs
 
@@ -7,7 +7,7 @@ test "the keys send a winter, move through the years and let a notch go" {
   tab = open_exhibit()
   for key in ["left", "w", "p", "right", "right", "left"] { tab.press(key) }
   expect tab.is_visible("Year 2") and tab.is_visible("Play")
-  tab.click("Trace age 1")
+  tab.click(notch_button(1))
   expect tab.count(css(".trace")) == 1
   tab.press("escape")
   expect tab.count(css(".trace")) == 0
@@ -32,7 +32,7 @@ test "Escape brings back the list of notches, though the mouse was left on the p
   tab = open_at(2, [1])
   point_at_row(tab, 2, 3)
   tab.press("escape")
-  expect tab.is_visible("Trace age 1")
+  expect tab.is_visible(notch_button(1))
 }
 
 test "wherever the mouse was left, the keyboard alone can trace another notch" {
@@ -45,7 +45,7 @@ test "wherever the mouse was left, the keyboard alone can trace another notch" {
       if is_pressed { looking.press(tab) }
       expect tab.texts(css(".trace h2")) == ["25 missing at age 2"]
       tab.press("escape")
-      tab.press_in("Trace age 1", "enter")
+      tab.press_in(notch_button(1), "enter")
       expect tab.texts(css(".trace h2")) == ["30 missing at age 1"]
     }
   }

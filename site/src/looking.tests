@@ -63,6 +63,9 @@ pub fn point_at_row(tab: BrowserTab, age: Int, place: Int) {
   tab.point_at(pyramid, x, y - 10.0)
 }
 
+// A notch's button, whose name goes on to its count and its winter.
+pub fn notch_button(age: Int) -> Text { css("button[aria-label^='Trace age {age},']") }
+
 pub fn press(tab: BrowserTab) {
   tab.pointer_down()
   tab.pointer_up()

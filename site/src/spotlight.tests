@@ -1,7 +1,8 @@
 import test_tabs { BrowserTab, TestColor, css, wait }
 import ./history { Plan }
 import ./looking {
-  cell_color, cell_point, chart, drawn_row, ledge_point, open_at, open_still, point_at_row, pyramid,
+  cell_color, cell_point, chart, drawn_row, ledge_point, notch_button, open_at, open_still,
+  point_at_row, pyramid,
 }
 import ./presets { Preset }
 import ./reading { FakeLettering, Side, labels, writing_after }
@@ -54,12 +55,12 @@ fn parents_tags(tab: BrowserTab) -> List<(Side, Int)> {
 test "missing mothers are marked on the females' side" with Lettering = FakeLettering {} {
   set_time_limit(120s)
   tab = open_still(Preset.settled.plan(), 4, [1])
-  tab.click("Trace age 0")
+  tab.click(notch_button(0))
   expect parents_tags(tab) == [(:left, 4)]
 
   // The mothers' own notch isn't an echo.
   tab.click("Stop following")
-  tab.click("Trace age 3")
+  tab.click(notch_button(3))
   expect parents_tags(tab).is_empty()
 }
 
@@ -104,7 +105,7 @@ test "a notch opened in its winter, and an echo at the calves' birth"
   for (age, text, row) in [
     (5, "opened in year 2", -1), (7, "opened in year 2", 1), (2, "opened in year 5", -1),
   ] {
-    tab.click("Trace age {age}")
+    tab.click(notch_button(age))
     expect opening_tags(tab) == [(text, row)]
     tab.click("Stop following")
   }
@@ -116,7 +117,7 @@ test "a notch that closed and opened again is dated from the second time"
 
   // Winter 1 took one of this generation, but by year 2 it would have died anyway.
   tab = open_still(Preset.settled.plan(), 6, [1, 6])
-  tab.click("Trace age 12")
+  tab.click(notch_button(12))
   expect tab.texts(css(".blame h3")) == ["Winter 6"]
 
   // The row below is too short to hold the tag, so it stands beside its own.
@@ -129,7 +130,7 @@ test "a notch that opened among the females is marked there, though males have d
 
   // Winter 1 took a cow of this generation, and winter 2 a bull.
   tab = open_still(Preset.settled.plan(), 2, [1, 2])
-  tab.click("Trace age 9")
+  tab.click(notch_button(9))
   expect labels(tab).filter(label => label.text == "opened in year 1").map(tag => tag.side)
     == [:left]
 }
@@ -138,7 +139,7 @@ test "with age 12 traced, the tag covers nothing that's written, on a laptop or 
     with Lettering = FakeLettering {} {
   set_time_limit(120s)
   tab = open_still(Preset.settled.plan(), 6, [1, 6])
-  tab.click("Trace age 12")
+  tab.click(notch_button(12))
   for (width, height, lines) in [(1280, 800, 1), (390, 844, 2)] {
     tab.resize(width, height)
     written = writing_after(250ms)

@@ -1,5 +1,6 @@
 import test_tabs { BrowserTab, becomes_true, css, wait }
 import ./lesson { Lesson, Stop }
+import ./looking { notch_button }
 import ./samples { two_winters }
 import ./teaching { card, expect_two_winters, on_show, open_with, stop_words }
 
@@ -15,7 +16,7 @@ test "Next stop and Previous stop go to the nearest stop, and follow its notch o
 
   // This generation has a notch in year 1 too.
   tab.click("Stop following")
-  tab.click("Trace age 3")
+  tab.click(notch_button(3))
   tab.click("Previous stop")
   expect tab.is_visible("Stop 1 of 3") and tab.count(card) == 0
 }

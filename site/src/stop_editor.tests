@@ -1,5 +1,6 @@
 import test_tabs { css, role, wait }
 import ./lesson { Lesson, Stop }
+import ./looking { notch_button }
 import ./samples { lesson_of, two_winters }
 import ./teaching {
   add_stop, expect_two_winters, new_tab, open_lesson, open_with, stock, stop_words, stored,
@@ -23,7 +24,7 @@ test "rewording a stop keeps its notch, and removing one numbers the rest again"
   set_time_limit(120s)
   tab = open_with(two_winters)
   tab.type("Year", "4")
-  tab.click("Trace age 3")
+  tab.click(notch_button(3))
   tab.click("Edit stop")
   expect tab.value("Caption") == "Its echo."
   for caption in ["  ", "é".repeat(201)] {

@@ -2,6 +2,7 @@
 import json
 import test_tabs { BrowserTab, css, open_blank_tab }
 import ./lesson { Lesson, Stop }
+import ./looking { notch_button }
 import ./shelf { Shelf }
 
 pub const lesson_name = css(".lesson h2")
@@ -83,7 +84,7 @@ pub fn expect_two_winters(tab: BrowserTab) {
 pub fn add_stop(tab: BrowserTab, stop: Stop) {
   tab.type("Year", "{stop.year}")
   if tab.is_visible("Stop following") { tab.click("Stop following") }
-  if stop.age is some(age) { tab.click("Trace age {age}") }
+  if stop.age is some(age) { tab.click(notch_button(age)) }
   tab.click("Add a stop")
   tab.type("Caption", stop.caption)
   tab.click("Save stop")

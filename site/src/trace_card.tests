@@ -1,6 +1,6 @@
 import test_tabs { BrowserTab, css, wait }
 import ./history { Plan }
-import ./looking { cell_point, chart, open_at, open_still, point_at_row, press }
+import ./looking { cell_point, chart, notch_button, open_at, open_still, point_at_row, press }
 import ./presets { Preset }
 import ./samples { crowded_plan, herd_of, simple_rates }
 
@@ -76,7 +76,7 @@ test "an echo is put down to the missing mothers" {
 
 test "an echo is traced though the grass is crowded" {
   tab = open_still(crowded_plan, 3, [1])
-  tab.click("Trace age 0")
+  tab.click(notch_button(0))
   expect tab.texts(heading) == ["5 missing at age 0"]
   expect tab.texts(blamed) == [
     "Winter 1 Make it mild This is its echo. It left 20 fewer cows to give birth in year 3. Without it, there would be 5 more here.",
@@ -86,7 +86,7 @@ test "an echo is traced though the grass is crowded" {
 test "the winter that cost most is named first, and each button makes its own winter mild" {
   // Winter 1 takes year 1's 10 females, and winter 5 the 23 of years 4 and 5. Half would calve.
   tab = open_still(Plan { herd: herd_of([(2, 40, 4)]), rates: simple_rates }, 8, [1, 5])
-  tab.click("Trace age 0")
+  tab.click(notch_button(0))
   expect tab.texts(css(".blame h3")) == ["Winter 5", "Winter 1"]
   expect tab.texts(css(".blame b")) == ["12 more", "5 more"]
 
@@ -134,7 +134,7 @@ test "a hovered card keeps its caveat and hint in sight, and counts the winters 
 test "a followed card scrolls to its last winter, and counts those that have gone off the top" {
   tab = open_still(Preset.settled.plan(), 14, [1, 2, 3, 9])
   tab.resize(1280, 800)
-  tab.click("Trace age 2")
+  tab.click(notch_button(2))
   tab.scroll_by(css(".account"), 0.0, 1000.0)
   wait(500ms)
   expect count_within(tab, css(".blame:last-child"), css(".account")) == 1
