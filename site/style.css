@@ -101,3 +101,9 @@ tr:has(.harsh-year) { --row-background: var(--ice) }
   /* A fixed height keeps the chart below from moving under the pointer. */
   .notes { height: 23rem }
 }
+
+/* With three notches to a row, their buttons need more room than a card does. */
+@media (max-width: 27rem) {
+  .notes { height: 28rem }
+  .notes .trace { max-height: 23rem }
+}

@@ -1,9 +1,14 @@
-import test_tabs { BrowserTab, css }
-import ./history { Plan }
-import ./looking { notch_button, open_at, open_exhibit, open_still }
+import test_tabs { BrowserTab, css, open_blank_tab }
+import ./herd { Group, Herd }
+import ./history { Plan, Winters }
+import ./lesson { Lesson }
+import ./link { fragment_for }
+import ./looking { chart, notch_button, open_at, open_exhibit, open_still }
 import ./presets { Preset }
-import ./samples { herd_of, simple_rates, teeming_plan }
-import ./teaching { card, gather_preset, new_tab, save_as }
+import ./rates { Rates, Survival }
+import ./samples { herd_of, simple_rates, teeming_plan, two_winters }
+import ./setup { Setup }
+import ./teaching { card, gather_preset, new_tab, open_with, save_as }
 
 with test_tabs
 
@@ -141,4 +146,89 @@ test "a notch that no single winter is to blame for has its button, which names 
   expect tab.name_of(notch_button(8)) == "Trace age 8, 1 missing, no single winter"
   tab.click(notch_button(8))
   expect tab.has_text(css(".caveat"), "No single winter is to blame.")
+}
+
+// Whether every match lies wholly inside the frame.
+fn are_within(tab: BrowserTab, target: Str, frame: Str) -> Bool {
+  outer = tab.bounding_box(frame)
+  tab.bounding_boxes(target).all(box => {
+    outer.x <= box.x
+      and box.x + box.width <= outer.x + outer.width
+      and outer.y <= box.y
+      and box.y + box.height <= outer.y + outer.height
+  })
+}
+
+// On a laptop nothing has to be scrolled, and on a phone only the page does.
+fn expect_sixteen_whole_buttons(tab: BrowserTab) {
+  for (width, height) in [(1280, 800), (390, 844)] {
+    tab.resize(width, height)
+    expect tab.count(buttons) == 16 and are_within(tab, buttons, css(".notes"))
+    expect not tab.overflows_horizontally(css("html"))
+    if width == 1280 {
+      expect tab.bounding_boxes(buttons).all(box => 0.0 <= box.y and box.y + box.height <= 800.0)
+    }
+
+    for place in 1..=16 {
+      button = ".notches button:nth-child({place})"
+      expect are_within(tab, css("{button} > *"), css(button))
+      expect not tab.overflows_horizontally(css(button))
+    }
+  }
+}
+
+test "no button is cut off on a laptop or a phone, in a lesson or out of one" {
+  set_time_limit(120s)
+  tab = open_with(two_winters)
+  tab.type("Year", "20")
+  expect_sixteen_whole_buttons(tab)
+  expect_sixteen_whole_buttons(open_still(Preset.settled.plan(), 20, [1, 6]))
+}
+
+// This leaves the least room, since a touch screen's buttons are taller, and a link's lesson has
+// two of them beside "changed". The change is a harsh winter 40.
+fn open_changed_link(lesson: Lesson, year: Int) -> BrowserTab {
+  tab = open_blank_tab()
+  tab.add_touch_screen()
+  tab.set_frame_rate(4)
+  tab.set_reduced_motion(true)
+  tab.visit("/#{fragment_for(lesson)}")
+  tab.click("Winter 40")
+  tab.type("Year", "{year}")
+  expect tab.is_visible("changed") and tab.is_visible("Keep this lesson")
+  tab
+}
+
+test "the buttons fit below the longest note, where there's least room" {
+  set_time_limit(120s)
+  tab = open_changed_link(two_winters, 20)
+  expect tab.texts(title) == ["An echo in the births"]
+  expect_sixteen_whole_buttons(tab)
+}
+
+test "the widest words fit on their buttons" {
+  set_time_limit(120s)
+  deadly = Survival { cows: 100, bulls: 100, harsh_toll: 100 }
+  plan = Plan {
+    herd: Herd { groups: [Group { cows: 60, bulls: 60 }; 16] },
+    rates: Rates { ..simple_rates, survival: [deadly; 4] },
+  }
+
+  lesson = Lesson {
+    name: "The largest herd",
+    setup: Setup { plan, winters: Winters { harsh: [39] } },
+  }
+
+  tab = open_changed_link(lesson, 40)
+  expect tab.texts(notch_button(15)) == ["Age 15 −120 no single winter"]
+  expect_sixteen_whole_buttons(tab)
+}
+
+test "on a phone the chart stays where it is as a card takes the buttons' place" {
+  tab = open_still(Preset.settled.plan(), 20, [1, 6])
+  tab.resize(390, 844)
+  tab.focus(notch_button(15))
+  before = tab.bounding_box(chart)
+  tab.press("enter")
+  expect tab.texts(card) == ["2 missing at age 15"] and tab.bounding_box(chart) == before
 }
