@@ -26,6 +26,12 @@ pub view About() {
       "larger, that winter is blamed. There are no dice, so nothing else can make the difference. "
       "The herds and their rates are imaginary."
     </p>
+    <p>
+      "A notch's button names the winter that cost that generation the most animals, or the "
+      "earliest of those that tie. For an echo, that's the winter that it's an echo of, and not the "
+      "year when the calves were due. If taking any one winter away wouldn't bring an animal back, "
+      "the button says “no single winter”. Press a button to see every winter that's blamed."
+    </p>
     <h3>"Lessons"</h3>
     <p>
       "Under Lessons, a guide can save the herd, rates and harsh winters that are on show. This "

@@ -39,3 +39,14 @@ test "How it works explains lessons, their stops and their links" {
     expect tab.has_text(css(".about"), words)
   }
 }
+
+test "How it works says what the winter on a notch's button means" {
+  tab = open_at(0, [])
+  tab.click("How it works")
+  for words in [
+    "button names the winter that cost that generation the most",
+    "“no single winter”",
+  ] {
+    expect tab.has_text(css(".about"), words)
+  }
+}
