@@ -88,6 +88,15 @@ fn Reruns.costliest_winter(self, spot: Spot) -> Winter? {
 
   var costliest: Winter? = none, most = 0
   for winter in 1..=last_year {
+    invariant every other in 1..winter { cost(@history, other, spot) <= most }
+    invariant if costliest is some(best) {
+      most > 0
+        and most == cost(@history, best, spot)
+        and every other in 1..best { cost(@history, other, spot) < most }
+    } else {
+      most == 0
+    }
+
     spared = @without.get(winter) else continue
     gain = spared[spot.year].herd.groups[spot.age].size() - @history.group(spot).size()
     if gain > most {
