@@ -8,8 +8,8 @@ import ./losses { gain_without, no_loss_comes_early, spared_herd }
 // `winter` is none if no single winter is to blame.
 pub data Notch { spot: Spot, missing: Int, winter: Winter? }
 
-// The forty years, run again without each harsh winter in turn. That's too slow to do as each year
-// is played, so it's done once for a history.
+// The forty years, run again without each harsh winter in turn. That's done once for a history, so
+// that playing only has to look them up.
 pub type Reruns { pub readonly history: History, without: Map<Winter, List<Census>> }
   claim every winter in 1..=last_year {
     if @without.get(winter) is some(years) {
