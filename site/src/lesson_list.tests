@@ -1,6 +1,9 @@
 import test_tabs { css, role }
-import ./samples { lesson_of }
-import ./teaching { lesson_name, listed, new_tab, on_show, save_as, stock, stored }
+import ./lesson { Lesson }
+import ./samples { lesson_of, the_echo }
+import ./teaching {
+  lesson_name, link_to, listed, new_tab, on_show, save_as, stock, stored, walk_stops,
+}
 
 with test_tabs
 
@@ -17,6 +20,45 @@ test "saving keeps what's on show under a trimmed name, and opens it at year 0" 
   save_as(tab, " {"a".repeat(40)} ")
   expect stored(tab) == [lesson_of("a".repeat(40), [1, 6])]
   expect tab.texts(lesson_name) == ["a".repeat(40)] and on_show(tab) == "Year 0 = 317 [1 6]"
+}
+
+test "a link's lesson, a deleted one and a copy are each saved with their stops" {
+  set_time_limit(120s)
+  tab = new_tab(address: link_to(the_echo))
+  for button in ["Lessons", "Save lesson", "Lessons"] { tab.click(button) }
+  expect tab.texts(css(".summary small")) == ["317 bison, 1 harsh winter, 3 stops"]
+  tab.reload()
+  expect walk_stops(tab) == [
+    ("The winter.", "37 missing at age 0"),
+    ("Its echo.", "12 missing at age 0"),
+    ("The notch climbs.", "13 missing at age 9"),
+  ]
+
+  for button in ["Lessons", "Delete The echo", "Save lesson"] { tab.click(button) }
+  expect stored(tab) == [the_echo]
+
+  save_as(tab, "Copy")
+  expect stored(tab) == [Lesson { ..the_echo, name: "Copy" }, the_echo]
+  for button in ["Next stop", "Edit stop", "Remove stop"] { tab.click(button) }
+  expect stored(tab)[0].stops.size == 2 and stored(tab)[1] == the_echo
+}
+
+test "a changed link's stops come along, but a changed kept lesson's stay with it" {
+  set_time_limit(120s)
+  tab = new_tab(address: link_to(the_echo))
+  for winter in [1, 2] { tab.click("Winter {winter}") }
+  save_as(tab, "Later")
+  expect tab.is_visible("Year 1's notch is gone, so that stop now follows none.")
+  expect walk_stops(tab) == [
+    ("The winter.", ""),
+    ("Its echo.", "6 missing at age 0"),
+    ("The notch climbs.", "13 missing at age 9"),
+  ]
+
+  tab.click("Dismiss")
+  tab.click("Winter 6")
+  save_as(tab, "Fresh")
+  expect stored(tab).map(lesson => (lesson.name, lesson.stops.size)) == [("Fresh", 0), ("Later", 3)]
 }
 
 test "with twenty kept, a new name is refused, and replacing one still works" {

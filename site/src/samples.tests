@@ -62,3 +62,13 @@ pub const two_winters = Lesson {
     Stop { year: 4, age: 0, caption: "Its echo." },
   ],
 }
+
+pub const the_echo = Lesson {
+  name: "The echo",
+  setup: settled_with([1]),
+  stops: [
+    Stop { year: 1, age: 0, caption: "The winter." },
+    Stop { year: 4, age: 0, caption: "Its echo." },
+    Stop { year: 10, age: 9, caption: "The notch climbs." },
+  ],
+}

@@ -2,6 +2,7 @@
 import json
 import test_tabs { BrowserTab, css, open_blank_tab }
 import ./lesson { Lesson, Stop }
+import ./link { fragment_for }
 import ./looking { notch_button }
 import ./shelf { Shelf }
 
@@ -17,6 +18,8 @@ pub fn new_tab(address: Str = "/", browser: Str = "tab") -> BrowserTab {
   tab.visit(address)
   tab
 }
+
+pub fn link_to(lesson: Lesson) -> Text { "/#{fragment_for(lesson)}" }
 
 // Stores these as the only lessons, as another tab would.
 pub fn stock(tab: BrowserTab, lessons: [Lesson], is_heard: Bool = true) {
@@ -62,6 +65,17 @@ pub fn gather_preset(tab: BrowserTab, title: Str) {
 pub fn on_show(tab: BrowserTab) -> Text {
   (year, bison) = (tab.texts(css(".stage h2"))[0], tab.texts(css(".ledger div:last-child dd"))[0])
   "{year} {bison} [{tab.texts(css(".winters [aria-pressed=true]")).join(" ")}]"
+}
+
+// Each stop's caption and the heading of its card, from year 0 on.
+pub fn walk_stops(tab: BrowserTab) -> List<(Text, Text)> {
+  var seen = List<(Text, Text)>()
+  while tab.is_enabled("Next stop") {
+    tab.click("Next stop")
+    seen.push((tab.texts(css(".stop-caption"))[0], tab.texts(card).join("")))
+  }
+
+  seen
 }
 
 // Walks through the stops of `samples.two_winters`, from year 0.
