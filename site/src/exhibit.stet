@@ -9,6 +9,7 @@ import ./library
 import ./notches { Reruns }
 import ./presets { Preset }
 import ./setup { Setup }
+import ./shelf { Opened }
 
 // One opening of a lesson. `shown` is what visitors have made of it.
 data Visit is Json { id: Text, source: Source, lesson: Lesson, shown: Setup }
@@ -24,6 +25,9 @@ live saved_visit = storage.slot<Visit?>("visit", none, area: :session)
 
 live visit = @saved_visit.value
 pub live visit_id = @visit?.id
+
+pub live opened =
+  @visit.map(open => Opened { lesson: open.lesson, is_from_link: open.source is :link })
 
 // The kept lesson may have changed since it was opened. If it's deleted, the tab's own copy stays.
 live kept = if @visit is some(open) and open.source is :list {

@@ -42,7 +42,10 @@ view SaveForm(on.save) {
       return
     }
 
-    saved = await library.keep(Lesson { name, setup: exhibit.shown }, :stay) catch refusal {
+    saved = await library.save(
+      Lesson { name, setup: exhibit.shown },
+      exhibit.opened,
+    ) catch refusal {
       @problem = "{refusal}"
       return
     }

@@ -18,11 +18,11 @@ fn close() {
 }
 
 fn keep(lesson: Lesson) {
-  kept = await library.keep(lesson, :go) catch refusal {
+  is_kept = await library.keep(lesson) catch refusal {
     return toasts.show("{refusal}", kind: :error)
   }
 
-  open(kept else return)
+  if is_kept { open(lesson) }
 }
 
 fn gather() {

@@ -4,7 +4,7 @@ import storage
 import widgets/dialog
 import widgets/toasts
 import ./lesson { Lesson, Stop, in_words }
-import ./shelf { Shelf, StopPlace }
+import ./shelf { Opened, Refusal, Shelf, StopPlace }
 
 // This area outlasts a crash of the browser.
 live saved = storage.slot("lessons", Shelf(), area: :unsent)
@@ -13,35 +13,43 @@ pub live kept = @saved.value
 pub live is_unreadable = @saved.is_unreadable
 pub live is_unstored = @saved.has_failed
 
-// What becomes of the stops of a lesson that's replaced.
-pub table OldStops | warning: Str {
-  stay             | "It will take the herd, rates and winters that are on show, and keep its stops."
-  go               | "The lesson that's kept under that name will be lost, along with its stops."
+// Keeps a lesson whole, with its own stops. Returns false if the guide declines.
+pub fn keep(lesson: Lesson) -> Bool {
+  warning = "The lesson that's kept under that name will be lost, along with its stops."
+  done = await with_consent(warning, (shelf, replacing) => shelf.keep(lesson, replacing))
+  done is not none
+}
+
+// Keeps what's on show. Returns the lesson as it's kept, or none if the guide declines.
+pub fn save(offered: Lesson, open: Opened?) -> Lesson? {
+  warning = "It will take the herd, rates and winters that are on show, and keep its stops."
+  (lesson, donor) =
+    try await with_consent(warning, (shelf, replacing) => shelf.save(offered, open, replacing))
+  tell_of_lost_notches(donor, lesson)
+  lesson
 }
 
 // Asks before replacing a lesson, and again if another tab has changed it by the time of the
-// answer. Returns the lesson as it's kept, or none if the guide declines.
-pub fn keep(offered: Lesson, old_stops: OldStops) -> Lesson? {
+// answer.
+fn with_consent<R: Owned>(
+  warning: Str,
+  change: pure fn(edit Shelf, Lesson?) -> R fails Refusal,
+) -> R? {
   var agreed: Lesson? = none
   loop {
     replacing = copy agreed
-    donor = if old_stops is :stay { copy replacing } else { none }
-    lesson = if donor is some(earlier) { offered.with_stops_of(earlier) } else { offered }
-    @saved.change(it => it.keep(lesson, replacing)) catch :taken(other) {
-      if not await may_replace(other, old_stops) { return none }
+    return @saved.change(it => change(edit it, replacing)) catch :taken(other) {
+      if not await may_replace(other, warning) { return none }
       agreed = other
       continue
     }
-
-    if donor is some(earlier) { tell_of_lost_notches(earlier, lesson) }
-    return lesson
   }
 }
 
-fn may_replace(lesson: Lesson, old_stops: OldStops) -> Bool {
+fn may_replace(lesson: Lesson, warning: Str) -> Bool {
   await dialog.confirm(
     "Replace “{lesson.name}”?",
-    detail: old_stops.warning,
+    detail: warning,
     accept: "Replace it",
     decline: "Leave it",
     is_destructive: true,
@@ -68,7 +76,7 @@ pub action delete(name: Text) {
   deleted = @saved.change(it => it.remove(name)) else return
   var news = "“{deleted.name}” was deleted."
   while await toasts.show_with_button(news, "Undo") {
-    _ = await keep(deleted, :go) catch refusal {
+    _ = await keep(deleted) catch refusal {
       news = "“{deleted.name}” can't come back yet. {refusal}"
       continue
     }

@@ -65,6 +65,48 @@ pub fn Shelf.keep(edit self, lesson: Lesson, replacing: Lesson?) {
   @lessons[name_key(lesson.name)] = lesson
 }
 
+// A tab's copy of the lesson that it has open. A link's has nothing to do with a kept one of the
+// same name.
+pub data Opened { lesson: Lesson, is_from_link: Bool }
+
+fn Shelf.original_of(self, open: Opened) -> Lesson? {
+  claim result == if open.is_from_link { none } else { @find(open.lesson.name) }
+
+  if open.is_from_link { none } else { @find(open.lesson.name) }
+}
+
+spec fn Shelf.has_caption_of(self, stop: Stop) -> Bool {
+  any _, lesson in @lessons {
+    any other in lesson.stops { other.year == stop.year and other.caption == stop.caption }
+  }
+}
+
+// Keeps what's on show as `offered`, with the stops that are due to it. Returns it as it's kept,
+// and the lesson whose stops it took.
+pub fn Shelf.save(
+  edit self,
+  offered: Lesson,
+  open: Opened?,
+  replacing: Lesson?,
+) -> (Lesson, Lesson) {
+  spec there = old @find(offered.name)
+  claim succeeds == if there is none { old @lessons.size < 20 } else { there == replacing }
+  claim if fails { identical(self, old self) } else { @find(offered.name) == result.0 }
+  claim @spares_others(old self, offered.name)
+  claim if succeeds { result.0 == offered.with_stops_of(result.1) }
+  claim if succeeds and there is some(replaced) { result.1 == replaced }
+
+  // A new name never loses the last copy of a caption, though the open lesson is then left.
+  claim if succeeds and there is none and open is some(left) {
+    every stop in (old @original_of(left) else left.lesson).stops { @has_caption_of(stop) }
+  }
+
+  donor = replacing else offered
+  lesson = offered.with_stops_of(donor)
+  @keep(lesson, replacing)
+  (lesson, donor)
+}
+
 // Returns the lesson that was there.
 pub fn Shelf.remove(edit self, name: Str) -> Lesson? {
   claim result == old @find(name) and @find(name) is none
