@@ -42,7 +42,8 @@ pub view About() {
     <p>
       "A lesson has up to {most_stops} stops. Go to a year, follow a notch if you like, and press Add "
       "a stop to give it a caption. Next stop and Previous stop walk through them, and Play pauses "
-      "at each. They're put away while the lesson is changed."
+      "at each. They're put away while the lesson is changed. Saving under a new name brings them "
+      "along, unless it's a kept lesson that has been changed."
     </p>
     <p>
       "Copy link gives an address that holds the whole lesson, to open in any browser. Nothing is "

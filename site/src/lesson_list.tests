@@ -1,8 +1,8 @@
 import test_tabs { css, role }
-import ./lesson { Lesson }
+import ./lesson { Lesson, Stop }
 import ./samples { lesson_of, the_echo }
 import ./teaching {
-  lesson_name, link_to, listed, new_tab, on_show, save_as, stock, stored, walk_stops,
+  lesson_name, link_to, listed, new_tab, on_show, open_with, save_as, stock, stored, walk_stops,
 }
 
 with test_tabs
@@ -59,6 +59,31 @@ test "a changed link's stops come along, but a changed kept lesson's stay with i
   tab.click("Winter 6")
   save_as(tab, "Fresh")
   expect stored(tab).map(lesson => (lesson.name, lesson.stops.size)) == [("Fresh", 0), ("Later", 3)]
+}
+
+test "a new name goes by the newest list, of which this tab may not have heard" {
+  set_time_limit(120s)
+  tab = open_with(the_echo)
+  reworded = the_echo.with_stop(1, Stop { year: 1, caption: "Reworded." }) else panic("it fits")
+  stock(tab, [reworded], is_heard: false)
+  save_as(tab, "Copy")
+  expect stored(tab) == [Lesson { ..reworded, name: "Copy" }, reworded]
+
+  // The changed lesson has been deleted, so this tab has the last copy of its captions.
+  tab.click("Winter 20")
+  stock(tab, [], is_heard: false)
+  save_as(tab, "Last")
+  expect stored(tab).map(lesson => lesson.stops) == [reworded.stops]
+}
+
+test "a taken name keeps its own stops, and not the open lesson's" {
+  set_time_limit(120s)
+  tab = new_tab(address: link_to(the_echo))
+  mine = Lesson { ..lesson_of("Mine", [1]), stops: [Stop { year: 2, caption: "Mine." }] }
+  stock(tab, [mine])
+  save_as(tab, "Mine")
+  tab.click("Replace it")
+  expect stored(tab) == [mine]
 }
 
 test "with twenty kept, a new name is refused, and replacing one still works" {

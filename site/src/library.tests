@@ -88,7 +88,7 @@ test "saving over a lesson asks, keeps its stops, and says which has lost its no
   expect stored(tab)[0].stops.map(stop => stop.age) == [6, none, none]
 }
 
-test "saving over takes the stops of the lesson that's replaced, and a new name has none" {
+test "saving over takes the stops of the lesson that's replaced, and a changed one's copy has none" {
   set_time_limit(120s)
   tab = open_with(two_winters)
   for winter in [1, 6] { tab.click("Winter {winter}") }

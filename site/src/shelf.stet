@@ -75,6 +75,13 @@ fn Shelf.original_of(self, open: Opened) -> Lesson? {
   if open.is_from_link { none } else { @find(open.lesson.name) }
 }
 
+// A kept lesson that's been changed holds on to its captions, which may be untrue of the copy.
+fn Shelf.donor_for_copy(self, open: Opened?, shown: Setup) -> Lesson? {
+  left = try open
+  original = @original_of(left) else return left.lesson
+  if shown.matches(original.setup) { original } else { none }
+}
+
 spec fn Shelf.has_caption_of(self, stop: Stop) -> Bool {
   any _, lesson in @lessons {
     any other in lesson.stops { other.year == stop.year and other.caption == stop.caption }
@@ -95,13 +102,20 @@ pub fn Shelf.save(
   claim @spares_others(old self, offered.name)
   claim if succeeds { result.0 == offered.with_stops_of(result.1) }
   claim if succeeds and there is some(replaced) { result.1 == replaced }
+  claim if succeeds and there is none and open is some(left) {
+    result.1 == match old @original_of(left) {
+      none => left.lesson
+      some(original) if offered.setup.matches(original.setup) => original
+      else => replacing else offered
+    }
+  }
 
   // A new name never loses the last copy of a caption, though the open lesson is then left.
   claim if succeeds and there is none and open is some(left) {
     every stop in (old @original_of(left) else left.lesson).stops { @has_caption_of(stop) }
   }
 
-  donor = replacing else offered
+  donor = @find(offered.name) else @donor_for_copy(open, offered.setup) else replacing else offered
   lesson = offered.with_stops_of(donor)
   @keep(lesson, replacing)
   (lesson, donor)
