@@ -1,10 +1,13 @@
-import test_tabs { wait }
-import ./samples { lesson_of, two_winters }
+import test_tabs { role, wait }
+import ./samples { lesson_of, the_echo, two_winters }
 import ./teaching {
-  gather_preset, lesson_name, new_tab, on_show, open_lesson, open_with, save_as, stock, stored,
+  gather_preset, gather_with, lesson_name, link_to, new_tab, on_show, open_lesson, open_with,
+  save_as, stock, stored,
 }
 
 with test_tabs
+
+const question = "Lose the herd and rates on show?"
 
 test "visitors change a lesson in their tab alone, and closing it brings back what was there" {
   set_time_limit(120s)
@@ -32,6 +35,62 @@ test "visitors change a lesson in their tab alone, and closing it brings back wh
   tab.click("Close lesson")
   expect on_show(tab) == "Year 0 = 38 [10]" and tab.count(lesson_name) == 0
   expect stored(tab) == kept
+}
+
+test "Close lesson, Open and a link each ask before they drop a herd that was gathered" {
+  set_time_limit(120s)
+  tab = new_tab()
+  save_as(tab, "A")
+  gather_with(tab, "Females aged 0", "60")
+  for way in ["close", "open", "link"] {
+    tab.type("Year", "5")
+    match way {
+      "close" => tab.click("Close lesson")
+      "open" => open_lesson(tab, "A")
+      else => tab.visit(link_to(the_echo))
+    }
+
+    expect tab.is_visible(question) and tab.has_text(role(:dialog, question), "will be lost")
+    tab.click("Keep them")
+    if way == "open" { tab.click("Close") }
+    expect tab.texts(lesson_name) == ["A"]
+      and tab.is_visible("changed")
+      and tab.is_visible("Year 5")
+    tab.type("Year", "0")
+    expect on_show(tab) == "Year 0 = 355 []"
+  }
+
+  tab.click("Close lesson")
+  tab.click("Lose them")
+  expect on_show(tab) == "Year 0 = 317 []" and tab.count(lesson_name) == 0
+  expect stored(tab) == [lesson_of("A", [])]
+}
+
+test "a changed rate brings the question until it's saved, and a changed winter never does" {
+  set_time_limit(120s)
+  tab = open_with(lesson_of("A", []))
+  tab.click("Winter 3")
+  tab.click("Close lesson")
+  expect tab.count(lesson_name) == 0
+
+  open_lesson(tab, "A")
+  gather_with(tab, "Percent of adult cows who calve", "99")
+  tab.click("Close lesson")
+  tab.click("Keep them")
+  save_as(tab, "A")
+  tab.click("Replace it")
+  expect not tab.is_visible(question) and stored(tab)[0].setup.plan.rates.adult_births == 99
+  tab.click("Close lesson")
+  expect tab.count(lesson_name) == 0
+}
+
+test "Keep this lesson asks before it drops a herd, and declining keeps no lesson" {
+  tab = new_tab(address: link_to(the_echo))
+  gather_with(tab, "Females aged 0", "60")
+  tab.click("Keep this lesson")
+  expect tab.is_visible(question)
+  tab.click("Keep them")
+  expect stored(tab) == [] and on_show(tab) == "Year 0 = 355 [1]"
 }
 
 test "a lesson is marked until its herd, rates and winters all match again" {

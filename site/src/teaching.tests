@@ -61,6 +61,13 @@ pub fn gather_preset(tab: BrowserTab, title: Str) {
   for button in ["Edit herd", title, "Gather this herd"] { tab.click(button) }
 }
 
+// Changes one box in the editor, and gathers the herd.
+pub fn gather_with(tab: BrowserTab, box: Str, entry: Str) {
+  tab.click("Edit herd")
+  tab.type(box, entry)
+  tab.click("Gather this herd")
+}
+
 // The year, the number of bison and the harsh winters.
 pub fn on_show(tab: BrowserTab) -> Text {
   (year, bison) = (tab.texts(css(".stage h2"))[0], tab.texts(css(".ledger div:last-child dd"))[0])
