@@ -10,6 +10,7 @@ import ./guide_tools { GuideTools }
 import ./keys
 import ./ledger { Ledger }
 import ./lessons { LessonHeading }
+import ./library
 import ./stage { Stage }
 import ./stop_bar { StopBar }
 import ./surface { CanvasLettering, Lettering }
@@ -20,6 +21,13 @@ with Lettering = CanvasLettering {}
 
 // A half-entered herd is no secret, so it may outlast its tab.
 const config = site.Config { keep_visitors_drafts: true }
+
+// However a lesson is left, its herd and rates have just been saved, or may be dropped.
+claim before exhibit.close_lesson() { lessons.may_leave returned true }
+
+claim before exhibit.open_lesson(chosen, _) {
+  lessons.may_leave returned true or any library.save(_, _) returned saved { saved == chosen }
+}
 
 view Page() {
   <main class="exhibit light" on.keydown={keys.press(event)}>

@@ -45,6 +45,7 @@ pub live shown = @visit?.shown else Setup { plan: @saved_plan.value, winters: @s
 pub live start = @lesson?.setup else Setup { plan: @saved_plan.value, winters: Winters {} }
 pub live is_as_started = @shown.matches(@start)
 pub live is_changed = @lesson is not none and not @is_as_started
+pub live has_unsaved_plan = @lesson is some(open) and @shown.plan != open.setup.plan
 
 // A changed lesson's captions may be untrue, so its stops are put away.
 pub live unchanged_lesson = if @is_changed { none } else { @lesson }

@@ -1,5 +1,6 @@
 // Opening and closing a lesson, and the heading that names it.
 import icons { Icon }
+import widgets/dialog
 import widgets/toasts
 import ./clock
 import ./exhibit { Source }
@@ -23,6 +24,18 @@ fn keep(lesson: Lesson) {
   }
 
   if is_kept { open(lesson) }
+}
+
+// A winter takes one press to pick again, so changed winters alone bring no question.
+pub fn may_leave() -> Bool {
+  if not exhibit.has_unsaved_plan { return true }
+  await dialog.confirm(
+    "Lose the herd and rates on show?",
+    detail: "They differ from the open lesson's, and will be lost unless you save them under Lessons.",
+    accept: "Lose them",
+    decline: "Keep them",
+    is_destructive: true,
+  )
 }
 
 fn gather() {
