@@ -37,7 +37,8 @@ pub view About() {
       "Under Lessons, a guide can save the herd, rates and harsh winters that are on show. This "
       "browser keeps up to {most_lessons}. A lesson opens in one tab, where visitors can still change "
       "it without touching the kept one. It's then marked “changed”, until it matches again or you "
-      "press Start over. Closing it brings back your own herd and winters."
+      "press Start over. Closing it brings back your own herd and winters. If its herd or rates "
+      "have been changed, you're asked before they're lost."
     </p>
     <p>
       "A lesson has up to {most_stops} stops. Go to a year, follow a notch if you like, and press Add "

@@ -42,16 +42,12 @@ view SaveForm(on.save) {
       return
     }
 
-    saved = await library.save(
-      Lesson { name, setup: exhibit.shown },
-      exhibit.opened,
-    ) catch refusal {
+    is_saved = await lessons.save(name) catch refusal {
       @problem = "{refusal}"
       return
     }
 
-    lessons.open(saved else return)
-    await on.save()
+    if is_saved { await on.save() }
   }
 
   <form on.submit={await save()}>
@@ -88,10 +84,7 @@ view Row(lesson: Lesson, on.open) {
       <button
         class="small"
         aria-label="Open {lesson.name}"
-        on.click={
-          lessons.open(lesson)
-          on.open()
-        }
+        on.click={if await lessons.open(lesson) { await on.open() }}
       >
         "Open"
       </button>

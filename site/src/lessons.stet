@@ -5,25 +5,39 @@ import widgets/toasts
 import ./clock
 import ./exhibit { Source }
 import ./focus
-import ./lesson { Lesson }
+import ./lesson { Lesson, Name }
 import ./library
 
-pub fn open(lesson: Lesson, source: Source = :list) {
-  exhibit.open_lesson(lesson, source)
-  gather()
+// Returns false if the guide declines.
+pub fn open(lesson: Lesson, source: Source = :list) -> Bool {
+  if not await may_leave() { return false }
+
+  // Another tab may have saved over it while the guide was being asked.
+  newest = if source is :list { library.kept.find(lesson.name) } else { none }
+  enter(newest else lesson, source)
+  true
+}
+
+// Keeps what's on show, and opens it. Returns false if the guide declines.
+pub fn save(name: Name) -> Bool {
+  saved = await library.save(Lesson { name, setup: exhibit.shown }, exhibit.opened)
+  enter(saved else return false, :list)
+  true
 }
 
 fn close() {
+  if not await may_leave() { return }
   exhibit.close_lesson()
   gather()
 }
 
 fn keep(lesson: Lesson) {
+  if not await may_leave() { return }
   is_kept = await library.keep(lesson) catch refusal {
     return toasts.show("{refusal}", kind: :error)
   }
 
-  if is_kept { open(lesson) }
+  if is_kept { enter(lesson, :list) }
 }
 
 // A winter takes one press to pick again, so changed winters alone bring no question.
@@ -36,6 +50,11 @@ pub fn may_leave() -> Bool {
     decline: "Keep them",
     is_destructive: true,
   )
+}
+
+fn enter(lesson: Lesson, source: Source) {
+  exhibit.open_lesson(lesson, source)
+  gather()
 }
 
 fn gather() {
@@ -54,7 +73,7 @@ pub view LessonHeading(lesson: Lesson) {
   <section class="lesson" aria-label="The open lesson">
     <h2><Icon name={icons.book_open}/><span>{lesson.name}</span></h2>
     <div class="row">
-      <button class="small" on.click={close()}>"Close lesson"</button>
+      <button class="small" on.click={await close()}>"Close lesson"</button>
       if not exhibit.is_kept {
         <button class="small" on.click={await keep(lesson)}>"Keep this lesson"</button>
       }

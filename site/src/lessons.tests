@@ -33,6 +33,7 @@ test "visitors change a lesson in their tab alone, and closing it brings back wh
   expect on_show(tab) == "Year 0 = 251 [1 6 20]"
 
   tab.click("Close lesson")
+  tab.click("Lose them")
   expect on_show(tab) == "Year 0 = 38 [10]" and tab.count(lesson_name) == 0
   expect stored(tab) == kept
 }
@@ -85,12 +86,45 @@ test "a changed rate brings the question until it's saved, and a changed winter 
 }
 
 test "Keep this lesson asks before it drops a herd, and declining keeps no lesson" {
+  set_time_limit(120s)
   tab = new_tab(address: link_to(the_echo))
   gather_with(tab, "Females aged 0", "60")
   tab.click("Keep this lesson")
   expect tab.is_visible(question)
   tab.click("Keep them")
   expect stored(tab) == [] and on_show(tab) == "Year 0 = 355 [1]"
+
+  // A yes drops nothing until the lesson is really kept.
+  stock(tab, [lesson_of("The echo", [2])])
+  for button in ["Keep this lesson", "Lose them", "Leave it"] { tab.click(button) }
+  expect on_show(tab) == "Year 0 = 355 [1]"
+  for button in ["Keep this lesson", "Lose them", "Replace it"] { tab.click(button) }
+  expect stored(tab) == [the_echo] and on_show(tab) == "Year 0 = 317 [1]"
+}
+
+test "a link that loads the page afresh asks too, and one that's declined doesn't ask again" {
+  set_time_limit(120s)
+  tab = open_with(lesson_of("A", []))
+  gather_with(tab, "Females aged 0", "60")
+  tab.visit(link_to(the_echo).replace("#", "?from=mail#"))
+  expect tab.is_visible(question)
+  tab.press("escape")
+  tab.reload()
+  expect not tab.is_visible(question) and on_show(tab) == "Year 0 = 355 []"
+  tab.visit(link_to(the_echo))
+  tab.click("Lose them")
+  expect tab.texts(lesson_name) == ["The echo"] and on_show(tab) == "Year 0 = 317 [1]"
+}
+
+test "Open gives the lesson as it's kept by the time of the answer" {
+  set_time_limit(120s)
+  tab = open_with(lesson_of("A", []))
+  gather_with(tab, "Females aged 0", "60")
+  open_lesson(tab, "A")
+  stock(tab, [lesson_of("A", [2])])
+  tab.click("Lose them")
+  expect on_show(tab) == "Year 0 = 317 [2]" and not tab.is_visible("changed")
+  expect not tab.is_visible("Your lessons")
 }
 
 test "a lesson is marked until its herd, rates and winters all match again" {
@@ -117,6 +151,7 @@ test "the guide's unsent entries and a lesson's never mix" {
   tab.press("escape")
   for ending in ["escape", "Gather this herd", "Cancel"] {
     open_lesson(tab, "Aspen")
+    if ending == "Cancel" { tab.click("Lose them") }  // That's the herd that was just gathered.
     tab.click("Edit herd")
     expect tab.value("Females aged 0") == "22"
     tab.type("Females aged 0", "2")

@@ -22,7 +22,7 @@ task open_link {
   fragment = router.fragment()
   if not link.is_link(fragment) { return }
   if link.lesson_in(fragment) is some(lesson) {
-    lessons.open(lesson, source: :link)
+    _ = await lessons.open(lesson, source: :link)
   } else {
     toasts.show(refusal, kind: :error, duration: 0s)
   }
