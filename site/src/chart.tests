@@ -1,5 +1,7 @@
 import test_tabs { BrowserTab, wait }
-import ./looking { cell_point, open_exhibit }
+import ./looking { cell_point, open_exhibit, open_touch_screen, tap_at }
+import ./samples { the_echo }
+import ./teaching { card, link_to, on_show }
 
 with test_tabs
 
@@ -37,4 +39,18 @@ test "a click on the chart goes to that year" {
   tab.pointer_down()
   tab.pointer_up()
   expect tab.is_visible("Year 27")
+}
+
+test "a tap on the top row follows its notch, and the switch above still takes its own" {
+  set_time_limit(120s)
+  (width, height) = each((1280, 800), (1024, 768))
+  is_lesson = each(false, true)
+  tab = open_touch_screen(address: if is_lesson { link_to(the_echo) } else { "/" })
+  tab.resize(width, height)
+  if not is_lesson { tab.tap("Winter 1") }
+  tap_at(tab, looking.chart, cell_point(tab, 16, 15))
+  expect on_show(tab) == "Year 16 = 288 [1]" and tab.texts(card) == ["3 missing at age 15"]
+  expect not tab.is_visible("changed")
+  tab.tap("Winter 16")
+  expect on_show(tab).ends_with("[1 16]") and tab.is_visible("changed") == is_lesson
 }

@@ -188,11 +188,7 @@ test "no button is cut off on a laptop or a phone, in a lesson or out of one" {
 // This leaves the least room, since a touch screen's buttons are taller, and a link's lesson has
 // two of them beside "changed". The change is a harsh winter 40.
 fn open_changed_link(lesson: Lesson, year: Int) -> BrowserTab {
-  tab = open_blank_tab()
-  tab.add_touch_screen()
-  tab.set_frame_rate(4)
-  tab.set_reduced_motion(true)
-  tab.visit("/#{fragment_for(lesson)}")
+  tab = looking.open_touch_screen(address: "/#{fragment_for(lesson)}")
   tab.click("Winter 40")
   tab.type("Year", "{year}")
   expect tab.is_visible("changed") and tab.is_visible("Keep this lesson")

@@ -71,6 +71,21 @@ pub fn press(tab: BrowserTab) {
   tab.pointer_up()
 }
 
+pub fn tap_at(tab: BrowserTab, target: Str, point: (F64, F64)) {
+  tab.finger_down(target, point.0, point.1)
+  tab.finger_up()
+}
+
+// Opens the page on a touch screen, with nothing in motion.
+pub fn open_touch_screen(address: Str = "/") -> BrowserTab {
+  tab = open_blank_tab()
+  tab.add_touch_screen()
+  tab.set_frame_rate(4)
+  tab.set_reduced_motion(true)
+  tab.visit(address)
+  tab
+}
+
 pub fn open_at(year: Int, harsh: [Int]) -> BrowserTab {
   tab = open_exhibit()
   for winter in harsh { tab.click("Winter {winter}") }
