@@ -1,4 +1,6 @@
 import test_tabs { BrowserTab, wait }
+import ./history { History, Spot }
+import ./lesson { Lesson, Stop }
 import ./looking { cell_point, open_exhibit, open_touch_screen, tap_at }
 import ./samples { the_echo }
 import ./teaching { card, link_to, on_show }
@@ -53,4 +55,34 @@ test "a tap on the top row follows its notch, and the switch above still takes i
   expect not tab.is_visible("changed")
   tab.tap("Winter 16")
   expect on_show(tab).ends_with("[1 16]") and tab.is_visible("changed") == is_lesson
+}
+
+// Whatever could take a tap lies just past an edge. On a phone, a long caption also moves the chart
+// as the finger lifts.
+test "a tap at any edge of the chart goes to its year and its notch, and changes nothing else" {
+  set_time_limit(120s)
+  (width, height) = each((1280, 800), (1024, 768), (800, 1000), (390, 844), (320, 640))
+  lesson = Lesson { ..the_echo, stops: [Stop { year: 16, caption: "W".repeat(200) }] }
+  history = History(lesson.setup.plan, lesson.setup.winters)
+  tab = open_touch_screen(address: link_to(lesson))
+  tab.resize(width, height)
+  box = tab.bounding_box(looking.chart)
+  edges: List<(Spot, F64)> = [
+    (Spot { year: 1, age: 15 }, 0.5),
+    (Spot { year: 16, age: 15 }, 0.5),
+    (Spot { year: 29, age: 15 }, 0.5),
+    (Spot { year: 40, age: 15 }, 0.5),
+    (Spot { year: 0, age: 0 }, box.height - 1.0),
+    (Spot { year: 16, age: 0 }, box.height - 1.0),
+    (Spot { year: 4, age: 0 }, box.height - 1.0),
+    (Spot { year: 40, age: 0 }, box.height - 1.0),
+  ]
+
+  for (spot, y) in edges {
+    tap_at(tab, looking.chart, (cell_point(tab, spot.year, spot.age).0, y))
+    expect on_show(tab) == "Year {spot.year} = {history.actual[spot.year].herd.size()} [1]"
+    missing = history.missing(spot)
+    expect tab.texts(card)
+      == if missing == 0 { [] } else { ["{missing} missing at age {spot.age}"] }
+  }
 }
