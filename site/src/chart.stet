@@ -8,7 +8,7 @@ import ./focus
 import ./herd { age_count }
 import ./history { History, Spot }
 import ./motion { mix }
-import ./surface { draw_trail, fill_box, fit, ink }
+import ./surface { draw_trail, fill_box, fit, ink, keep_own_taps }
 
 pub view Chart() {
   <canvas
@@ -32,6 +32,7 @@ fn visit(spot: Spot) {
 }
 
 fn animate(canvas: HTMLCanvasElement) {
+  keep_own_taps(canvas)
   pen = canvas.get_context("2d") else return
   loop {
     _ = await Window.next_frame()

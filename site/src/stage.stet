@@ -13,7 +13,7 @@ import ./pyramid { draw_bar, draw_labels }
 import ./scene
 import ./spotlight { dim_all_but, draw_marks }
 import ./sprites { Sprites }
-import ./surface { fit }
+import ./surface { fit, keep_own_taps }
 
 pub view Stage() {
   live weather = exhibit.winters.weather(clock.year)
@@ -44,6 +44,7 @@ fn place_under(event: PointerEvent) -> Pointer {
 }
 
 fn animate(canvas: HTMLCanvasElement) {
+  keep_own_taps(canvas)
   pen = canvas.get_context("2d") else return
   var sprite_size = (1.0, 1.0)
   var sprites = Sprites(1.0, 1.0)
