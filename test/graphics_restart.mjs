@@ -50,6 +50,18 @@ async function keepPicture(png) {
   window.picture = pen.getImageData(0, 0, image.width, image.height);
 }
 
+// How many pixels are plainly not what they were at first. A slight change is allowed, since edges
+// are smoothed differently once Chromium has given up on the GPU.
+function changedPixels() {
+  const [now, first] = [window.picture.data, window.firstPicture.data];
+  let changed = 0;
+  for (let at = 0; at < first.length; at += 4) {
+    if ([0, 1, 2].some(part => Math.abs(now[at + part] - first[at + part]) > 96)) changed += 1;
+  }
+
+  return changed;
+}
+
 // Looks at the body of the animal in each place of the pyramid, whose widest row is 24.
 function readPage() {
   const { width, height } = document.querySelector("#pyramid").getBoundingClientRect();
@@ -70,18 +82,22 @@ function readPage() {
 }
 
 await withTab(async ({ address, browser, tab, run }) => {
+  const resize = (width, height) =>
+    tab("Emulation.setDeviceMetricsOverride", { width, height, deviceScaleFactor: 1, mobile: false });
+
   async function look() {
     await run(keepPicture, (await tab("Page.captureScreenshot")).data);
     return run(readPage);
   }
 
-  async function restartGraphics() {
+  async function restartGraphics(meanwhile) {
     await run(() => window.restored = 0);
     await browser("Browser.crashGpuProcess");
+    await meanwhile();
     await expectSoon(() => run(() => window.restored >= 2), true, "both canvases were restored");
   }
 
-  await tab("Emulation.setDeviceMetricsOverride", { width: 1280, height: 800, deviceScaleFactor: 1, mobile: false });
+  await resize(1280, 800);
   await tab("Emulation.setEmulatedMedia", { features: [{ name: "prefers-reduced-motion", value: "reduce" }] });
   await tab("Page.navigate", { url: address });
   await expectSoon(() => run(() => document.querySelector("#pyramid") !== null), true, "the page loaded");
@@ -89,8 +105,28 @@ await withTab(async ({ address, browser, tab, run }) => {
 
   const whole = { lesson: "The echo", year: "Year 4", living: 241, pale: 80 };
   await expectSoon(look, whole, "at first");
-  for (const restart of [1, 2]) {
-    await restartGraphics();
-    await expectSoon(look, whole, `after restart ${restart}`);
+  await run(() => { window.firstPicture = window.picture });
+
+  const compare = async () => ({ ...await look(), changed: await run(changedPixels) });
+
+  async function resizeAndBack() {
+    for (const width of [700, 1000, 1280]) {
+      await resize(width, 800);
+      await sleep(150);
+    }
+  }
+
+  async function hideForAWhile() {
+    const { targetId } = await browser("Target.createTarget", { url: "about:blank" });
+    await expectSoon(() => run(() => document.hidden), true, "the tab was hidden");
+    await sleep(2000);
+    await browser("Target.closeTarget", { targetId });
+    await tab("Page.bringToFront");
+  }
+
+  // After the third restart, Chromium draws without the GPU.
+  for (const [i, meanwhile] of [() => {}, hideForAWhile, resizeAndBack, () => {}].entries()) {
+    await restartGraphics(meanwhile);
+    await expectSoon(compare, { ...whole, changed: 0 }, `after restart ${i + 1}`);
   }
 });
