@@ -12,11 +12,13 @@ const feet = 75.0 / 110.0
 // `cell` is in the screen's own pixels, of which there are `pixel_ratio` to a CSS pixel.
 pub type Sprites { sheet: OffscreenCanvas, cell: Int, pixel_ratio: F64 }
 
-pub fn Sprites.new(figure_width: F64, pixel_ratio: F64) -> Sprites {
+// This paints over whatever was on the sheet.
+pub fn Sprites.new(sheet: OffscreenCanvas, figure_width: F64, pixel_ratio: F64) -> Sprites {
   cell = (figure_width * cell_scale * pixel_ratio).to_int_clamped(1, 400)
-  sheet = OffscreenCanvas(cell * Stage.all.size * 4, cell * Pose.all.size * 2)
+  sheet.width = cell * Stage.all.size * 4
+  sheet.height = cell * Pose.all.size * 2
   sprites = Sprites { sheet, cell, pixel_ratio }
-  pen = sheet.get_context("2d") else panic("a new canvas has a 2D context")
+  pen = sheet.get_context("2d") else panic("the sheet has a 2D context")
   for figure in every_look() { sprites.fill_cell(pen, figure) }
   sprites
 }

@@ -15,6 +15,9 @@ import ./spotlight { dim_all_but, draw_marks }
 import ./sprites { Sprites }
 import ./surface { fit, keep_own_taps }
 
+// A restart of the browser's graphics wipes every canvas. The others are painted in each frame.
+var is_sheet_wiped = false
+
 pub view Stage() {
   live weather = exhibit.winters.weather(clock.year)
   live subtitle = if clock.year == 0 { "The first count" } else { "After a {@weather.name} winter" }
@@ -47,14 +50,17 @@ fn animate(canvas: HTMLCanvasElement) {
   keep_own_taps(canvas)
   pen = canvas.get_context("2d") else return
   var sprite_size = (1.0, 1.0)
-  var sprites = Sprites(1.0, 1.0)
+  sheet = OffscreenCanvas(1, 1)
+  sheet.on_contextrestored(_ => @is_sheet_wiped = true)
+  var sprites = Sprites(sheet, 1.0, 1.0)
   loop {
     _ = await Window.next_frame()
     surface = fit(pen)
     layout = Layout { width: surface.width, height: surface.height, columns: exhibit.columns }
-    if sprite_size != (layout.figure_width(), surface.pixel_ratio) {
+    if @is_sheet_wiped or sprite_size != (layout.figure_width(), surface.pixel_ratio) {
+      @is_sheet_wiped = false
       sprite_size = (layout.figure_width(), surface.pixel_ratio)
-      sprites = Sprites(layout.figure_width(), surface.pixel_ratio)
+      sprites = Sprites(sheet, layout.figure_width(), surface.pixel_ratio)
     }
 
     draw(pen, layout, sprites, clock.seconds)

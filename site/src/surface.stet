@@ -28,7 +28,9 @@ pub fn fit(pen: CanvasRenderingContext2D) -> Surface {
 
 // A browser moves a tap to the nearest element that listens for clicks, and the pointer's events
 // don't count. So without this, a button beside a canvas would take the taps along its edge.
-pub fn keep_own_taps(canvas: HTMLCanvasElement) { canvas.on_click(_ => {}) }
+pub fn keep_own_taps(canvas: HTMLCanvasElement) {
+  canvas.on_click(_ => {})
+}
 
 pub fn fill_box(
   pen: CanvasRenderingContext2D,
