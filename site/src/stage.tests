@@ -1,7 +1,16 @@
-import test_tabs { css, open_blank_tab, wait }
-import ./looking { DrawnRow, drawn_row, ledge_point, open_at, open_exhibit }
-import ./samples { two_winters }
-import ./teaching { open_with }
+import json
+import test_tabs { BoundingBox, BrowserTab, css, open_blank_tab, wait }
+import ./herd { Group, Herd }
+import ./history { Plan }
+import ./lesson { Lesson, Stop }
+import ./looking {
+  DrawnRow, drawn_row, ledge_point, open_at, open_exhibit, open_touch_screen, tap_at,
+}
+import ./presets { Preset }
+import ./reading { FakeLettering, Writing, writing_after }
+import ./samples { the_echo, two_winters }
+import ./surface { Lettering }
+import ./teaching { card, link_to, open_with }
 
 with test_tabs
 
@@ -50,5 +59,74 @@ test "the heading ends above the oldest row's count, in a lesson too" {
     tab.resize(width, height)
     (heading, box) = (tab.bounding_box(css(".stage hgroup")), tab.bounding_box(looking.pyramid))
     expect heading.y + heading.height <= box.y + box.height * 0.1
+  }
+}
+
+// Its oldest row is as wide as any, so that row's counts reach the canvas's corners.
+const sixty_of_each = Plan {
+  herd: Herd { groups: [Group { cows: 60, bulls: 60 }; 16] },
+  rates: Preset.settled.plan().rates,
+}
+
+// The lines of the counts at age 15, from left to right.
+fn oldest_counts() -> List<Writing> {
+  writing_after(250ms)
+    .filter(line => line.text.ends_with("alive") or line.text.ends_with("missing"))[..4]
+}
+
+fn is_uncovered(tab: BrowserTab, line: Writing) -> Bool {
+  canvas = tab.bounding_box(looking.pyramid)
+  box = BoundingBox {
+    x: canvas.x + line.area.left,
+    y: canvas.y + line.area.top,
+    width: line.area.width(),
+    height: line.area.height(),
+  }
+
+  not tab.bounding_boxes(css("button, h1, h2, hgroup")).any(other => other.overlaps(box))
+}
+
+// A second tap lets the notch go again.
+fn expect_clear_count(tab: BrowserTab, line: Writing, heading: Str) {
+  expect is_uncovered(tab, line)
+  tap_at(tab, looking.pyramid, (line.x, line.y))
+  expect tab.texts(card) == [heading] and tab.is_visible("Let them graze")
+  tap_at(tab, looking.pyramid, (line.x, line.y))
+  expect tab.count(card) == 0
+}
+
+test "on a phone, the oldest males' count is clear, and a tap on it follows its notch"
+    with Lettering = FakeLettering {} {
+  set_time_limit(120s)
+  tab = open_touch_screen()
+  tab.resize(390, 844)
+  tab.tap("Winter 1")
+  tab.type("Year", "15")
+  males = oldest_counts()[2..]
+  expect males.map(line => line.text) == ["0 alive", "1 missing"]
+  for line in males { expect_clear_count(tab, line, "4 missing at age 15") }
+}
+
+test "so are both of the largest herd's, and Let them graze still works"
+    with Lettering = FakeLettering {} {
+  set_time_limit(120s)
+  tab = open_touch_screen()
+  if each(false, true) {
+    var lesson = the_echo
+    lesson.setup.plan = sixty_of_each
+    tab.visit(link_to(lesson))
+  } else {
+    tab.store(:local, "plan", json.encode(sixty_of_each))
+    tab.tap("Winter 1")
+  }
+
+  tab.type("Year", "1")
+  for (width, height) in [(320, 640), (1024, 768)] {
+    tab.resize(width, height)
+    lines = oldest_counts()
+    expect lines.map(line => line.text) == ["30 alive", "12 missing", "25 alive", "11 missing"]
+    for line in lines { expect_clear_count(tab, line, "23 missing at age 15") }
+    tab.tap("Let them graze")
+    tab.tap("Gather the herd")
   }
 }
