@@ -24,3 +24,23 @@ test "every count is on the canvas, past its own bar and clear of the next count
     }
   }
 }
+
+// How much of the canvas's top is left for the stage's heading and its button. It ends at a gap's
+// count in the oldest row or, on the shortest canvases, at a bare number there.
+pub fn headroom(height: F64) -> F64 { min(height * 0.0975 + 0.49, height * 0.1225 - 6.01) }
+
+test "no count reaches into the headroom, even between summers" (
+  plan: Plan,
+  winters: Winters,
+  year: Year,
+) {
+  history = History(plan, winters)
+  for height in [200.0, 384.0, 598.0, 1200.0] {
+    layout = Layout { width: 320.0, height, columns: columns_for(history) }
+    for tenths in 1..=10 {
+      for bar in bars(history, Season { year, progress: F64(tenths) / 10.0 }) {
+        expect (count_of(layout, bar) else continue).area.top >= headroom(height)
+      }
+    }
+  }
+}

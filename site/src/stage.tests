@@ -2,15 +2,16 @@ import json
 import test_tabs { BoundingBox, BrowserTab, css, open_blank_tab, wait }
 import ./herd { Group, Herd }
 import ./history { Plan }
+import ./labels { headroom }
 import ./lesson { Lesson, Stop }
 import ./looking {
   DrawnRow, drawn_row, ledge_point, open_at, open_exhibit, open_touch_screen, tap_at,
 }
 import ./presets { Preset }
 import ./reading { FakeLettering, Writing, writing_after }
-import ./samples { the_echo, two_winters }
+import ./samples { the_echo }
 import ./surface { Lettering }
-import ./teaching { card, link_to, open_with }
+import ./teaching { card, link_to, new_tab }
 
 with test_tabs
 
@@ -51,14 +52,32 @@ test "a red calf stands in each living calf's place, and a pale one in each miss
   expect coats[4..].all(coat => coat.r > 215 and coat.b > 245)
 }
 
-test "the heading ends above the oldest row's count, in a lesson too" {
-  tab = if each(false, true) { open_with(two_winters) } else { open_at(1, [1]) }
+test "all that lies over the pyramid ends above any herd's counts, in a lesson too" {
+  set_time_limit(120s)
+  tab = if each(false, true) { open_touch_screen() } else { new_tab() }
+  tab.click("Winter 1")
+  tab.type("Year", "1")
+  expect_headroom(tab)
+
+  // The longest caption leaves the stage least room.
+  tab.visit(link_to(Lesson { ..the_echo, stops: [Stop { year: 1, caption: "W".repeat(200) }] }))
+  expect_headroom(tab)
+  tab.click("Next stop")
+  expect_headroom(tab)
+}
+
+fn expect_headroom(tab: BrowserTab) {
   for (width, height) in [
-    (1280, 800), (1280, 640), (1920, 1080), (800, 1000), (390, 844), (360, 740),
+    (320, 640), (360, 740), (390, 844), (844, 390), (800, 1000), (961, 640), (1024, 768),
+    (1280, 640), (1280, 800), (1600, 880), (1920, 1080),
   ] {
     tab.resize(width, height)
-    (heading, box) = (tab.bounding_box(css(".stage hgroup")), tab.bounding_box(looking.pyramid))
-    expect heading.y + heading.height <= box.y + box.height * 0.1
+    canvas = tab.bounding_box(looking.pyramid)
+    boxes = tab.bounding_boxes(css(".stage :not(canvas)"))
+    expect boxes.all(
+      box => canvas.y <= box.y and box.y + box.height <= canvas.y + headroom(canvas.height)
+    )
+    expect not tab.bounding_box("Let them graze").overlaps(tab.bounding_box(css(".stage hgroup")))
   }
 }
 
