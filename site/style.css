@@ -37,19 +37,26 @@ body { background: var(--paper) }
 .masthead h1 { margin: 0; font-size: 1.85rem; line-height: 1.1 }
 .masthead p { margin-top: 0.35rem; color: var(--faded-ink) }
 
-.stage { grid-area: stage; position: relative }
+.stage { grid-area: stage; position: relative; container-type: size }
 .stage canvas { position: absolute; width: 100%; height: 100% }
 
-.stage > button { position: absolute; top: 0.9rem; right: 1rem; border-color: transparent; background: rgb(255 250 240 / 0.7) }
-/* The heading has to end above the oldest row, whose count can reach the canvas's edge. */
-.stage hgroup { position: absolute; top: 0.6rem; left: 1.2rem; display: flex; align-items: baseline; gap: 0.75rem; pointer-events: none }
-.stage h2 { font-family: var(--font-heading); font-size: clamp(1.5rem, min(3.4vw, 5vh), 3.2rem); line-height: 1.1; font-variant-numeric: lining-nums }
-.stage hgroup p { margin: 0; color: var(--ink) }
-
-/* A lesson's stops take some of the stage's height. */
-@media (width > 60rem) {
-  .exhibit:has(.stops) .stage h2 { font-size: clamp(1.4rem, min(3.4vw, 5vh - 0.55rem), 3.2rem) }
+/* The oldest row's counts can reach the canvas's edges, and begin just under a tenth of the way down.
+   So the button and the heading are sized by the stage, and end above that. */
+.stage > button {
+  --height: min(var(--control-height), 8.25cqh);
+  position: absolute;
+  top: min(0.9rem, 9cqh - var(--height));
+  right: 1rem;
+  height: var(--height);
+  min-height: 0;
+  padding-block: 0;
+  border-color: transparent;
+  background: rgb(255 250 240 / 0.7);
 }
+
+.stage hgroup { position: absolute; top: 1.6cqh; left: 1.2rem; display: flex; align-items: baseline; gap: 0.75rem; pointer-events: none }
+.stage h2 { font-family: var(--font-heading); font-size: min(max(1.5rem, 3.4vw), 6.7cqh, 3.2rem); line-height: 1.1; font-variant-numeric: lining-nums }
+.stage hgroup p { margin: 0; line-height: 1; color: var(--ink) }
 
 .story {
   grid-area: story;
@@ -93,7 +100,7 @@ tr:has(.harsh-year) { --row-background: var(--ice) }
   .stage { height: clamp(24rem, 105vw, 36rem); margin-inline: -1rem }
   .stage hgroup { top: 0.1rem; left: 1rem; display: block }
   .stage h2 { line-height: 1 }
-  .stage hgroup p { font-size: 0.75rem; line-height: 1 }
+  .stage hgroup p { font-size: 0.75rem }
   .story { display: contents }
   .stops, .notes { order: 1 }
   .guide-tools { order: 3 }

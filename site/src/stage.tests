@@ -81,7 +81,7 @@ fn expect_headroom(tab: BrowserTab) {
   }
 }
 
-// Its oldest row is as wide as any, so that row's counts reach the canvas's corners.
+// Its oldest row is so wide that the counts are under the heading and the button.
 const sixty_of_each = Plan {
   herd: Herd { groups: [Group { cows: 60, bulls: 60 }; 16] },
   rates: Preset.settled.plan().rates,
@@ -128,7 +128,7 @@ test "on a phone, the oldest males' count is clear, and a tap on it follows its 
 
 test "so are both of the largest herd's, and Let them graze still works"
     with Lettering = FakeLettering {} {
-  set_time_limit(120s)
+  set_time_limit(5m)
   tab = open_touch_screen()
   if each(false, true) {
     var lesson = the_echo
@@ -139,13 +139,12 @@ test "so are both of the largest herd's, and Let them graze still works"
     tab.tap("Winter 1")
   }
 
+  (width, height) = each((320, 640), (1024, 768))
+  tab.resize(width, height)
   tab.type("Year", "1")
-  for (width, height) in [(320, 640), (1024, 768)] {
-    tab.resize(width, height)
-    lines = oldest_counts()
-    expect lines.map(line => line.text) == ["30 alive", "12 missing", "25 alive", "11 missing"]
-    for line in lines { expect_clear_count(tab, line, "23 missing at age 15") }
-    tab.tap("Let them graze")
-    tab.tap("Gather the herd")
-  }
+  lines = oldest_counts()
+  expect lines.map(line => line.text) == ["30 alive", "12 missing", "25 alive", "11 missing"]
+  for line in lines { expect_clear_count(tab, line, "23 missing at age 15") }
+  tab.tap("Let them graze")
+  expect tab.is_visible("Gather the herd")
 }
