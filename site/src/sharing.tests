@@ -1,13 +1,13 @@
 import json
-import test_tabs { BrowserTab, css }
+import test_tabs { BrowserTab, css, wait }
 import ./herd { Group, Herd }
 import ./lesson { Lesson, Stop }
 import ./link { forged, fragment_for }
 import ./presets { Preset }
-import ./samples { lesson_of, two_winters }
+import ./samples { lesson_of, the_echo, two_winters }
 import ./teaching {
-  add_stop, expect_two_winters, gather_preset, lesson_name, listed, new_tab, on_show, open_with,
-  save_as, stock, stored,
+  add_stop, expect_two_winters, gather_preset, lesson_name, link_to, listed, new_tab, on_show,
+  open_with, save_as, stock, stored,
 }
 
 with test_tabs
@@ -96,6 +96,20 @@ test "a bad link is refused in words, and changes nothing" {
     expect stored(tab) == [lesson_of("Two winters", [2])]
     expect tab.stored(:local, "plan") == json.encode(Preset.released.plan())
   }
+}
+
+fn cut_link() -> Text {
+  whole = link_to(the_echo)
+  whole.first_bytes(whole.size - 40)
+}
+
+test "a link's refusal stays until the whole link is opened" {
+  tab = new_tab(address: cut_link())
+  wait(15s)
+  expect tab.has_text(refusals, "This link can't be opened.")
+  tab.visit(link_to(the_echo))
+  wait(1s)
+  expect tab.texts(lesson_name) == ["The echo"] and tab.count(refusals) == 0
 }
 
 test "a link that arrives while the guide is editing doesn't take their entries" {
