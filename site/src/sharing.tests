@@ -7,7 +7,7 @@ import ./presets { Preset }
 import ./samples { lesson_of, the_echo, two_winters }
 import ./teaching {
   add_stop, expect_two_winters, gather_preset, lesson_name, link_to, listed, new_tab, on_show,
-  open_with, save_as, stock, stored,
+  open_lesson, open_with, save_as, stock, stored,
 }
 
 with test_tabs
@@ -110,6 +110,36 @@ test "a link's refusal stays until the whole link is opened" {
   tab.visit(link_to(the_echo))
   wait(1s)
   expect tab.texts(lesson_name) == ["The echo"] and tab.count(refusals) == 0
+}
+
+test "no refusal outlasts the opening of a lesson, however it's opened" {
+  set_time_limit(120s)
+  tab = new_tab(address: link_to(the_echo))
+  for way in ["keep", "open", "save", "link"] {
+    for _ in 0..2 { tab.visit(cut_link()) }
+    expect tab.has_text(refusals, "This link can't be opened.")
+    match way {
+      "keep" => tab.click("Keep this lesson")
+      "open" => open_lesson(tab, "The echo")
+      "save" => save_as(tab, "Copy")
+      else => tab.visit(link_to(two_winters))
+    }
+
+    wait(1s)
+    expect tab.count(refusals) == 0
+  }
+}
+
+test "a refusal stays while no lesson opens, and a bad link asks nothing" {
+  set_time_limit(120s)
+  tab = open_with(two_winters)
+  gather_preset(tab, "Newly released")
+  tab.visit(cut_link().replace("#", "?from=mail#"))
+  expect tab.count(css("dialog")) == 0
+  tab.visit(link_to(the_echo).replace("#", "?from=mail#"))
+  for button in ["Keep them", "Close lesson", "Lose them"] { tab.click(button) }
+  wait(1s)
+  expect tab.has_text(refusals, "This link can't be opened.")
 }
 
 test "a link that arrives while the guide is editing doesn't take their entries" {
