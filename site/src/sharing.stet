@@ -2,6 +2,7 @@
 import browser
 import router
 import widgets/toasts
+import ./exhibit
 import ./lesson { Lesson }
 import ./lessons
 import ./link
@@ -16,6 +17,21 @@ pub fn address_of(lesson: Lesson) -> Text {
 
 fn bare_address() -> Text { router.url.cut('#').0 }
 
+// Only a toast that has a button can be taken away, which stopping this does.
+action refuse() {
+  restart if running
+
+  _ = await toasts.show_with_button(refusal, "OK", kind: :error, duration: 0s)
+}
+
+// This comes before open_link, so that it spares the refusal of a link that the page is loaded
+// with.
+task withdraw_refusal {
+  restart on exhibit.visit_id
+
+  if exhibit.visit_id is not none { refuse.stop() }
+}
+
 task open_link {
   restart on router.fragment()
 
@@ -24,7 +40,7 @@ task open_link {
   if link.lesson_in(fragment) is some(lesson) {
     _ = await lessons.open(lesson, source: :link)
   } else {
-    toasts.show(refusal, kind: :error, duration: 0s)
+    refuse()
   }
 
   // If the link stayed in the address, a reload would open it afresh, even once it's been closed.
