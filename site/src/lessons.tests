@@ -1,7 +1,8 @@
 import test_tabs { role, wait }
+import ./looking { notch_button }
 import ./samples { lesson_of, the_echo, two_winters }
 import ./teaching {
-  gather_preset, gather_with, lesson_name, link_to, new_tab, on_show, open_lesson, open_with,
+  card, gather_preset, gather_with, lesson_name, link_to, new_tab, on_show, open_lesson, open_with,
   save_as, stock, stored,
 }
 
@@ -125,6 +126,29 @@ test "Open gives the lesson as it's kept by the time of the answer" {
   tab.click("Lose them")
   expect on_show(tab) == "Year 0 = 317 [2]" and not tab.is_visible("changed")
   expect not tab.is_visible("Your lessons")
+}
+
+test "a herd that Undo brings back during the question about replacing isn't dropped unasked" {
+  set_time_limit(120s)
+  tab = new_tab(address: link_to(the_echo))
+  stock(tab, [lesson_of("The echo", [2])])
+  gather_with(tab, "Females aged 0", "60")
+  tab.click("Start over")
+  if each(false, true) { tab.click("Keep this lesson") } else { save_as(tab, "The echo") }
+  for button in ["Undo", "Replace it"] { tab.click(button) }
+  expect tab.is_visible(question)
+  tab.click("Keep them")
+  expect on_show(tab) == "Year 0 = 355 [1]"
+}
+
+test "declining with Escape leaves the notch that's followed" {
+  tab = open_with(the_echo)
+  gather_with(tab, "Females aged 0", "60")
+  tab.type("Year", "1")
+  tab.click(notch_button(0))
+  tab.click("Close lesson")
+  tab.press("escape")
+  expect tab.texts(lesson_name) == ["The echo"] and tab.count(card) == 1
 }
 
 test "a lesson is marked until its herd, rates and winters all match again" {
