@@ -5,6 +5,7 @@ import widgets/toasts
 import ./clock
 import ./exhibit { Source }
 import ./focus
+import ./history { Plan }
 import ./lesson { Lesson, Name }
 import ./library
 
@@ -20,8 +21,9 @@ pub fn open(lesson: Lesson, source: Source = :list) -> Bool {
 
 // Keeps what's on show, and opens it. Returns false if the guide declines.
 pub fn save(name: Name) -> Bool {
-  saved = await library.save(Lesson { name, setup: exhibit.shown }, exhibit.opened)
-  enter(saved else return false, :list)
+  setup = exhibit.shown
+  saved = await library.save(Lesson { name, setup }, exhibit.opened)
+  await enter_kept(saved else return false, setup.plan)
   true
 }
 
@@ -33,11 +35,18 @@ fn close() {
 
 fn keep(lesson: Lesson) {
   if not await may_leave() { return }
+  given_up = exhibit.shown.plan
   is_kept = await library.keep(lesson) catch refusal {
     return toasts.show("{refusal}", kind: :error)
   }
 
-  if is_kept { enter(lesson, :list) }
+  if is_kept { await enter_kept(lesson, given_up) }
+}
+
+// `settled` has been saved or given up. But Start over's Undo may have brought back another herd
+// while the guide was being asked about replacing.
+fn enter_kept(lesson: Lesson, settled: Plan) {
+  if exhibit.shown.plan == settled or await may_leave() { enter(lesson, :list) }
 }
 
 // A winter takes one press to pick again, so changed winters alone bring no question.
