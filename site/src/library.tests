@@ -60,6 +60,28 @@ test "a lesson that's deleted stays open as it last was, and can be kept again" 
   expect stored(one) == [lesson_of("Aspen", [2])] and not one.is_visible("Keep this lesson")
 }
 
+test "another tab's new lesson of the same name doesn't take a deleted one's last captions" {
+  set_time_limit(120s)
+  (one, other) = (open_with(two_winters), new_tab())
+  for button in ["Lessons", "Delete Two winters"] { other.click(button) }
+  save_as(other, "Two winters")
+  one.reload()
+  expect stored(one) == [lesson_of("Two winters", [])] and one.is_visible("Keep this lesson")
+  save_as(one, "Rescued")
+  expect stored(one)[0].stops == two_winters.stops
+}
+
+test "an open lesson whose deletion is undone follows the kept one again" {
+  set_time_limit(120s)
+  tab = open_with(two_winters)
+  for button in ["Lessons", "Delete Two winters", "Close"] { tab.click(button) }
+  expect tab.is_visible("Keep this lesson")
+  tab.click("Undo")
+  expect not tab.is_visible("Keep this lesson")
+  stock(tab, [lesson_of("Two winters", [1, 6])])
+  expect tab.is_visible("This lesson has no stops yet.")
+}
+
 test "saving over a lesson asks, keeps its stops, and says which has lost its notch" {
   set_time_limit(120s)
   tab = open_with(two_winters)
