@@ -14,8 +14,9 @@ import ./shelf { Opened }
 // One opening of a lesson. `shown` is what visitors have made of it.
 data Visit is Json { id: Text, source: Source, lesson: Lesson, shown: Setup }
 
-// A link's lesson has nothing to do with a kept one of the same name.
-pub type Source is Json = list | link
+// A link's lesson has nothing to do with a kept one of the same name. One that's been deleted from
+// the list may have the last copy of its captions, so it only follows a kept one that has them too.
+pub type Source is Json = list | link | deleted
 
 // The guide's herd is kept for good, and a visitor's winters until their tab is closed. Both are
 // left alone while a lesson is open.
@@ -26,12 +27,15 @@ live saved_visit = storage.slot<Visit?>("visit", none, area: :session)
 live visit = @saved_visit.value
 pub live visit_id = @visit?.id
 
-pub live opened =
-  @visit.map(open => Opened { lesson: open.lesson, is_from_link: open.source is :link })
+pub live opened = @visit.map(open => Opened { lesson: open.lesson, is_listed: open.source is :list })
 
 // The kept lesson may have changed since it was opened. If it's deleted, the tab's own copy stays.
-live kept = if @visit is some(open) and open.source is :list {
-  library.kept.find(open.lesson.name)
+live kept = if @visit is some(open) and library.kept.find(open.lesson.name) is some(found) {
+  match open.source {
+    :list => found
+    :deleted if found.has_captions_of(open.lesson) => found
+    else => none
+  }
 } else {
   none
 }
@@ -56,10 +60,14 @@ pub live reruns = Reruns(@history)
 pub live columns = columns_for(@history)
 
 task update_copy {
-  restart on @kept
+  restart on @kept, @visit_id
 
-  if @visit is some(open) and @kept is some(newest) and newest != open.lesson {
-    @saved_visit.set(Visit { ..open, lesson: newest })
+  open = @visit else return
+  if @kept is some(newest) {
+    updated = Visit { ..open, source: :list, lesson: newest }
+    if updated != open { @saved_visit.set(updated) }
+  } else if open.source is :list {
+    @saved_visit.set(Visit { ..open, source: :deleted })
   }
 }
 

@@ -59,6 +59,10 @@ pub fn Lesson.stop_before(self, year: Year) -> Stop? {
   @stops.filter(stop => stop.year < year).max_by(stop => stop.year)
 }
 
+pub fn Lesson.has_captions_of(self, other: Lesson) -> Bool {
+  other.stops.all(stop => @stop_in(stop.year)?.caption == stop.caption)
+}
+
 // Stops are counted by year, from 1.
 pub fn Lesson.number_of(self, stop: Stop) -> Int { @stops.count(other => other.year <= stop.year) }
 

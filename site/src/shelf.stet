@@ -65,20 +65,15 @@ pub fn Shelf.keep(edit self, lesson: Lesson, replacing: Lesson?) {
   @lessons[name_key(lesson.name)] = lesson
 }
 
-// A tab's copy of the lesson that it has open. A link's has nothing to do with a kept one of the
-// same name.
-pub data Opened { lesson: Lesson, is_from_link: Bool }
-
-fn Shelf.original_of(self, open: Opened) -> Lesson? {
-  claim result == if open.is_from_link { none } else { @find(open.lesson.name) }
-
-  if open.is_from_link { none } else { @find(open.lesson.name) }
-}
+// A tab's copy of the lesson that it has open. Unless it `is_listed`, as far as the tab has heard, it
+// has nothing to do with a kept one of the same name.
+pub data Opened { lesson: Lesson, is_listed: Bool }
 
 // A kept lesson that's been changed holds on to its captions, which may be untrue of the copy.
 fn Shelf.donor_for_copy(self, open: Opened?, shown: Setup) -> Lesson? {
   left = try open
-  original = @original_of(left) else return left.lesson
+  if not left.is_listed { return left.lesson }
+  original = @find(left.lesson.name) else return left.lesson
   if shown.matches(original.setup) { original } else { none }
 }
 
@@ -97,13 +92,14 @@ pub fn Shelf.save(
   replacing: Lesson?,
 ) -> (Lesson, Lesson) {
   spec there = old @find(offered.name)
+  spec listed = if open is some(left) and left.is_listed { old @find(left.lesson.name) } else { none }
   claim succeeds == if there is none { old @lessons.size < 20 } else { there == replacing }
   claim if fails { identical(self, old self) } else { @find(offered.name) == result.0 }
   claim @spares_others(old self, offered.name)
   claim if succeeds { result.0 == offered.with_stops_of(result.1) }
   claim if succeeds and there is some(replaced) { result.1 == replaced }
   claim if succeeds and there is none and open is some(left) {
-    result.1 == match old @original_of(left) {
+    result.1 == match listed {
       none => left.lesson
       some(original) if offered.setup.matches(original.setup) => original
       else => replacing else offered
@@ -112,7 +108,7 @@ pub fn Shelf.save(
 
   // A new name never loses the last copy of a caption, though the open lesson is then left.
   claim if succeeds and there is none and open is some(left) {
-    every stop in (old @original_of(left) else left.lesson).stops { @has_caption_of(stop) }
+    every stop in (listed else left.lesson).stops { @has_caption_of(stop) }
   }
 
   donor = @find(offered.name) else @donor_for_copy(open, offered.setup) else replacing else offered
