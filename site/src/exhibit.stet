@@ -27,7 +27,8 @@ live saved_visit = storage.slot<Visit?>("visit", none, area: :session)
 live visit = @saved_visit.value
 pub live visit_id = @visit?.id
 
-pub live opened = @visit.map(open => Opened { lesson: open.lesson, is_listed: open.source is :list })
+pub live opened =
+  @visit.map(open => Opened { lesson: open.lesson, is_listed: open.source is :list })
 
 // The kept lesson may have changed since it was opened. If it's deleted, the tab's own copy stays.
 live kept = if @visit is some(open) and library.kept.find(open.lesson.name) is some(found) {

@@ -65,8 +65,8 @@ pub fn Shelf.keep(edit self, lesson: Lesson, replacing: Lesson?) {
   @lessons[name_key(lesson.name)] = lesson
 }
 
-// A tab's copy of the lesson that it has open. Unless it `is_listed`, as far as the tab has heard, it
-// has nothing to do with a kept one of the same name.
+// A tab's copy of the lesson that it has open. Unless it `is_listed`, as far as the tab has heard,
+// it has nothing to do with a kept one of the same name.
 pub data Opened { lesson: Lesson, is_listed: Bool }
 
 // A kept lesson that's been changed holds on to its captions, which may be untrue of the copy.
@@ -92,7 +92,12 @@ pub fn Shelf.save(
   replacing: Lesson?,
 ) -> (Lesson, Lesson) {
   spec there = old @find(offered.name)
-  spec listed = if open is some(left) and left.is_listed { old @find(left.lesson.name) } else { none }
+  spec listed = if open is some(left) and left.is_listed {
+    old @find(left.lesson.name)
+  } else {
+    none
+  }
+
   claim succeeds == if there is none { old @lessons.size < 20 } else { there == replacing }
   claim if fails { identical(self, old self) } else { @find(offered.name) == result.0 }
   claim @spares_others(old self, offered.name)
