@@ -1,19 +1,7 @@
 #!/usr/bin/env node
 // Restarts the browser's graphics under an open lesson. A page test can't, so this drives Chromium.
-import assert from "node:assert/strict";
 import { setTimeout as sleep } from "node:timers/promises";
-import { isDeepStrictEqual } from "node:util";
-import { withTab } from "./support/chromium.mjs";
-
-async function expectSoon(look, expected, when) {
-  const deadline = Date.now() + 30_000;
-  let seen;
-  do {
-    await sleep(200);
-    seen = await look();
-  } while (!isDeepStrictEqual(seen, expected) && Date.now() < deadline);
-  assert.deepEqual(seen, expected, `${when}: ${JSON.stringify(seen)}, and not ${JSON.stringify(expected)}`);
-}
+import { expectSoon, withTab } from "./support/chromium.mjs";
 
 // The functions from here to the steps run in the page.
 

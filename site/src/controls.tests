@@ -1,5 +1,6 @@
 import test_tabs { css, open_tab, wait }
-import ./looking { DrawnRow, drawn_row, open_exhibit, pyramid }
+import ./looking { DrawnRow, drawn_row, notch_button, open_exhibit, pyramid }
+import ./teaching { card, on_show }
 
 with test_tabs
 
@@ -21,6 +22,24 @@ test "a harsh winter brings snow, and leaves a notch that climbs the pyramid" {
   wait(2s)
   expect drawn_row(tab, 0) == DrawnRow { cows: 22, bulls: 23, missing: 1 }
   expect drawn_row(tab, 1) == DrawnRow { cows: 4, bulls: 3, missing: 30 }
+}
+
+test "a harsh winter calls a grazing herd back, and gathering keeps the winter but not the card" {
+  tab = open_exhibit()
+  tab.click("Let them graze")
+  wait(5s)
+  expect drawn_row(tab, 5) == DrawnRow { cows: 0, bulls: 0 }
+  tab.click("Send a harsh winter")
+  expect on_show(tab) == "Year 1 = 223 [1]" and tab.is_visible("Let them graze")
+
+  tab.click("Pause")
+  tab.type("Year", "4")
+  tab.click(notch_button(3))
+  expect tab.count(card) == 1
+  for button in ["Edit herd", "Gather this herd"] { tab.click(button) }
+  expect on_show(tab) == "Year 0 = 317 [1]"
+  tab.type("Year", "4")
+  expect tab.count(css(".notches button")) == 12 and tab.count(card) == 0
 }
 
 test "a winter's switch makes it harsh, and then mild again" {

@@ -176,6 +176,31 @@ test "each bad entry is told why under its own row, and nothing is saved" {
   expect tab.count(messages) == 0 and tab.count(css("input.wrong")) == 0
 }
 
+test "a bad number turns its own box red and no other, until it's put back" {
+  outlook = "317 bison. In mild years they'd have 46 calves next spring, and number 330 in year 40."
+  tab = open_still(Preset.settled.plan(), 0, [])
+  tab.click("Edit herd")
+  expect tab.texts(css(".outlook")) == [outlook]
+  for box in [
+    "Females aged 2",
+    "Males aged 9",
+    "Calves: females who survive",
+    "Adults: males who survive",
+    "Elders: a harsh winter kills",
+    "Percent of adult cows who calve",
+    "Percent of elder cows who calve",
+    "Calves the grass feeds with ease",
+    "Percent of births lost to a harsh winter",
+  ] {
+    number = tab.value(box)
+    tab.type(box, "121")
+    expect tab.count(css("input.wrong")) == 1 and tab.name_of(css("input.wrong")) == box
+    expect not tab.is_visible(outlook)
+    tab.type(box, number)
+    expect tab.count(css("input.wrong")) == 0 and tab.texts(css(".outlook")) == [outlook]
+  }
+}
+
 test "a canceled edit leaves no trace" {
   tab = open_exhibit()
   tab.click("Edit herd")

@@ -228,3 +228,17 @@ test "on a phone the chart stays where it is as a card takes the buttons' place"
   tab.press("enter")
   expect tab.texts(card) == ["2 missing at age 15"] and tab.bounding_box(chart) == before
 }
+
+test "an echo of just one calf is told in the singular" {
+  tab = new_tab()
+  gather_preset(tab, "Newly released")
+  tab.click("Winter 2")
+  tab.type("Year", "3")
+  expect tab.texts(css(".calves-born")) == ["Calves born: 13 Mild herd: 14"]
+  expect tab.has_text(css(".field-notes"), "the herd is 1 calf short")
+  tab.click(notch_button(0))
+  expect tab.texts(card) == ["1 missing at age 0"]
+  expect tab.texts(css(".blame p")) == [
+    "This is its echo. It left 1 fewer cow to give birth in year 3. Without it, there would be 1 more here.",
+  ]
+}

@@ -86,6 +86,19 @@ test "a taken name keeps its own stops, and not the open lesson's" {
   expect stored(tab) == [mine]
 }
 
+test "a lesson that's deleted while the guide is asked about replacing it still gives its stops" {
+  (tab, other) = (new_tab(), new_tab())
+  stock(tab, [the_echo])
+  tab.click("Winter 1")
+  save_as(tab, "The echo")
+  for button in ["Lessons", "Delete The echo"] { other.click(button) }
+  expect stored(tab) == []
+  tab.click("Replace it")
+  expect stored(tab) == [the_echo]
+  expect walk_stops(tab).map(stop => stop.1)
+    == ["37 missing at age 0", "12 missing at age 0", "13 missing at age 9"]
+}
+
 test "with twenty kept, a new name is refused, and replacing one still works" {
   tab = new_tab()
   stock(tab, List.filled_by(20, i => lesson_of("Lesson {i + 1}", [1])))

@@ -3,7 +3,7 @@ import ./lesson { Lesson, Stop }
 import ./looking { notch_button }
 import ./samples { lesson_of, two_winters }
 import ./teaching {
-  add_stop, expect_two_winters, new_tab, open_lesson, open_with, stock, stop_words, stored,
+  add_stop, expect_two_winters, new_tab, open_lesson, open_with, save_as, stock, stop_words, stored,
 }
 
 with test_tabs
@@ -91,4 +91,27 @@ test "a caption isn't saved into a lesson that another tab has saved over or del
     tab.click("Save stop")
     expect stored(tab) == elsewhere and tab.has_text(role(:alert), "Another tab")
   }
+}
+
+test "the form names its notch and counts the trimmed caption, and Cancel keeps none of it" {
+  tab = new_tab()
+  tab.click("Winter 1")
+  save_as(tab, "A")
+  tab.type("Year", "4")
+  tab.click(notch_button(3))
+  tab.click("Add a stop")
+  expect tab.is_visible("It follows the notch at age 3.")
+  tab.type("Caption", "  Mothers  ")
+  expect tab.is_visible("7 of 200 characters")
+  tab.click("Cancel")
+  expect tab.texts(stop_words) == ["This lesson has no stops yet."]
+
+  tab.click("Add a stop")
+  expect tab.value("Caption") == ""
+  tab.type("Caption", "Mothers")
+  tab.click("Save stop")
+  tab.type("Year", "0")
+  expect tab.texts(stop_words) == ["This lesson stops in year 4."]
+  tab.click("Lessons")
+  expect tab.texts(css(".summary small")) == ["317 bison, 1 harsh winter, 1 stop"]
 }

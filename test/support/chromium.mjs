@@ -1,10 +1,13 @@
 // Opens the built site in a Chromium whose canvases are drawn by a GPU, here one made of software.
+import assert from "node:assert/strict";
 import { spawn } from "node:child_process";
 import { once } from "node:events";
 import { mkdtemp, readFile, rm } from "node:fs/promises";
 import { createServer } from "node:http";
 import { tmpdir } from "node:os";
 import { extname, join } from "node:path";
+import { setTimeout as sleep } from "node:timers/promises";
+import { isDeepStrictEqual } from "node:util";
 
 const types = { ".html": "text/html", ".js": "text/javascript", ".css": "text/css" };
 
@@ -73,4 +76,14 @@ export async function withTab(steps) {
     await closed;
     await rm(profile, { recursive: true, force: true, maxRetries: 5 });
   }
+}
+
+export async function expectSoon(look, expected, when) {
+  const deadline = Date.now() + 30_000;
+  let seen;
+  do {
+    await sleep(200);
+    seen = await look();
+  } while (!isDeepStrictEqual(seen, expected) && Date.now() < deadline);
+  assert.deepEqual(seen, expected, `${when}: ${JSON.stringify(seen)}, and not ${JSON.stringify(expected)}`);
 }

@@ -1,0 +1,1 @@
+{"harsh":[10]}
