@@ -1,5 +1,4 @@
 // The herd that's on show, and the winters that visitors have sent it.
-import json { Json }
 import page
 import storage
 import ./history { History, Plan, Winter, Winters }
@@ -9,14 +8,7 @@ import ./library
 import ./notches { Reruns }
 import ./presets { Preset }
 import ./setup { Setup }
-import ./shelf { Opened }
-
-// One opening of a lesson. `shown` is what visitors have made of it.
-data Visit is Json { id: Text, source: Source, lesson: Lesson, shown: Setup }
-
-// A link's lesson has nothing to do with a kept one of the same name. One that's been deleted from
-// the list may have the last copy of its captions, so it only follows a kept one that has them too.
-pub type Source is Json = list | link | deleted
+import ./visit { Source, Visit }
 
 // The guide's herd is kept for good, and a visitor's winters until their tab is closed. Both are
 // left alone while a lesson is open.
@@ -24,25 +16,13 @@ live saved_plan = storage.slot("plan", Preset.settled.plan())
 live saved_winters = storage.slot("winters", Winters {}, area: :session)
 live saved_visit = storage.slot<Visit?>("visit", none, area: :session)
 
-live visit = @saved_visit.value
+// The open lesson, if there is one. The three below are parts of it.
+pub live visit =
+  @saved_visit.value.map(open => open.caught_up_with(library.shelf.find(open.lesson.name)))
+
 pub live visit_id = @visit?.id
-
-pub live opened =
-  @visit.map(open => Opened { lesson: open.lesson, is_listed: open.source is :list })
-
-// The kept lesson may have changed since it was opened. If it's deleted, the tab's own copy stays.
-live kept = if @visit is some(open) and library.kept.find(open.lesson.name) is some(found) {
-  match open.source {
-    :list => found
-    :deleted if found.has_captions_of(open.lesson) => found
-    else => none
-  }
-} else {
-  none
-}
-
-pub live is_kept = @kept is not none
-pub live lesson = if @is_kept { @kept } else { @visit?.lesson }
+pub live source = @visit?.source
+pub live lesson = @visit?.lesson
 
 pub live shown = @visit?.shown else Setup { plan: @saved_plan.value, winters: @saved_winters.value }
 
@@ -60,16 +40,11 @@ pub live history = History(@shown.plan, @winters)
 pub live reruns = Reruns(@history)
 pub live columns = columns_for(@history)
 
-task update_copy {
-  restart on @kept, @visit_id
+// If the kept lesson is deleted, the tab has to have stored it as it last was.
+task store_visit {
+  restart on @visit
 
-  open = @visit else return
-  if @kept is some(newest) {
-    updated = Visit { ..open, source: :list, lesson: newest }
-    if updated != open { @saved_visit.set(updated) }
-  } else if open.source is :list {
-    @saved_visit.set(Visit { ..open, source: :deleted })
-  }
+  if @visit != @saved_visit.value { @saved_visit.set(@visit) }
 }
 
 pub fn open_lesson(chosen: Lesson, source: Source) {

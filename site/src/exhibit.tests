@@ -40,9 +40,11 @@ test "all that an earlier release stored opens as it was left" {
 }
 
 test "an earlier release's open lesson is still the kept one, or still a link's" {
-  (source, is_listed) = each((`"list"`, true), (`"link"`, false))
-  tab = reopen_earlier_tab(earlier_visit.replace(`"deleted"`, source).replace("The echo", "Copy"))
-  expect tab.texts(lesson_name) == ["Copy"] and tab.is_visible("Keep this lesson") != is_listed
+  (stored_source, is_kept) = each((`"list"`, true), (`"link"`, false))
+  tab = reopen_earlier_tab(
+    earlier_visit.replace(`"deleted"`, stored_source).replace("The echo", "Copy")
+  )
+  expect tab.texts(lesson_name) == ["Copy"] and tab.is_visible("Keep this lesson") != is_kept
 }
 
 test "a link is written as an earlier release wrote it, and that one opens" {

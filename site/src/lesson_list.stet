@@ -9,7 +9,7 @@ import ./shelf { most_lessons }
 
 // `on.open` is sent once a lesson has been opened.
 pub view LessonList(on.open) {
-  live listed = library.kept.by_name()
+  live listed = library.shelf.by_name()
 
   <div class="lesson-list">
     <SaveForm on.save={await on.open()}/>

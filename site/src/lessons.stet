@@ -3,18 +3,19 @@ import icons { Icon }
 import widgets/dialog
 import widgets/toasts
 import ./clock
-import ./exhibit { Source }
+import ./exhibit
 import ./focus
 import ./history { Plan }
 import ./lesson { Lesson, Name }
 import ./library
+import ./visit { Source }
 
 // Returns false if the guide declines.
-pub fn open(lesson: Lesson, source: Source = :list) -> Bool {
+pub fn open(lesson: Lesson, source: Source = :kept) -> Bool {
   if not await may_leave() { return false }
 
   // Another tab may have saved over it while the guide was being asked.
-  newest = if source is :list { library.kept.find(lesson.name) } else { none }
+  newest = if source is :kept { library.shelf.find(lesson.name) } else { none }
   enter(newest else lesson, source)
   true
 }
@@ -22,7 +23,7 @@ pub fn open(lesson: Lesson, source: Source = :list) -> Bool {
 // Keeps what's on show, and opens it. Returns false if the guide declines.
 pub fn save(name: Name) -> Bool {
   setup = exhibit.shown
-  saved = await library.save(Lesson { name, setup }, exhibit.opened)
+  saved = await library.save(Lesson { name, setup }, exhibit.visit)
   await enter_kept(saved else return false, setup.plan)
   true
 }
@@ -46,7 +47,7 @@ fn keep(lesson: Lesson) {
 // `settled` has been saved or given up. But Start over's Undo may have brought back another herd
 // while the guide was being asked about replacing.
 fn enter_kept(lesson: Lesson, settled: Plan) {
-  if exhibit.shown.plan == settled or await may_leave() { enter(lesson, :list) }
+  if exhibit.shown.plan == settled or await may_leave() { enter(lesson, :kept) }
 }
 
 // A winter takes one press to pick again, so changed winters alone bring no question.
@@ -83,7 +84,7 @@ pub view LessonHeading(lesson: Lesson) {
     <h2><Icon name={icons.book_open}/><span>{lesson.name}</span></h2>
     <div class="row">
       <button class="small" on.click={await close()}>"Close lesson"</button>
-      if not exhibit.is_kept {
+      if exhibit.source is not some(:kept) {
         <button class="small" on.click={await keep(lesson)}>"Keep this lesson"</button>
       }
       <span role="status">

@@ -4,12 +4,13 @@ import storage
 import widgets/dialog
 import widgets/toasts
 import ./lesson { Lesson, Stop, in_words }
-import ./shelf { Opened, Refusal, Shelf, StopPlace }
+import ./shelf { Refusal, Shelf, StopPlace }
+import ./visit { Visit }
 
 // This area outlasts a crash of the browser.
 live saved = storage.slot("lessons", Shelf(), area: :unsent)
 
-pub live kept = @saved.value
+pub live shelf = @saved.value
 pub live is_unreadable = @saved.is_unreadable
 pub live is_unstored = @saved.has_failed
 
@@ -21,10 +22,10 @@ pub fn keep(lesson: Lesson) -> Bool {
 }
 
 // Keeps what's on show. Returns the lesson as it's kept, or none if the guide declines.
-pub fn save(offered: Lesson, open: Opened?) -> Lesson? {
+pub fn save(offered: Lesson, visit: Visit?) -> Lesson? {
   warning = "It will take the herd, rates and winters that are on show, and keep its stops."
   (lesson, donor) =
-    try await with_consent(warning, (shelf, replacing) => shelf.save(offered, open, replacing))
+    try await with_consent(warning, (shelf, replacing) => shelf.save(offered, visit, replacing))
   tell_of_lost_notches(donor, lesson)
   lesson
 }

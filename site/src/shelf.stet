@@ -4,6 +4,7 @@ import unicode { name_key }
 import ./census { Year }
 import ./lesson { Lesson, Stop, most_stops }
 import ./setup { Setup }
+import ./visit { Visit }
 
 pub const most_lessons = 20
 
@@ -65,15 +66,11 @@ pub fn Shelf.keep(edit self, lesson: Lesson, replacing: Lesson?) {
   @lessons[name_key(lesson.name)] = lesson
 }
 
-// A tab's copy of the lesson that it has open. Unless it `is_listed`, as far as the tab has heard,
-// it has nothing to do with a kept one of the same name.
-pub data Opened { lesson: Lesson, is_listed: Bool }
-
 // A kept lesson that's been changed holds on to its captions, which may be untrue of the copy.
-fn Shelf.donor_for_copy(self, open: Opened?, shown: Setup) -> Lesson? {
-  left = try open
-  if not left.is_listed { return left.lesson }
-  original = @find(left.lesson.name) else return left.lesson
+fn Shelf.donor_for_copy(self, visit: Visit?, shown: Setup) -> Lesson? {
+  open = try visit
+  if open.source is not :kept { return open.lesson }
+  original = @find(open.lesson.name) else return open.lesson
   if shown.matches(original.setup) { original } else { none }
 }
 
@@ -88,12 +85,12 @@ spec fn Shelf.has_caption_of(self, stop: Stop) -> Bool {
 pub fn Shelf.save(
   edit self,
   offered: Lesson,
-  open: Opened?,
+  visit: Visit?,
   replacing: Lesson?,
 ) -> (Lesson, Lesson) {
   spec there = old @find(offered.name)
-  spec listed = if open is some(left) and left.is_listed {
-    old @find(left.lesson.name)
+  spec listed = if visit is some(open) and open.source is :kept {
+    old @find(open.lesson.name)
   } else {
     none
   }
@@ -103,20 +100,20 @@ pub fn Shelf.save(
   claim @spares_others(old self, offered.name)
   claim if succeeds { result.0 == offered.with_stops_of(result.1) }
   claim if succeeds and there is some(replaced) { result.1 == replaced }
-  claim if succeeds and there is none and open is some(left) {
+  claim if succeeds and there is none and visit is some(open) {
     result.1 == match listed {
-      none => left.lesson
+      none => open.lesson
       some(original) if offered.setup.matches(original.setup) => original
       else => replacing else offered
     }
   }
 
   // A new name never loses the last copy of a caption, though the open lesson is then left.
-  claim if succeeds and there is none and open is some(left) {
-    every stop in (listed else left.lesson).stops { @has_caption_of(stop) }
+  claim if succeeds and there is none and visit is some(open) {
+    every stop in (listed else open.lesson).stops { @has_caption_of(stop) }
   }
 
-  donor = @find(offered.name) else @donor_for_copy(open, offered.setup) else replacing else offered
+  donor = @find(offered.name) else @donor_for_copy(visit, offered.setup) else replacing else offered
   lesson = offered.with_stops_of(donor)
   @keep(lesson, replacing)
   (lesson, donor)

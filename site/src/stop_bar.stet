@@ -52,7 +52,7 @@ pub view StopBar() {
       >
         "Next stop"<Icon name={icons.chevron_right}/>
       </button>
-      if exhibit.is_kept {
+      if exhibit.source is some(:kept) {
         <button class="small edit" disabled={@lesson is none} on.click={edit_stop()}>
           if @lesson?.stop_in(clock.year) is none { "Add a stop" } else { "Edit stop" }
         </button>
