@@ -26,7 +26,8 @@ const config = site.Config { keep_visitors_drafts: true }
 claim before exhibit.close_lesson() { lessons.may_leave returned true }
 
 claim before exhibit.open_lesson(chosen, _) {
-  lessons.may_leave returned true or any library.save(_, _) returned saved { saved == chosen }
+  lessons.may_leave returned true
+    or any library.store_with_inherited_stops(_, _) returned saved { saved == chosen }
 }
 
 view Page() {

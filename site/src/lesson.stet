@@ -92,10 +92,11 @@ spec fn has_notch(setup: Setup, year: Year, age: Age) -> Bool {
   left.groups[age].size() < usual.groups[age].size()
 }
 
-// This lesson as it's saved over `earlier`, whose stops it takes.
-pub fn Lesson.with_stops_of(self, earlier: Lesson) -> Lesson {
-  claim result.name == @name and result.setup == @setup and result.stops.size == earlier.stops.size
-  claim every i, stop in earlier.stops {
+// This lesson with the stops of one that it replaces, or is a copy of. A stop whose notch isn't in
+// this lesson's years follows none.
+pub fn Lesson.with_stops_of(self, donor: Lesson) -> Lesson {
+  claim result.name == @name and result.setup == @setup and result.stops.size == donor.stops.size
+  claim every i, stop in donor.stops {
     result.stops[i]
       == if stop.age is some(age) and has_notch(@setup, stop.year, age) {
         stop
@@ -105,7 +106,7 @@ pub fn Lesson.with_stops_of(self, earlier: Lesson) -> Lesson {
   }
 
   history = History(@setup.plan, @setup.winters)
-  stops = earlier.stops.map(stop => Stop { ..stop, age: stop.notch_in(history) })
+  stops = donor.stops.map(stop => Stop { ..stop, age: stop.notch_in(history) })
   Lesson { ..self, stops }
 }
 

@@ -42,7 +42,7 @@ view SaveForm(on.save) {
       return
     }
 
-    is_saved = await lessons.save(name) catch refusal {
+    is_saved = await lessons.save_shown_as(name) catch refusal {
       @problem = "{refusal}"
       return
     }

@@ -20,11 +20,12 @@ pub fn open(lesson: Lesson, source: Source = :kept) -> Bool {
   true
 }
 
-// Keeps what's on show, and opens it. Returns false if the guide declines.
-pub fn save(name: Name) -> Bool {
+// This is "Save lesson", which makes a lesson of what's on show, and opens it. Returns false if the
+// guide declines.
+pub fn save_shown_as(name: Name) -> Bool {
   setup = exhibit.shown
-  saved = await library.save(Lesson { name, setup }, exhibit.visit)
-  await enter_kept(saved else return false, setup.plan)
+  saved = await library.store_with_inherited_stops(Lesson { name, setup }, exhibit.visit)
+  await enter_stored(saved else return false, setup.plan)
   true
 }
 
@@ -34,20 +35,22 @@ fn close() {
   gather()
 }
 
-fn keep(lesson: Lesson) {
+// This is "Keep this lesson", which stores a link's lesson or a deleted one as it was, and drops
+// what visitors have changed.
+fn keep_original(lesson: Lesson) {
   if not await may_leave() { return }
   given_up = exhibit.shown.plan
-  is_kept = await library.keep(lesson) catch refusal {
+  is_stored = await library.store_whole(lesson) catch refusal {
     return toasts.show("{refusal}", kind: :error)
   }
 
-  if is_kept { await enter_kept(lesson, given_up) }
+  if is_stored { await enter_stored(lesson, given_up) }
 }
 
-// `settled` has been saved or given up. But Start over's Undo may have brought back another herd
-// while the guide was being asked about replacing.
-fn enter_kept(lesson: Lesson, settled: Plan) {
-  if exhibit.shown.plan == settled or await may_leave() { enter(lesson, :kept) }
+// `safe_to_drop` is the herd that the guide has just saved or given up. But Start over's Undo may
+// have brought back another while they were being asked about replacing.
+fn enter_stored(lesson: Lesson, safe_to_drop: Plan) {
+  if exhibit.shown.plan == safe_to_drop or await may_leave() { enter(lesson, :kept) }
 }
 
 // A winter takes one press to pick again, so changed winters alone bring no question.
@@ -85,7 +88,7 @@ pub view LessonHeading(lesson: Lesson) {
     <div class="row">
       <button class="small" on.click={await close()}>"Close lesson"</button>
       if exhibit.source is not some(:kept) {
-        <button class="small" on.click={await keep(lesson)}>"Keep this lesson"</button>
+        <button class="small" on.click={await keep_original(lesson)}>"Keep this lesson"</button>
       }
       <span role="status">
         if exhibit.is_changed { <span class="badge warning">"changed"</span> }

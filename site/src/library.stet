@@ -14,18 +14,21 @@ pub live shelf = @saved.value
 pub live is_unreadable = @saved.is_unreadable
 pub live is_unstored = @saved.has_failed
 
-// Keeps a lesson whole, with its own stops. Returns false if the guide declines.
-pub fn keep(lesson: Lesson) -> Bool {
+// Stores a lesson with its own stops. Returns false if the guide won't replace its namesake.
+pub fn store_whole(lesson: Lesson) -> Bool {
   warning = "The lesson that's kept under that name will be lost, along with its stops."
-  done = await with_consent(warning, (shelf, replacing) => shelf.keep(lesson, replacing))
+  done = await with_consent(warning, (shelf, replacing) => shelf.put(lesson, replacing))
   done is not none
 }
 
-// Keeps what's on show. Returns the lesson as it's kept, or none if the guide declines.
-pub fn save(offered: Lesson, visit: Visit?) -> Lesson? {
+// Stores what's on show, with the stops of the lesson that it replaces or is a copy of. Returns it
+// as it's kept, or none if the guide won't replace its namesake.
+pub fn store_with_inherited_stops(offered: Lesson, visit: Visit?) -> Lesson? {
   warning = "It will take the herd, rates and winters that are on show, and keep its stops."
-  (lesson, donor) =
-    try await with_consent(warning, (shelf, replacing) => shelf.save(offered, visit, replacing))
+  (lesson, donor) = try await with_consent(
+    warning,
+    (shelf, replacing) => shelf.put_with_inherited_stops(offered, visit, replacing),
+  )
   tell_of_lost_notches(donor, lesson)
   lesson
 }
@@ -57,8 +60,8 @@ fn may_replace(lesson: Lesson, warning: Str) -> Bool {
   )
 }
 
-fn tell_of_lost_notches(earlier: Lesson, saved: Lesson) {
-  years = earlier.stops.filter(stop => not saved.stops.has(stop)).map(stop => stop.year).sorted()
+fn tell_of_lost_notches(donor: Lesson, saved: Lesson) {
+  years = donor.stops.filter(stop => not saved.stops.has(stop)).map(stop => stop.year).sorted()
   news = match years {
     [] => return
     [year] => "Year {year}'s notch is gone, so that stop now follows none."
@@ -77,7 +80,7 @@ pub action delete(name: Text) {
   deleted = @saved.change(it => it.remove(name)) else return
   var news = "“{deleted.name}” was deleted."
   while await toasts.show_with_button(news, "Undo") {
-    _ = await keep(deleted) catch refusal {
+    _ = await store_whole(deleted) catch refusal {
       news = "“{deleted.name}” can't come back yet. {refusal}"
       continue
     }

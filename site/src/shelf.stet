@@ -47,8 +47,9 @@ spec fn Shelf.spares_others(self, before: Shelf, name: Str) -> Bool {
   }
 }
 
-// `replacing` is the lesson that the guide has agreed to replace, as it was when they were asked.
-pub fn Shelf.keep(edit self, lesson: Lesson, replacing: Lesson?) {
+// Puts a lesson on the shelf just as it is. `replacing` is the one that the guide has agreed to
+// replace, as it was when they were asked.
+pub fn Shelf.put(edit self, lesson: Lesson, replacing: Lesson?) {
   spec there = old @find(lesson.name)
   claim succeeds == if there is none { old @lessons.size < 20 } else { there == replacing }
   claim if fails { identical(self, old self) } else { @find(lesson.name) == lesson }
@@ -66,12 +67,23 @@ pub fn Shelf.keep(edit self, lesson: Lesson, replacing: Lesson?) {
   @lessons[name_key(lesson.name)] = lesson
 }
 
-// A kept lesson that's been changed holds on to its captions, which may be untrue of the copy.
-fn Shelf.donor_for_copy(self, visit: Visit?, shown: Setup) -> Lesson? {
-  open = try visit
-  if open.source is not :kept { return open.lesson }
-  original = @find(open.lesson.name) else return open.lesson
-  if shown.matches(original.setup) { original } else { none }
+// The lesson whose stops `offered` inherits.
+fn Shelf.donor_for(self, offered: Lesson, visit: Visit?, replacing: Lesson?) -> Lesson {
+  if @find(offered.name) is some(replaced) { return replaced }
+
+  if visit is some(open) {
+    // This tab may not have heard yet that the kept one has been edited or deleted.
+    original = if open.source is :kept { @find(open.lesson.name) } else { none }
+    kept = original else return open.lesson
+
+    // Once it's changed, a kept lesson holds on to its captions, which may be untrue of the copy.
+    if offered.setup.matches(kept.setup) { return kept }
+  }
+
+  // The guide was promised the stops of the lesson that they agreed to replace, and another tab has
+  // deleted it while they were being asked.
+  if replacing is some(promised) { return promised }
+  offered
 }
 
 spec fn Shelf.has_caption_of(self, stop: Stop) -> Bool {
@@ -80,9 +92,9 @@ spec fn Shelf.has_caption_of(self, stop: Stop) -> Bool {
   }
 }
 
-// Keeps what's on show as `offered`, with the stops that are due to it. Returns it as it's kept,
-// and the lesson whose stops it took.
-pub fn Shelf.save(
+// What's on show has no stops of its own, so it's put on the shelf with another lesson's. Returns
+// it as it's kept, and that other lesson.
+pub fn Shelf.put_with_inherited_stops(
   edit self,
   offered: Lesson,
   visit: Visit?,
@@ -108,14 +120,16 @@ pub fn Shelf.save(
     }
   }
 
+  claim if succeeds and there is none and visit is none { result.1 == (replacing else offered) }
+
   // A new name never loses the last copy of a caption, though the open lesson is then left.
   claim if succeeds and there is none and visit is some(open) {
     every stop in (listed else open.lesson).stops { @has_caption_of(stop) }
   }
 
-  donor = @find(offered.name) else @donor_for_copy(visit, offered.setup) else replacing else offered
+  donor = @donor_for(offered, visit, replacing)
   lesson = offered.with_stops_of(donor)
-  @keep(lesson, replacing)
+  @put(lesson, replacing)
   (lesson, donor)
 }
 

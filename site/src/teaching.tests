@@ -24,7 +24,7 @@ pub fn link_to(lesson: Lesson) -> Text { "/#{fragment_for(lesson)}" }
 // Stores these as the only lessons, as another tab would.
 pub fn stock(tab: BrowserTab, lessons: [Lesson], is_heard: Bool = true) {
   var shelf = Shelf()
-  for lesson in lessons { shelf.keep(lesson, none) }
+  for lesson in lessons { shelf.put(lesson, none) }
   tab.store(:unsent, "lessons", json.encode(shelf), is_heard: is_heard)
 }
 
