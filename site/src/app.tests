@@ -2,12 +2,11 @@ import json
 import test_tabs { css, wait }
 import ./herd { Group, Herd }
 import ./history { Plan }
+import ./opening { open_at, open_exhibit }
 import ./samples { simple_rates }
-import ./looking { ledge_point, open_at, open_exhibit, pyramid }
+import ./looking { card, ledge_point, pyramid }
 
 with test_tabs
-
-const heading = css(".trace h2")
 
 test "on a phone the page fits, and a tap traces a notch until it's tapped again" {
   tab = open_at(1, [1])
@@ -17,15 +16,15 @@ test "on a phone the page fits, and a tap traces a notch until it's tapped again
   (x, y) = ledge_point(box.width, box.height, 0, 10)
   tab.finger_down(pyramid, x, y - 8.0)
   tab.finger_up()
-  expect tab.texts(heading) == ["37 missing at age 0"]
+  expect tab.texts(card) == ["37 missing at age 0"]
   tab.finger_down(pyramid, x, y - 8.0)
   tab.finger_up()
-  expect tab.count(heading) == 0
+  expect tab.count(card) == 0
 
   // A touch that turns into a scroll chooses nothing.
   tab.finger_down(pyramid, x, y - 8.0)
   tab.cancel_touch()
-  expect tab.count(heading) == 0
+  expect tab.count(card) == 0
   tab.click("Edit herd")
   expect not tab.overflows_horizontally(css("dialog"))
 }

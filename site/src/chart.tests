@@ -1,9 +1,10 @@
 import test_tabs { BrowserTab, wait }
 import ./history { History, Spot }
 import ./lesson { Lesson, Stop }
-import ./looking { cell_point, open_exhibit, open_touch_screen, tap_at }
+import ./looking { card, cell_point, on_show, tap_at }
+import ./opening { new_tab, open_exhibit }
 import ./samples { the_echo }
-import ./teaching { card, link_to, on_show }
+import ./teaching { link_to }
 
 with test_tabs
 
@@ -47,7 +48,8 @@ test "a tap on the top row follows its notch, and the switch above still takes i
   set_time_limit(120s)
   (width, height) = each((1280, 800), (1024, 768))
   is_lesson = each(false, true)
-  tab = open_touch_screen(address: if is_lesson { link_to(the_echo) } else { "/" })
+  address = if is_lesson { link_to(the_echo) } else { "/" }
+  tab = new_tab(address: address, has_touch_screen: true)
   tab.resize(width, height)
   if not is_lesson { tab.tap("Winter 1") }
   tap_at(tab, looking.chart, cell_point(tab, 16, 15))
@@ -64,7 +66,7 @@ test "a tap at any edge of the chart goes to its year and its notch, and changes
   (width, height) = each((1280, 800), (1024, 768), (800, 1000), (390, 844), (320, 640))
   lesson = Lesson { ..the_echo, stops: [Stop { year: 16, caption: "W".repeat(200) }] }
   history = History(lesson.setup.plan, lesson.setup.winters)
-  tab = open_touch_screen(address: link_to(lesson))
+  tab = new_tab(address: link_to(lesson), has_touch_screen: true)
   tab.resize(width, height)
   box = tab.bounding_box(looking.chart)
   edges: List<(Spot, F64)> = [

@@ -1,6 +1,6 @@
 import test_tabs { css, open_tab, wait }
-import ./looking { DrawnRow, drawn_row, notch_button, open_exhibit, pyramid }
-import ./teaching { card, on_show }
+import ./looking { DrawnRow, card, drawn_row, notch_button, on_show, pyramid }
+import ./opening { open_exhibit }
 
 with test_tabs
 

@@ -2,7 +2,8 @@ import json
 import test_tabs { css, open_tab, wait }
 import ./herd { Group, Herd }
 import ./history { Plan }
-import ./looking { DrawnRow, drawn_row, notch_button, open_at, open_exhibit, open_still }
+import ./looking { DrawnRow, card, drawn_row, notch_button }
+import ./opening { open_at, open_exhibit, open_still }
 import ./presets { Preset }
 import ./rates { Rates, Survival }
 import ./samples { crowded_plan, teeming_plan }
@@ -367,7 +368,7 @@ test "a herd that was saved under the old limit keeps its numbers, and has an ec
   tab.type("Year", "3")
   expect tab.texts(sum) == ["78", "+ 25", "− 0", "= 103"]
   tab.click(notch_button(0))
-  expect tab.texts(css(".trace h2")) == ["5 missing at age 0"]
+  expect tab.texts(card) == ["5 missing at age 0"]
   tab.click("Edit herd")
   expect tab.value("Calves the grass feeds with ease") == "20"
   tab.click("Gather this herd")

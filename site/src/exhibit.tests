@@ -1,7 +1,9 @@
 // The files in stored_earlier/ are just as an earlier release wrote them, so never write them anew.
 import test_tabs { BrowserTab }
+import ./looking { on_show }
+import ./opening { new_tab }
 import ./samples { the_echo }
-import ./teaching { lesson_name, link_to, listed, new_tab, on_show, walk_stops }
+import ./teaching { lesson_name, link_to, listed, walk_stops }
 
 with test_tabs
 

@@ -2,13 +2,13 @@ import test_tabs { BrowserTab, css, open_blank_tab }
 import ./herd { Group, Herd }
 import ./history { Plan, Winters }
 import ./lesson { Lesson }
-import ./link { fragment_for }
-import ./looking { chart, notch_button, open_at, open_exhibit, open_still }
+import ./looking { card, chart, count_within, notch_button }
+import ./opening { new_tab, open_at, open_exhibit, open_still }
 import ./presets { Preset }
 import ./rates { Rates, Survival }
 import ./samples { herd_of, simple_rates, teeming_plan, two_winters }
 import ./setup { Setup }
-import ./teaching { card, gather_preset, new_tab, open_with, save_as }
+import ./teaching { gather_preset, link_to, open_with, save_as }
 
 with test_tabs
 
@@ -53,7 +53,7 @@ test "every notch is listed, and can be traced from the keyboard" {
   ]
   expect tab.count(buttons) == 12 and ages_naming(tab, 1).size == 12
   tab.press_in(notch_button(3), "enter")
-  expect tab.texts(css(".trace h2")) == ["24 missing at age 3"]
+  expect tab.texts(card) == ["24 missing at age 3"]
   tab.click("Stop following")
   expect tab.texts(title) == ["An echo in the births"]
 }
@@ -148,22 +148,11 @@ test "a notch that no single winter is to blame for has its button, which names 
   expect tab.has_text(css(".caveat"), "No single winter is to blame.")
 }
 
-// Whether every match lies wholly inside the frame.
-fn are_within(tab: BrowserTab, target: Str, frame: Str) -> Bool {
-  outer = tab.bounding_box(frame)
-  tab.bounding_boxes(target).all(box => {
-    outer.x <= box.x
-      and box.x + box.width <= outer.x + outer.width
-      and outer.y <= box.y
-      and box.y + box.height <= outer.y + outer.height
-  })
-}
-
 // On a laptop nothing has to be scrolled, and on a phone only the page does.
 fn expect_sixteen_whole_buttons(tab: BrowserTab) {
   for (width, height) in [(1280, 800), (390, 844)] {
     tab.resize(width, height)
-    expect tab.count(buttons) == 16 and are_within(tab, buttons, css(".notes"))
+    expect tab.count(buttons) == 16 and count_within(tab, buttons, css(".notes")) == 16
     expect not tab.overflows_horizontally(css("html"))
     if width == 1280 {
       expect tab.bounding_boxes(buttons).all(box => 0.0 <= box.y and box.y + box.height <= 800.0)
@@ -171,7 +160,8 @@ fn expect_sixteen_whole_buttons(tab: BrowserTab) {
 
     for place in 1..=16 {
       button = ".notches button:nth-child({place})"
-      expect are_within(tab, css("{button} > *"), css(button))
+      words = css("{button} > *")
+      expect count_within(tab, words, css(button)) == tab.count(words)
       expect not tab.overflows_horizontally(css(button))
     }
   }
@@ -188,7 +178,7 @@ test "no button is cut off on a laptop or a phone, in a lesson or out of one" {
 // This leaves the least room, since a touch screen's buttons are taller, and a link's lesson has
 // two of them beside "changed". The change is a harsh winter 40.
 fn open_changed_link(lesson: Lesson, year: Int) -> BrowserTab {
-  tab = looking.open_touch_screen(address: "/#{fragment_for(lesson)}")
+  tab = new_tab(address: link_to(lesson), has_touch_screen: true)
   tab.click("Winter 40")
   tab.type("Year", "{year}")
   expect tab.is_visible("changed") and tab.is_visible("Keep this lesson")

@@ -1,6 +1,7 @@
 import test_tabs { css, wait }
 import ./history { Plan }
-import ./looking { notch_button, open_at, open_exhibit, open_still, point_at_row, pyramid }
+import ./looking { card, notch_button, point_at_row, pyramid }
+import ./opening { open_at, open_exhibit, open_still }
 import ./rates { Rates, Survival }
 import ./reading { FakeLettering, writing_after }
 import ./samples { herd_of, simple_rates }
@@ -8,15 +9,13 @@ import ./surface { Lettering }
 
 with test_tabs
 
-const heading = css(".trace h2")
-
 test "the calves that a winter has just killed can be traced before their row climbs" {
   set_time_limit(120s)
   tab = open_exhibit()
   tab.click("Send a harsh winter")
   wait(1750ms)
   point_at_row(tab, 0, 12)
-  expect tab.texts(heading) == ["28 missing at age 1"]
+  expect tab.texts(card) == ["28 missing at age 1"]
   expect tab.has_text(css(".blame"), "It struck when they were calves.")
 }
 
@@ -59,9 +58,9 @@ test "nothing is traced on the hill until the herd is back in its rows" {
   wait(4s)
   tab.click("Gather the herd")
   point_at_row(tab, 0, 12)
-  expect tab.count(heading) == 0
+  expect tab.count(card) == 0
   wait(4s)
-  expect tab.texts(heading) == ["37 missing at age 0"]
+  expect tab.texts(card) == ["37 missing at age 0"]
 }
 
 test "a notch that's closed from the timeline isn't followed when a later winter opens it" {
@@ -69,11 +68,11 @@ test "a notch that's closed from the timeline isn't followed when a later winter
   tab.click(notch_button(1))
   tab.click("Winter 1")
   tab.click("Winter 2")
-  expect tab.count(heading) == 0
+  expect tab.count(card) == 0
 
   // One that's left open is still followed.
   tab.click("Winter 1")
   tab.click(notch_button(1))
   tab.click("Winter 2")
-  expect tab.texts(heading) == ["30 missing at age 1"]
+  expect tab.texts(card) == ["30 missing at age 1"]
 }

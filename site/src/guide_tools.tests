@@ -1,5 +1,5 @@
 import test_tabs { css }
-import ./looking { open_at }
+import ./opening { open_at }
 
 with test_tabs
 

@@ -1,5 +1,6 @@
 import test_tabs { css }
-import ./looking { cell_point, chart, notch_button, open_at, open_exhibit, point_at_row }
+import ./looking { card, cell_point, chart, notch_button, point_at_row }
+import ./opening { open_at, open_exhibit }
 
 with test_tabs
 
@@ -43,10 +44,10 @@ test "wherever the mouse was left, the keyboard alone can trace another notch" {
       (x, y) = cell_point(tab, 2, 2)
       if is_on_chart { tab.point_at(chart, x, y) } else { point_at_row(tab, 2, 3) }
       if is_pressed { looking.press(tab) }
-      expect tab.texts(css(".trace h2")) == ["25 missing at age 2"]
+      expect tab.texts(card) == ["25 missing at age 2"]
       tab.press("escape")
       tab.press_in(notch_button(1), "enter")
-      expect tab.texts(css(".trace h2")) == ["30 missing at age 1"]
+      expect tab.texts(card) == ["30 missing at age 1"]
     }
   }
 }

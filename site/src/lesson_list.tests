@@ -1,9 +1,9 @@
 import test_tabs { css, role }
 import ./lesson { Lesson, Stop }
+import ./looking { on_show }
+import ./opening { new_tab }
 import ./samples { lesson_of, the_echo }
-import ./teaching {
-  lesson_name, link_to, listed, new_tab, on_show, open_with, save_as, stock, stored, walk_stops,
-}
+import ./teaching { lesson_name, link_to, listed, open_with, save_as, stock, stored, walk_stops }
 
 with test_tabs
 

@@ -1,9 +1,9 @@
 import test_tabs { role, wait }
-import ./looking { notch_button }
+import ./looking { card, notch_button, on_show }
+import ./opening { new_tab }
 import ./samples { lesson_of, the_echo, two_winters }
 import ./teaching {
-  card, gather_preset, gather_with, lesson_name, link_to, new_tab, on_show, open_lesson, open_with,
-  save_as, stock, stored,
+  gather_preset, gather_with, lesson_name, link_to, open_lesson, open_with, save_as, stock, stored,
 }
 
 with test_tabs

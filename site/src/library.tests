@@ -1,6 +1,8 @@
 import test_tabs { css, wait }
+import ./looking { card }
+import ./opening { new_tab }
 import ./samples { lesson_of, two_winters }
-import ./teaching { card, lesson_name, listed, new_tab, open_with, save_as, stock, stored }
+import ./teaching { lesson_name, listed, open_with, save_as, stock, stored }
 
 with test_tabs
 

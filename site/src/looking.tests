@@ -1,22 +1,15 @@
-// Helpers for page tests, which read the canvases back by their pixels.
-import json
-import test_tabs { BrowserTab, TestColor, css, open_blank_tab, wait }
-import ./history { Plan }
+// Helpers for page tests, which point at the page and read it back, the canvases by their pixels.
+import test_tabs { BrowserTab, TestColor, css }
 
 pub const pyramid = css("#pyramid")
+pub const chart = css("#chart")
+
+// The heading of a notch's card.
+pub const card = css(".trace h2")
 
 const cow_ledge = TestColor { r: 0xb5, g: 0x56, b: 0x2f, a: 255 }
 const bull_ledge = TestColor { r: 0x55, g: 0x70, b: 0x3f, a: 255 }
 const notch_ledge = TestColor { r: 0x1f, g: 0x66, b: 0xa3, a: 255 }
-
-// Opens the page, and waits for the herd to take its places.
-pub fn open_exhibit() -> BrowserTab {
-  tab = open_blank_tab()
-  tab.set_frame_rate(4)
-  tab.visit("/")
-  wait(6s)
-  tab
-}
 
 // A point on the ledge under an animal, in a pyramid whose widest row is 24. `place` counts from
 // the aisle, starting at 1 for the bulls and at -1 for the cows.
@@ -43,8 +36,6 @@ pub fn drawn_row(tab: BrowserTab, age: Int) -> DrawnRow {
     missing: colors.count(color => color == notch_ledge),
   }
 }
-
-pub const chart = css("#chart")
 
 // The middle of an age group's cell on the chart of all the years.
 pub fn cell_point(tab: BrowserTab, year: Int, age: Int) -> (F64, F64) {
@@ -76,33 +67,19 @@ pub fn tap_at(tab: BrowserTab, target: Str, point: (F64, F64)) {
   tab.finger_up()
 }
 
-// Opens the page on a touch screen, with nothing in motion.
-pub fn open_touch_screen(address: Str = "/") -> BrowserTab {
-  tab = open_blank_tab()
-  tab.add_touch_screen()
-  tab.set_frame_rate(4)
-  tab.set_reduced_motion(true)
-  tab.visit(address)
-  tab
+// The year, the number of bison and the harsh winters.
+pub fn on_show(tab: BrowserTab) -> Text {
+  (year, bison) = (tab.texts(css(".stage h2"))[0], tab.texts(css(".ledger div:last-child dd"))[0])
+  "{year} {bison} [{tab.texts(css(".winters [aria-pressed=true]")).join(" ")}]"
 }
 
-pub fn open_at(year: Int, harsh: [Int]) -> BrowserTab {
-  tab = open_exhibit()
-  for winter in harsh { tab.click("Winter {winter}") }
-  tab.type("Year", "{year}")
-  wait(1s)
-  tab
-}
-
-// Opens a guide's own herd, with nothing in motion.
-pub fn open_still(plan: Plan, year: Int, harsh: [Int]) -> BrowserTab {
-  tab = open_blank_tab()
-  tab.set_frame_rate(4)
-  tab.set_reduced_motion(true)
-  tab.store(:local, "plan", json.encode(plan))
-  tab.visit("/")
-  for winter in harsh { tab.click("Winter {winter}") }
-  tab.type("Year", "{year}")
-  wait(250ms)
-  tab
+// How many of the matches lie wholly inside the frame, or stick out by no more than `slack` pixels.
+pub fn count_within(tab: BrowserTab, target: Str, frame: Str, slack: F64 = 0.0) -> Int {
+  outer = tab.bounding_box(frame)
+  tab.bounding_boxes(target).count(box => {
+    outer.x - slack <= box.x
+      and box.x + box.width <= outer.x + outer.width + slack
+      and outer.y - slack <= box.y
+      and box.y + box.height <= outer.y + outer.height + slack
+  })
 }

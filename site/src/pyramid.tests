@@ -1,7 +1,8 @@
 import test_tabs { BrowserTab }
 import ./herd { age_count }
 import ./history { History, Plan, Spot, Winters }
-import ./looking { ledge_point, open_still, pyramid }
+import ./looking { ledge_point, pyramid }
+import ./opening { open_still }
 import ./presets { Preset }
 import ./reading { FakeLettering, Label, Side, labels, numbers_on }
 import ./samples { herd_of, simple_rates }

@@ -3,11 +3,13 @@ import test_tabs { BrowserTab, css, wait }
 import ./herd { Group, Herd }
 import ./lesson { Lesson, Stop }
 import ./link { forged, fragment_for }
+import ./looking { on_show }
+import ./opening { new_tab }
 import ./presets { Preset }
 import ./samples { lesson_of, the_echo, two_winters }
 import ./teaching {
-  add_stop, expect_two_winters, gather_preset, lesson_name, link_to, listed, new_tab, on_show,
-  open_lesson, open_with, save_as, stock, stored,
+  add_stop, expect_two_winters, gather_preset, lesson_name, link_to, listed, open_lesson, open_with,
+  save_as, stock, stored,
 }
 
 with test_tabs
@@ -43,7 +45,7 @@ test "a link opens its lesson in another browser, which keeps nothing until it's
 }
 
 test "a link's lesson outlasts a reload with its changes, and stays closed after one" {
-  tab = new_tab(address: "/#{fragment_for(two_winters)}")
+  tab = new_tab(address: link_to(two_winters))
   tab.click("Winter 20")
   tab.reload()
   expect on_show(tab) == "Year 0 = 317 [1 6 20]" and tab.is_visible("changed")
@@ -54,7 +56,7 @@ test "a link's lesson outlasts a reload with its changes, and stays closed after
 
 test "keeping a link's lesson follows the rules for saving, but brings its own stops" {
   set_time_limit(120s)
-  tab = new_tab(address: "/#{fragment_for(two_winters)}")
+  tab = new_tab(address: link_to(two_winters))
   twenty = List.filled_by(20, i => lesson_of("Lesson {i + 1}", []))
   stock(tab, twenty)
   tab.click("Keep this lesson")
@@ -146,7 +148,7 @@ test "a link that arrives while the guide is editing doesn't take their entries"
   tab = new_tab()
   tab.click("Edit herd")
   tab.type("Females aged 0", "1")
-  tab.visit("/#{fragment_for(two_winters)}")
+  tab.visit(link_to(two_winters))
   expect tab.value("Females aged 0") == "22"
   tab.click("Cancel")
   tab.click("Close lesson")

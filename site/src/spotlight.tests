@@ -1,9 +1,9 @@
 import test_tabs { BrowserTab, TestColor, css, wait }
 import ./history { Plan }
 import ./looking {
-  cell_color, cell_point, chart, drawn_row, ledge_point, notch_button, open_at, open_still,
-  point_at_row, pyramid,
+  card, cell_color, cell_point, chart, drawn_row, ledge_point, notch_button, point_at_row, pyramid,
 }
+import ./opening { open_at, open_still }
 import ./presets { Preset }
 import ./reading { FakeLettering, Side, labels, writing_after }
 import ./samples { herd_of, simple_rates }
@@ -40,7 +40,7 @@ test "a notch on the chart can be traced without going to its year" {
   tab = open_at(0, [1])
   (x, y) = cell_point(tab, 2, 1)
   tab.point_at(chart, x, y)
-  expect tab.texts(css(".trace h2")) == ["30 missing at age 1"] and tab.is_visible("Year 0")
+  expect tab.texts(card) == ["30 missing at age 1"] and tab.is_visible("Year 0")
 }
 
 // Winter 1 kills the only male as a calf. He would have fathered the calves of year 3.
@@ -69,7 +69,7 @@ test "a missing father is named, and marked on the males' side for as long as he
   set_time_limit(120s)
   tab = open_still(one_male, 4, [1])
   point_at_row(tab, 1, 1)
-  expect tab.texts(css(".trace h2")) == ["20 missing at age 1"]
+  expect tab.texts(card) == ["20 missing at age 1"]
   expect tab.texts(css(".blame p")) == [
     "This is its echo. It left no bull to father the calves of year 3. Without it, there would be 20 more here.",
   ]
@@ -89,7 +89,7 @@ test "a missing father is named, and marked on the males' side for as long as he
   tab.type("Year", "15")
   expect parents_tags(tab) == [(:right, 16)]
   tab.type("Year", "16")
-  expect tab.texts(css(".trace h2")) == ["20 missing at age 13"] and parents_tags(tab).is_empty()
+  expect tab.texts(card) == ["20 missing at age 13"] and parents_tags(tab).is_empty()
 }
 
 // Each tag that says when a notch opened, and its row. It's a row below that place, if there's

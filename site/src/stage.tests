@@ -4,14 +4,13 @@ import ./herd { Group, Herd }
 import ./history { Plan }
 import ./labels { headroom }
 import ./lesson { Lesson, Stop }
-import ./looking {
-  DrawnRow, drawn_row, ledge_point, open_at, open_exhibit, open_touch_screen, tap_at,
-}
+import ./looking { DrawnRow, card, drawn_row, ledge_point, tap_at }
+import ./opening { new_tab, open_at, open_exhibit }
 import ./presets { Preset }
 import ./reading { FakeLettering, Writing, writing_after }
 import ./samples { the_echo }
 import ./surface { Lettering }
-import ./teaching { card, link_to, new_tab }
+import ./teaching { link_to }
 
 with test_tabs
 
@@ -54,7 +53,7 @@ test "a red calf stands in each living calf's place, and a pale one in each miss
 
 test "all that lies over the pyramid ends above any herd's counts, in a lesson too" {
   set_time_limit(120s)
-  tab = if each(false, true) { open_touch_screen() } else { new_tab() }
+  tab = new_tab(has_touch_screen: each(false, true))
   tab.click("Winter 1")
   tab.type("Year", "1")
   expect_headroom(tab)
@@ -117,7 +116,7 @@ fn expect_clear_count(tab: BrowserTab, line: Writing, heading: Str) {
 test "on a phone, the oldest males' count is clear, and a tap on it follows its notch"
     with Lettering = FakeLettering {} {
   set_time_limit(120s)
-  tab = open_touch_screen()
+  tab = new_tab(has_touch_screen: true)
   tab.resize(390, 844)
   tab.tap("Winter 1")
   tab.type("Year", "15")
@@ -129,7 +128,7 @@ test "on a phone, the oldest males' count is clear, and a tap on it follows its 
 test "so are both of the largest herd's, and Let them graze still works"
     with Lettering = FakeLettering {} {
   set_time_limit(5m)
-  tab = open_touch_screen()
+  tab = new_tab(has_touch_screen: true)
   if each(false, true) {
     var lesson = the_echo
     lesson.setup.plan = sixty_of_each

@@ -1,8 +1,8 @@
 import test_tabs { BrowserTab, becomes_true, css, wait }
 import ./lesson { Lesson, Stop }
-import ./looking { notch_button }
+import ./looking { card, notch_button, on_show }
 import ./samples { two_winters }
-import ./teaching { card, expect_two_winters, on_show, open_with, stop_words }
+import ./teaching { expect_two_winters, open_with, stop_words }
 
 with test_tabs
 

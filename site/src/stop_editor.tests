@@ -1,9 +1,10 @@
 import test_tabs { css, role, wait }
 import ./lesson { Lesson, Stop }
 import ./looking { notch_button }
+import ./opening { new_tab }
 import ./samples { lesson_of, two_winters }
 import ./teaching {
-  add_stop, expect_two_winters, new_tab, open_lesson, open_with, save_as, stock, stop_words, stored,
+  add_stop, expect_two_winters, open_lesson, open_with, save_as, stock, stop_words, stored,
 }
 
 with test_tabs

@@ -1,23 +1,14 @@
 // Helpers for page tests of lessons.
 import json
-import test_tabs { BrowserTab, css, open_blank_tab }
+import test_tabs { BrowserTab, css }
 import ./lesson { Lesson, Stop }
 import ./link { fragment_for }
-import ./looking { notch_button }
+import ./looking { card, notch_button, on_show }
+import ./opening { new_tab }
 import ./shelf { Shelf }
 
 pub const lesson_name = css(".lesson h2")
 pub const stop_words = css(".stops .words")
-pub const card = css(".trace h2")
-
-// Opens a tab with nothing in motion.
-pub fn new_tab(address: Str = "/", browser: Str = "tab") -> BrowserTab {
-  tab = open_blank_tab(browser: browser)
-  tab.set_frame_rate(4)
-  tab.set_reduced_motion(true)
-  tab.visit(address)
-  tab
-}
 
 pub fn link_to(lesson: Lesson) -> Text { "/#{fragment_for(lesson)}" }
 
@@ -66,12 +57,6 @@ pub fn gather_with(tab: BrowserTab, box: Str, entry: Str) {
   tab.click("Edit herd")
   tab.type(box, entry)
   tab.click("Gather this herd")
-}
-
-// The year, the number of bison and the harsh winters.
-pub fn on_show(tab: BrowserTab) -> Text {
-  (year, bison) = (tab.texts(css(".stage h2"))[0], tab.texts(css(".ledger div:last-child dd"))[0])
-  "{year} {bison} [{tab.texts(css(".winters [aria-pressed=true]")).join(" ")}]"
 }
 
 // Each stop's caption and the heading of its card, from year 0 on.

@@ -1,5 +1,6 @@
 import test_tabs { css, wait }
-import ./looking { DrawnRow, drawn_row, open_at, open_exhibit }
+import ./looking { DrawnRow, drawn_row }
+import ./opening { open_at, open_exhibit }
 
 with test_tabs
 
