@@ -1,9 +1,8 @@
 import json
 import test_tabs { css, wait }
-import ./herd { Group, Herd }
 import ./history { Plan }
 import ./opening { open_at, open_exhibit }
-import ./samples { simple_rates }
+import ./samples { largest_herd, simple_rates }
 import ./looking { card, ledge_point, pyramid }
 
 with test_tabs
@@ -44,8 +43,7 @@ test "random use never breaks the page" {
 test "the largest herd that can be entered plays through a harsh winter" {
   set_time_limit(120s)
   tab = open_exhibit()
-  largest = Herd { groups: [Group { cows: 60, bulls: 60 }; 16] }
-  tab.store(:local, "plan", json.encode(Plan { herd: largest, rates: simple_rates }))
+  tab.store(:local, "plan", json.encode(Plan { herd: largest_herd, rates: simple_rates }))
   tab.click("Send a harsh winter")
   expect tab.texts(css(".ledger dd")) == ["1920", "+ 0", "− 240", "= 1680"]
   wait(6s)

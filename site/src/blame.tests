@@ -1,9 +1,7 @@
 import ./history { Plan }
 import ./presets { Preset }
 import ./rates { Rates, Survival }
-import ./samples { herd_of, simple_rates }
-
-const founders = Plan { herd: herd_of([(3, 40, 4)]), rates: simple_rates }
+import ./samples { founders, herd_of, simple_rates }
 
 test "a winter that an age group came through unharmed isn't blamed" {
   history = History(founders, Winters { harsh: [6, 1] })

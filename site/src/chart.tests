@@ -44,7 +44,7 @@ test "a click on the chart goes to that year" {
   expect tab.is_visible("Year 27")
 }
 
-test "a tap on the top row follows its notch, and the switch above still takes its own" {
+test "a tap on the chart's top row follows its notch, and a winter's switch still takes its own" {
   set_time_limit(120s)
   (width, height) = each((1280, 800), (1024, 768))
   is_lesson = each(false, true)

@@ -360,7 +360,7 @@ const old_draft = `{"id":"b3bb0b6f-0045-493c-81b5-1cc762ab8d19","place":"/#herd"
   + `"fields":{"calf_limit":[{"label":"Most calves the grass can feed","text":"20"}]},`
   + `"changedAt":1803891600000}`
 
-test "a herd that was saved under the old limit keeps its numbers, and has an echo" {
+test "a herd from when the grass's number was a hard limit keeps its numbers, and has an echo" {
   tab = open_exhibit()
   tab.store(:local, "plan", old_saved_herd)
   tab.reload()
@@ -375,7 +375,7 @@ test "a herd that was saved under the old limit keeps its numbers, and has an ec
   expect json.decode<Plan>(tab.stored(:local, "plan") else "") == crowded_plan
 }
 
-test "entries that were left unsent under the old limit are kept, and follow the new rule" {
+test "unsent entries from when the grass's number was a hard limit are kept, but it's no limit" {
   tab = open_exhibit()
   tab.store(:unsent, "stet-draft/b3bb0b6f-0045-493c-81b5-1cc762ab8d19", old_draft)
   tab.reload()

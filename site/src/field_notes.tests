@@ -1,12 +1,11 @@
 import test_tabs { BrowserTab, css, open_blank_tab }
-import ./herd { Group, Herd }
 import ./history { Plan, Winters }
 import ./lesson { Lesson }
 import ./looking { card, chart, count_within, notch_button }
 import ./opening { new_tab, open_at, open_exhibit, open_still }
 import ./presets { Preset }
 import ./rates { Rates, Survival }
-import ./samples { herd_of, simple_rates, teeming_plan, two_winters }
+import ./samples { herd_of, largest_herd, simple_rates, teeming_plan, two_winters }
 import ./setup { Setup }
 import ./teaching { gather_preset, link_to, open_with, save_as }
 
@@ -86,7 +85,7 @@ test "a tie names the earlier winter, whichever was picked first" {
   expect tab.texts(buttons) == shown
 }
 
-test "the buttons keep up as winters are made mild and harsh" {
+test "the notches' buttons keep up as winters are made mild and harsh" {
   tab = open_still(Preset.settled.plan(), 12, [1, 6])
   tab.click("Winter 6")
   expect tab.count(buttons) == 14 and ages_naming(tab, 1).size == 14
@@ -127,7 +126,7 @@ test "a lesson's buttons name its winters, and a screen reader hears all three n
   expect ages_naming(tab, 1) == [1, 9, 10, 11, 12, 13]
 }
 
-test "the buttons keep up with the herd" {
+test "the notches' buttons keep up with the herd" {
   set_time_limit(120s)
   tab = open_still(Preset.released.plan(), 14, [3, 10])
   expect tab.count(buttons) == 12
@@ -167,7 +166,7 @@ fn expect_sixteen_whole_buttons(tab: BrowserTab) {
   }
 }
 
-test "no button is cut off on a laptop or a phone, in a lesson or out of one" {
+test "no notch's button is cut off on a laptop or a phone, in a lesson or out of one" {
   set_time_limit(120s)
   tab = open_with(two_winters)
   tab.type("Year", "20")
@@ -185,20 +184,17 @@ fn open_changed_link(lesson: Lesson, year: Int) -> BrowserTab {
   tab
 }
 
-test "the buttons fit below the longest note, where there's least room" {
+test "the notches' buttons fit below the longest note, where there's least room" {
   set_time_limit(120s)
   tab = open_changed_link(two_winters, 20)
   expect tab.texts(title) == ["An echo in the births"]
   expect_sixteen_whole_buttons(tab)
 }
 
-test "the widest words fit on their buttons" {
+test "the widest words fit on the notches' buttons" {
   set_time_limit(120s)
   deadly = Survival { cows: 100, bulls: 100, harsh_toll: 100 }
-  plan = Plan {
-    herd: Herd { groups: [Group { cows: 60, bulls: 60 }; 16] },
-    rates: Rates { ..simple_rates, survival: [deadly; 4] },
-  }
+  plan = Plan { herd: largest_herd, rates: Rates { ..simple_rates, survival: [deadly; 4] } }
 
   lesson = Lesson {
     name: "The largest herd",

@@ -45,7 +45,7 @@ test "every tag finds a place where it covers no age, count, caption or other ta
   check_tags(History(plan, Winters { harsh }), Season { year })
 }
 
-test "the starting herds' tags find such a place, between summers too" {
+test "the starting herds' tags cover nothing that's written, between summers too" {
   set_time_limit(120s)
   (preset, year) = (each(Preset.settled, :released, :aging), each(6, 9, 15))
   for progress in [0.3, 0.65, 1.0] {
@@ -53,7 +53,7 @@ test "the starting herds' tags find such a place, between summers too" {
   }
 }
 
-test "so do those of the largest herd, and of one that's dwarfed by what it will become" {
+test "tags cover nothing that's written for the largest herd, or a small one that will grow huge" {
   set_time_limit(120s)
   count = each(1, 60)
   herd = Herd { groups: [Group { cows: count, bulls: count }; age_count] }

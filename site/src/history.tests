@@ -1,7 +1,5 @@
 import ./presets { Preset }
-import ./samples { crowded_plan, herd_of, simple_rates, teeming_plan }
-
-const founders = Plan { herd: herd_of([(3, 40, 4)]), rates: simple_rates }
+import ./samples { crowded_plan, founders, herd_of, simple_rates, teeming_plan }
 
 test "a lost generation travels upward, and echoes when it would have calved" {
   history = History(founders, Winters { harsh: [1] })

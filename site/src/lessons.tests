@@ -68,7 +68,7 @@ test "Close lesson, Open and a link each ask before they drop a herd that was ga
   expect stored(tab) == [lesson_of("A", [])]
 }
 
-test "a changed rate brings the question until it's saved, and a changed winter never does" {
+test "closing a lesson asks about a changed rate until it's saved, and never about a winter" {
   set_time_limit(120s)
   tab = open_with(lesson_of("A", []))
   tab.click("Winter 3")
@@ -103,7 +103,7 @@ test "Keep this lesson asks before it drops a herd, and declining keeps no lesso
   expect stored(tab) == [the_echo] and on_show(tab) == "Year 0 = 317 [1]"
 }
 
-test "a link that loads the page afresh asks too, and one that's declined doesn't ask again" {
+test "a link that loads the page afresh asks before it drops a herd, and only once if declined" {
   set_time_limit(120s)
   tab = open_with(lesson_of("A", []))
   gather_with(tab, "Females aged 0", "60")
@@ -117,7 +117,7 @@ test "a link that loads the page afresh asks too, and one that's declined doesn'
   expect tab.texts(lesson_name) == ["The echo"] and on_show(tab) == "Year 0 = 317 [1]"
 }
 
-test "Open gives the lesson as it's kept by the time of the answer" {
+test "Open gives the lesson as it's kept once the guide has agreed to lose their herd" {
   set_time_limit(120s)
   tab = open_with(lesson_of("A", []))
   gather_with(tab, "Females aged 0", "60")
@@ -141,7 +141,7 @@ test "a herd that Undo brings back during the question about replacing isn't dro
   expect on_show(tab) == "Year 0 = 355 [1]"
 }
 
-test "declining with Escape leaves the notch that's followed" {
+test "declining with Escape to close a lesson leaves the notch that's followed" {
   tab = open_with(the_echo)
   gather_with(tab, "Females aged 0", "60")
   tab.type("Year", "1")

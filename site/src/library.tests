@@ -34,7 +34,7 @@ test "Undo asks before it replaces a lesson that another tab has given the same 
   expect stored(tab) == [lesson_of("ASPEN", [2])]
 }
 
-test "Undo makes no 21st lesson, and is offered again" {
+test "undoing a deletion makes no 21st lesson, and is offered again" {
   tab = new_tab()
   stock(tab, [lesson_of("Aspen", [1])])
   tab.click("Lessons")

@@ -1,6 +1,6 @@
 import ./history { Plan, Winters }
 import ./presets { Preset }
-import ./samples { herd_of, simple_rates }
+import ./samples { founders, herd_of, simple_rates }
 
 const settled = Preset.settled.plan()
 
@@ -32,7 +32,6 @@ test "the costliest winter is named, or the earliest of a tie, however they were
 }
 
 test "a notch that either of two winters would have left alone is listed, and names neither" {
-  founders = Plan { herd: herd_of([(3, 40, 4)]), rates: simple_rates }
   expect notches_of(founders, [1, 2], 3)
     .has(Notch { spot: Spot { year: 3, age: 2 }, missing: 20, winter: none })
 }

@@ -1,6 +1,6 @@
 type Step = play | step | jump(Year) | frame(milliseconds: u8)
 
-test "however it's interrupted, the picture comes to rest on the year that's named" (
+test "however playing is interrupted, the picture comes to rest on the year that's named" (
   steps: List<Step>,
   winters: Winters,
 ) {

@@ -28,6 +28,12 @@ pub const simple_rates = Rates {
   calf_limit: 120,
 }
 
+// Its 40 young cows have 20 calves a year, until their first daughters calve too, in year 4.
+pub const founders = Plan { herd: herd_of([(3, 40, 4)]), rates: simple_rates }
+
+// It has 60 of each age and sex, which is all that a guide can enter.
+pub const largest_herd = Herd { groups: [Group { cows: 60, bulls: 60 }; 16] }
+
 // Every adult cow calves, but the grass feeds only 20 with ease. A harsh winter halves the births.
 pub const crowded_rates = Rates {
   ..simple_rates,

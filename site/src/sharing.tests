@@ -1,12 +1,12 @@
 import json
 import test_tabs { BrowserTab, css, wait }
-import ./herd { Group, Herd }
+import ./herd { Herd }
 import ./lesson { Lesson, Stop }
 import ./link { forged, fragment_for }
 import ./looking { on_show }
 import ./opening { new_tab }
 import ./presets { Preset }
-import ./samples { lesson_of, the_echo, two_winters }
+import ./samples { largest_herd, lesson_of, the_echo, two_winters }
 import ./teaching {
   add_stop, expect_two_winters, gather_preset, lesson_name, link_to, listed, open_lesson, open_with,
   save_as, stock, stored,
@@ -114,7 +114,7 @@ test "a link's refusal stays until the whole link is opened" {
   expect tab.texts(lesson_name) == ["The echo"] and tab.count(refusals) == 0
 }
 
-test "no refusal outlasts the opening of a lesson, however it's opened" {
+test "no link's refusal outlasts the opening of a lesson, however it's opened" {
   set_time_limit(120s)
   tab = new_tab(address: link_to(the_echo))
   for way in ["keep", "open", "save", "link"] {
@@ -132,7 +132,7 @@ test "no refusal outlasts the opening of a lesson, however it's opened" {
   }
 }
 
-test "a refusal stays while no lesson opens, and a bad link asks nothing" {
+test "a link's refusal stays while no lesson opens, and a bad link asks nothing" {
   set_time_limit(120s)
   tab = open_with(two_winters)
   gather_preset(tab, "Newly released")
@@ -159,7 +159,7 @@ test "a link that arrives while the guide is editing doesn't take their entries"
 test "the largest lesson goes by link, and is kept beside nineteen like it" {
   set_time_limit(120s)
   var largest = lesson_of("🦬".repeat(40), List.filled_by(40, i => i + 1))
-  largest.setup.plan.herd = Herd { groups: [Group { cows: 60, bulls: 60 }; 16] }
+  largest.setup.plan.herd = largest_herd
   largest.stops = List.filled_by(8, i => Stop { year: i + 1, age: 0, caption: "🦬".repeat(200) })
   tab = new_tab(address: copy_link(open_with(largest), largest.name), browser: "exhibit")
   stock(tab, List.filled_by(19, i => Lesson { ..largest, name: "Lesson {i}" }))

@@ -1,6 +1,5 @@
 import json
 import test_tabs { BoundingBox, BrowserTab, css, open_blank_tab, wait }
-import ./herd { Group, Herd }
 import ./history { Plan }
 import ./labels { headroom }
 import ./lesson { Lesson, Stop }
@@ -8,7 +7,7 @@ import ./looking { DrawnRow, card, drawn_row, ledge_point, tap_at }
 import ./opening { new_tab, open_at, open_exhibit }
 import ./presets { Preset }
 import ./reading { FakeLettering, Writing, writing_after }
-import ./samples { the_echo }
+import ./samples { largest_herd, the_echo }
 import ./surface { Lettering }
 import ./teaching { link_to }
 
@@ -81,10 +80,7 @@ fn expect_headroom(tab: BrowserTab) {
 }
 
 // Its oldest row is so wide that the counts are under the heading and the button.
-const sixty_of_each = Plan {
-  herd: Herd { groups: [Group { cows: 60, bulls: 60 }; 16] },
-  rates: Preset.settled.plan().rates,
-}
+const largest_plan = Plan { herd: largest_herd, rates: Preset.settled.plan().rates }
 
 // The lines of the counts at age 15, from left to right.
 fn oldest_counts() -> List<Writing> {
@@ -125,16 +121,16 @@ test "on a phone, the oldest males' count is clear, and a tap on it follows its 
   for line in males { expect_clear_count(tab, line, "4 missing at age 15") }
 }
 
-test "so are both of the largest herd's, and Let them graze still works"
+test "the largest herd's oldest counts are clear and take their own taps, as does Let them graze"
     with Lettering = FakeLettering {} {
   set_time_limit(5m)
   tab = new_tab(has_touch_screen: true)
   if each(false, true) {
     var lesson = the_echo
-    lesson.setup.plan = sixty_of_each
+    lesson.setup.plan = largest_plan
     tab.visit(link_to(lesson))
   } else {
-    tab.store(:local, "plan", json.encode(sixty_of_each))
+    tab.store(:local, "plan", json.encode(largest_plan))
     tab.tap("Winter 1")
   }
 

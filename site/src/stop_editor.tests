@@ -94,7 +94,7 @@ test "a caption isn't saved into a lesson that another tab has saved over or del
   }
 }
 
-test "the form names its notch and counts the trimmed caption, and Cancel keeps none of it" {
+test "a stop's form names its notch and counts the trimmed caption, and Cancel keeps none of it" {
   tab = new_tab()
   tab.click("Winter 1")
   save_as(tab, "A")

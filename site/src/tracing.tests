@@ -1,9 +1,7 @@
 import ./history { Plan, Winters }
 import ./presets { Preset }
 import ./rates { Rates }
-import ./samples { herd_of, simple_rates }
-
-const founders = Plan { herd: herd_of([(3, 40, 4)]), rates: simple_rates }
+import ./samples { founders, herd_of, simple_rates }
 
 fn threads_at(plan: Plan, winter: Winter, year: Year, age: Age) -> List<(Harm, List<(Int, Int)>)> {
   found = trace_back(History(plan, Winters { harsh: [winter] }), Spot { year, age })
