@@ -36,12 +36,11 @@ test "a saved herd that's damaged gives way to the settled one" {
 }
 
 test "random use never breaks the page" {
-  set_time_limit(120s)
+  set_time_limit(120s)  // It takes forty steps on a page in motion.
   open_at(9, [2, 3, 8]).run_random_steps(40)
 }
 
 test "the largest herd that can be entered plays through a harsh winter" {
-  set_time_limit(120s)
   tab = open_exhibit()
   tab.store(:local, "plan", json.encode(Plan { herd: largest_herd, rates: simple_rates }))
   tab.click("Send a harsh winter")

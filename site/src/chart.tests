@@ -45,7 +45,6 @@ test "a click on the chart goes to that year" {
 }
 
 test "a tap on the chart's top row follows its notch, and a winter's switch still takes its own" {
-  set_time_limit(120s)
   (width, height) = each((1280, 800), (1024, 768))
   is_lesson = each(false, true)
   address = if is_lesson { link_to(the_echo) } else { "/" }
@@ -62,7 +61,6 @@ test "a tap on the chart's top row follows its notch, and a winter's switch stil
 // Whatever could take a tap lies just past an edge. On a phone, a long caption also moves the chart
 // as the finger lifts.
 test "a tap at any edge of the chart goes to its year and its notch, and changes nothing else" {
-  set_time_limit(120s)
   (width, height) = each((1280, 800), (1024, 768), (800, 1000), (390, 844), (320, 640))
   lesson = Lesson { ..the_echo, stops: [Stop { year: 16, caption: "W".repeat(200) }] }
   history = History(lesson.setup.plan, lesson.setup.winters)

@@ -83,7 +83,6 @@ test "going back to year 0 a second time doesn't take Undo away" {
 }
 
 test "every winter that's cleared can be brought back, whatever comes between two fresh starts" {
-  set_time_limit(120s)
   tab = open_exhibit()
   tab.click("Winter 3")
   for (between, winters) in [("Play", 1), ("Winter 9", 2), ("Send a harsh winter", 3)] {
@@ -101,7 +100,6 @@ test "every winter that's cleared can be brought back, whatever comes between tw
 }
 
 test "a visitor's winters outlast a reload, but a new tab starts with none" {
-  set_time_limit(120s)
   tab = open_exhibit()
   for winter in [3, 9, 12, 9] { tab.click("Winter {winter}") }
   tab.reload()

@@ -26,7 +26,7 @@ test "a guide's herd walks in at year 0, and is still there after a reload" {
 }
 
 test "each rate that's entered has its effect" {
-  set_time_limit(120s)
+  set_time_limit(120s)  // It types in 22 boxes on a page in motion.
   tab = open_exhibit()
   tab.click("Edit herd")
   tab.click("Newly released")
@@ -63,7 +63,7 @@ test "each rate that's entered has its effect" {
 }
 
 test "every box is saved in its own place" {
-  set_time_limit(120s)
+  set_time_limit(120s)  // It types in all 48 boxes on a page in motion.
   tab = open_exhibit()
   tab.click("Edit herd")
   var herd = Herd {}
@@ -114,7 +114,7 @@ test "an entry that isn't a whole number in range stops the form" {
 }
 
 test "an entry that's out of range is told the range, and one at its limit is taken" {
-  set_time_limit(120s)
+  set_time_limit(120s)  // It sends the form 27 times.
   tab = open_exhibit()
   for (field, most) in [
     ("Females aged 0", 60),
@@ -233,7 +233,7 @@ test "Escape doesn't lose what a guide has typed" {
 type Interruption = escape | reload | escape_and_reload | closed_tab
 
 test "unsent entries outlast any interruption, until they're gathered or canceled" {
-  set_time_limit(120s)
+  set_time_limit(120s)  // It opens the editor twelve times, and the page four.
   var tab = open_still(Preset.settled.plan(), 0, [])
   for i, interruption in Interruption.all {
     before = tab.texts(sum)
@@ -264,7 +264,6 @@ test "unsent entries outlast any interruption, until they're gathered or cancele
 }
 
 test "a herd that's gathered in one tab keeps what another tab has saved meanwhile" {
-  set_time_limit(120s)
   (one, other) = (open_still(Preset.settled.plan(), 0, []), open_tab("/"))
   one.click("Edit herd")
   one.type("Percent of adult cows who calve", "60")
@@ -282,7 +281,7 @@ test "a herd that's gathered in one tab keeps what another tab has saved meanwhi
 }
 
 test "if two tabs have both changed the counts, the guide is asked whose to keep" {
-  set_time_limit(120s)
+  set_time_limit(120s)  // It has the editor open in two tabs.
   (choice, females) = each(("Keep mine", "149"), ("Use theirs", "177"))
   (one, other) = (open_still(Preset.settled.plan(), 0, []), open_tab("/"))
   one.click("Edit herd")
@@ -318,7 +317,6 @@ test "one press on a starting herd doesn't wipe what a guide has typed" {
 }
 
 test "the editor warns of the ceiling as the guide types, and the herd can still be gathered" {
-  set_time_limit(120s)
   warning = css(".ceiling")
   var plan = teeming_plan
   plan.rates.adult_births = 10

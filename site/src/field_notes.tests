@@ -104,7 +104,6 @@ test "the notches' buttons keep up as winters are made mild and harsh" {
 }
 
 test "a lesson's buttons name its winters, and a screen reader hears all three numbers" {
-  set_time_limit(120s)
   tab = new_tab()
   for button in ["Winter 1", "Winter 6"] { tab.click(button) }
   save_as(tab, "Two winters")
@@ -127,7 +126,6 @@ test "a lesson's buttons name its winters, and a screen reader hears all three n
 }
 
 test "the notches' buttons keep up with the herd" {
-  set_time_limit(120s)
   tab = open_still(Preset.released.plan(), 14, [3, 10])
   expect tab.count(buttons) == 12
   expect ages_naming(tab, 10) == [0, 1, 4, 5]
@@ -167,7 +165,7 @@ fn expect_sixteen_whole_buttons(tab: BrowserTab) {
 }
 
 test "no notch's button is cut off on a laptop or a phone, in a lesson or out of one" {
-  set_time_limit(120s)
+  set_time_limit(120s)  // It measures sixteen buttons four times.
   tab = open_with(two_winters)
   tab.type("Year", "20")
   expect_sixteen_whole_buttons(tab)
@@ -185,14 +183,12 @@ fn open_changed_link(lesson: Lesson, year: Int) -> BrowserTab {
 }
 
 test "the notches' buttons fit below the longest note, where there's least room" {
-  set_time_limit(120s)
   tab = open_changed_link(two_winters, 20)
   expect tab.texts(title) == ["An echo in the births"]
   expect_sixteen_whole_buttons(tab)
 }
 
 test "the widest words fit on the notches' buttons" {
-  set_time_limit(120s)
   deadly = Survival { cows: 100, bulls: 100, harsh_toll: 100 }
   plan = Plan { herd: largest_herd, rates: Rates { ..simple_rates, survival: [deadly; 4] } }
 

@@ -10,7 +10,6 @@ import ./surface { Lettering }
 with test_tabs
 
 test "the calves that a winter has just killed can be traced before their row climbs" {
-  set_time_limit(120s)
   tab = open_exhibit()
   tab.click("Send a harsh winter")
   wait(1750ms)
@@ -31,7 +30,7 @@ const three_generations = Plan {
 
 test "however the years move, the generation that's traced is the one drawn under the pointer"
     with Lettering = FakeLettering {} {
-  set_time_limit(5m)
+  set_time_limit(5m)  // It paints the herd and points at it in each of 18 frames.
   tab = open_still(three_generations, 2, [1])
   tab.set_reduced_motion(false)
   wait(4s)
@@ -52,7 +51,6 @@ test "however the years move, the generation that's traced is the one drawn unde
 }
 
 test "nothing is traced on the hill until the herd is back in its rows" {
-  set_time_limit(120s)
   tab = open_at(1, [1])
   tab.click("Let them graze")
   wait(4s)

@@ -41,12 +41,10 @@ test "every tag finds a place where it covers no age, count, caption or other ta
   harsh: [Winter; 2],
   year: Winter,
 ) {
-  set_time_limit(120s)
   check_tags(History(plan, Winters { harsh }), Season { year })
 }
 
 test "the starting herds' tags cover nothing that's written, between summers too" {
-  set_time_limit(120s)
   (preset, year) = (each(Preset.settled, :released, :aging), each(6, 9, 15))
   for progress in [0.3, 0.65, 1.0] {
     check_tags(History(preset.plan(), Winters { harsh: [1, 6] }), Season { year, progress })
@@ -54,7 +52,6 @@ test "the starting herds' tags cover nothing that's written, between summers too
 }
 
 test "tags cover nothing that's written for the largest herd, or a small one that will grow huge" {
-  set_time_limit(120s)
   count = each(1, 60)
   herd = Herd { groups: [Group { cows: count, bulls: count }; age_count] }
   var rates = Preset.released.plan().rates

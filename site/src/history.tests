@@ -1,5 +1,5 @@
 import ./presets { Preset }
-import ./samples { crowded_plan, founders, herd_of, simple_rates, teeming_plan }
+import ./samples { crowded_plan, founders, herd_of, teeming_plan }
 
 test "a lost generation travels upward, and echoes when it would have calved" {
   history = History(founders, Winters { harsh: [1] })

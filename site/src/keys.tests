@@ -37,7 +37,6 @@ test "Escape brings back the list of notches, though the mouse was left on the p
 }
 
 test "wherever the mouse was left, the keyboard alone can trace another notch" {
-  set_time_limit(120s)
   tab = open_at(2, [1])
   for is_on_chart in [true, false] {
     for is_pressed in [true, false] {

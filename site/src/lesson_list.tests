@@ -23,7 +23,6 @@ test "saving keeps what's on show under a trimmed name, and opens it at year 0" 
 }
 
 test "a link's lesson, a deleted one and a copy are each saved with their stops" {
-  set_time_limit(120s)
   tab = new_tab(address: link_to(the_echo))
   for button in ["Lessons", "Save lesson", "Lessons"] { tab.click(button) }
   expect tab.texts(css(".summary small")) == ["317 bison, 1 harsh winter, 3 stops"]
@@ -44,7 +43,6 @@ test "a link's lesson, a deleted one and a copy are each saved with their stops"
 }
 
 test "a changed link's stops come along, but a changed kept lesson's stay with it" {
-  set_time_limit(120s)
   tab = new_tab(address: link_to(the_echo))
   for winter in [1, 2] { tab.click("Winter {winter}") }
   save_as(tab, "Later")
@@ -62,7 +60,6 @@ test "a changed link's stops come along, but a changed kept lesson's stay with i
 }
 
 test "a new name goes by the newest list, of which this tab may not have heard" {
-  set_time_limit(120s)
   tab = open_with(the_echo)
   reworded = the_echo.with_stop(1, Stop { year: 1, caption: "Reworded." }) else panic("it fits")
   stock(tab, [reworded], is_heard: false)
@@ -77,7 +74,6 @@ test "a new name goes by the newest list, of which this tab may not have heard" 
 }
 
 test "a taken name keeps its own stops, and not the open lesson's" {
-  set_time_limit(120s)
   tab = new_tab(address: link_to(the_echo))
   mine = Lesson { ..lesson_of("Mine", [1]), stops: [Stop { year: 2, caption: "Mine." }] }
   stock(tab, [mine])

@@ -11,7 +11,7 @@ with test_tabs
 const question = "Lose the herd and rates on show?"
 
 test "visitors change a lesson in their tab alone, and closing it brings back what was there" {
-  set_time_limit(120s)
+  set_time_limit(120s)  // It gathers two herds, and loads the page three times.
   tab = new_tab()
   kept = [lesson_of("Other", [3]), lesson_of("Two winters", [1, 6])]
   stock(tab, kept)
@@ -40,7 +40,6 @@ test "visitors change a lesson in their tab alone, and closing it brings back wh
 }
 
 test "Close lesson, Open and a link each ask before they drop a herd that was gathered" {
-  set_time_limit(120s)
   tab = new_tab()
   save_as(tab, "A")
   gather_with(tab, "Females aged 0", "60")
@@ -69,7 +68,6 @@ test "Close lesson, Open and a link each ask before they drop a herd that was ga
 }
 
 test "closing a lesson asks about a changed rate until it's saved, and never about a winter" {
-  set_time_limit(120s)
   tab = open_with(lesson_of("A", []))
   tab.click("Winter 3")
   tab.click("Close lesson")
@@ -87,7 +85,6 @@ test "closing a lesson asks about a changed rate until it's saved, and never abo
 }
 
 test "Keep this lesson asks before it drops a herd, and declining keeps no lesson" {
-  set_time_limit(120s)
   tab = new_tab(address: link_to(the_echo))
   gather_with(tab, "Females aged 0", "60")
   tab.click("Keep this lesson")
@@ -104,7 +101,6 @@ test "Keep this lesson asks before it drops a herd, and declining keeps no lesso
 }
 
 test "a link that loads the page afresh asks before it drops a herd, and only once if declined" {
-  set_time_limit(120s)
   tab = open_with(lesson_of("A", []))
   gather_with(tab, "Females aged 0", "60")
   tab.visit(link_to(the_echo).replace("#", "?from=mail#"))
@@ -118,7 +114,6 @@ test "a link that loads the page afresh asks before it drops a herd, and only on
 }
 
 test "Open gives the lesson as it's kept once the guide has agreed to lose their herd" {
-  set_time_limit(120s)
   tab = open_with(lesson_of("A", []))
   gather_with(tab, "Females aged 0", "60")
   open_lesson(tab, "A")
@@ -129,7 +124,6 @@ test "Open gives the lesson as it's kept once the guide has agreed to lose their
 }
 
 test "a herd that Undo brings back during the question about replacing isn't dropped unasked" {
-  set_time_limit(120s)
   tab = new_tab(address: link_to(the_echo))
   stock(tab, [lesson_of("The echo", [2])])
   gather_with(tab, "Females aged 0", "60")
@@ -152,7 +146,6 @@ test "declining with Escape to close a lesson leaves the notch that's followed" 
 }
 
 test "a lesson is marked until its herd, rates and winters all match again" {
-  set_time_limit(120s)
   tab = open_with(lesson_of("Two winters", [1, 6]))
   tab.click("Winter 1")
   for births in ["52", "51"] {
@@ -167,7 +160,7 @@ test "a lesson is marked until its herd, rates and winters all match again" {
 }
 
 test "the guide's unsent entries and a lesson's never mix" {
-  set_time_limit(120s)
+  set_time_limit(120s)  // It loads the page four times.
   tab = new_tab()
   stock(tab, [lesson_of("Aspen", [1])])
   tab.click("Edit herd")
@@ -201,7 +194,6 @@ test "if another tab saves over the open lesson, what's on show stays, and is ma
 }
 
 test "undoing Start over goes back to the year, but never reaches into or out of a lesson" {
-  set_time_limit(120s)
   tab = open_with(lesson_of("Two winters", [1, 6]))
   tab.click("Winter 1")
   tab.type("Year", "4")
@@ -231,6 +223,6 @@ test "on a phone, opening a lesson brings its name into sight" {
 }
 
 test "random use never breaks a lesson" {
-  set_time_limit(120s)
+  set_time_limit(120s)  // It takes forty steps, some of them reloads.
   open_with(two_winters).run_random_steps(40)
 }

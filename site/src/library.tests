@@ -63,7 +63,7 @@ test "a lesson that's deleted stays open as it last was, and can be kept again" 
 }
 
 test "another tab's new lesson of the same name doesn't take a deleted one's last captions" {
-  set_time_limit(120s)
+  set_time_limit(120s)  // It has two tabs open, and reloads one.
   (one, other) = (open_with(two_winters), new_tab())
   for button in ["Lessons", "Delete Two winters"] { other.click(button) }
   save_as(other, "Two winters")
@@ -74,7 +74,6 @@ test "another tab's new lesson of the same name doesn't take a deleted one's las
 }
 
 test "an open lesson whose deletion is undone follows the kept one again" {
-  set_time_limit(120s)
   tab = open_with(two_winters)
   for button in ["Lessons", "Delete Two winters", "Close"] { tab.click(button) }
   expect tab.is_visible("Keep this lesson")
@@ -85,7 +84,6 @@ test "an open lesson whose deletion is undone follows the kept one again" {
 }
 
 test "saving over a lesson asks, keeps its stops, and says which has lost its notch" {
-  set_time_limit(120s)
   tab = open_with(two_winters)
   tab.click("Winter 1")
   save_as(tab, " two WINTERS ")
@@ -113,7 +111,6 @@ test "saving over a lesson asks, keeps its stops, and says which has lost its no
 }
 
 test "saving over takes the stops of the lesson that's replaced, and a changed one's copy has none" {
-  set_time_limit(120s)
   tab = open_with(two_winters)
   for winter in [1, 6] { tab.click("Winter {winter}") }
   save_as(tab, "Mild")

@@ -1,6 +1,6 @@
 import ./history { Plan, Winters }
 import ./presets { Preset }
-import ./samples { founders, herd_of, simple_rates }
+import ./samples { founders }
 
 const settled = Preset.settled.plan()
 
@@ -41,7 +41,6 @@ test "each notch names the winter that its card puts first" (
   harsh: [Winter; 4],
   year: Year,
 ) {
-  set_time_limit(120s)
   history = History(plan, Winters { harsh })
   for notch in Reruns(history).notches_in(year) {
     on_card = causes(history, notch.spot).sorted_by(cause => -cause.gain)

@@ -13,7 +13,6 @@ with test_tabs
 const small_herd = Plan { herd: herd_of([(0, 3, 2), (3, 40, 4), (15, 0, 1)]), rates: simple_rates }
 
 test "the ages run up the aisle, and each side is named" with Lettering = FakeLettering {} {
-  set_time_limit(120s)
   written = labels(open_still(small_herd, 0, []))
   expect numbers_on(written, :aisle) == List.filled_by(16, age => (age, age))
   expect written.filter(label => label.text.to_int() is none) == [
@@ -25,7 +24,7 @@ test "the ages run up the aisle, and each side is named" with Lettering = FakeLe
 
 test "a row's count is of the living, and is 0 only where a winter has emptied it"
     with Lettering = FakeLettering {} {
-  set_time_limit(120s)
+  set_time_limit(120s)  // Each label of each frame is sent to the fake.
   tab = open_still(small_herd, 0, [])
   entered = labels(tab)
   expect numbers_on(entered, :left) == [(0, 3), (3, 40)]
@@ -47,7 +46,7 @@ test "a row's count is of the living, and is 0 only where a winter has emptied i
 
 test "every count beside the pyramid is the history's, up to the last year"
     with Lettering = FakeLettering {} {
-  set_time_limit(120s)
+  set_time_limit(120s)  // Each label of each frame is sent to the fake.
   history = History(Preset.settled.plan(), Winters { harsh: [1, 6, 40] })
   tab = open_still(history.plan, 0, [1, 6, 40])
   for year in [1, 6, 13, 40] {
@@ -75,7 +74,7 @@ test "every count beside the pyramid is the history's, up to the last year"
 
 test "beside a gap, each side says how many are alive and how many are missing"
     with Lettering = FakeLettering {} {
-  set_time_limit(120s)
+  set_time_limit(120s)  // Each label of each frame is sent to the fake.
   tab = open_still(Preset.settled.plan(), 6, [1, 6])
   for (width, height) in [(1280, 800), (390, 844)] {
     tab.resize(width, height)
@@ -97,7 +96,6 @@ fn width_of_count(tab: BrowserTab, length: Int, up: F64) -> Int {
 }
 
 test "the counts are really painted, clear of the animals and the canvas's edge" {
-  set_time_limit(120s)
   expect 10 <= width_of_count(open_still(Preset.settled.plan(), 0, []), 22, 12.0) <= 18  // It's 22.
 
   // These are "4 alive" and "19 missing".

@@ -26,7 +26,7 @@ fn copy_link(tab: BrowserTab, name: Str) -> Text {
 }
 
 test "a link opens its lesson in another browser, which keeps nothing until it's asked to" {
-  set_time_limit(120s)
+  set_time_limit(120s)  // It builds a lesson by hand, and opens it in a second browser.
   name = "Élan & <b>bulls</b> 100%"
   office = new_tab()
   for winter in [1, 6] { office.click("Winter {winter}") }
@@ -55,7 +55,6 @@ test "a link's lesson outlasts a reload with its changes, and stays closed after
 }
 
 test "keeping a link's lesson follows the rules for saving, but brings its own stops" {
-  set_time_limit(120s)
   tab = new_tab(address: link_to(two_winters))
   twenty = List.filled_by(20, i => lesson_of("Lesson {i + 1}", []))
   stock(tab, twenty)
@@ -75,7 +74,6 @@ test "keeping a link's lesson follows the rules for saving, but brings its own s
 }
 
 test "a bad link is refused in words, and changes nothing" {
-  set_time_limit(120s)
   tab = new_tab()
   stock(tab, [lesson_of("Two winters", [2])])
   gather_preset(tab, "Newly released")
@@ -115,7 +113,6 @@ test "a link's refusal stays until the whole link is opened" {
 }
 
 test "no link's refusal outlasts the opening of a lesson, however it's opened" {
-  set_time_limit(120s)
   tab = new_tab(address: link_to(the_echo))
   for way in ["keep", "open", "save", "link"] {
     for _ in 0..2 { tab.visit(cut_link()) }
@@ -133,7 +130,6 @@ test "no link's refusal outlasts the opening of a lesson, however it's opened" {
 }
 
 test "a link's refusal stays while no lesson opens, and a bad link asks nothing" {
-  set_time_limit(120s)
   tab = open_with(two_winters)
   gather_preset(tab, "Newly released")
   tab.visit(cut_link().replace("#", "?from=mail#"))
@@ -157,7 +153,6 @@ test "a link that arrives while the guide is editing doesn't take their entries"
 }
 
 test "the largest lesson goes by link, and is kept beside nineteen like it" {
-  set_time_limit(120s)
   var largest = lesson_of("🦬".repeat(40), List.filled_by(40, i => i + 1))
   largest.setup.plan.herd = largest_herd
   largest.stops = List.filled_by(8, i => Stop { year: i + 1, age: 0, caption: "🦬".repeat(200) })

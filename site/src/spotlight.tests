@@ -53,7 +53,7 @@ fn parents_tags(tab: BrowserTab) -> List<(Side, Int)> {
 }
 
 test "missing mothers are marked on the females' side" with Lettering = FakeLettering {} {
-  set_time_limit(120s)
+  set_time_limit(120s)  // Each label of each frame is sent to the fake.
   tab = open_still(Preset.settled.plan(), 4, [1])
   tab.click(notch_button(0))
   expect parents_tags(tab) == [(:left, 4)]
@@ -66,7 +66,7 @@ test "missing mothers are marked on the females' side" with Lettering = FakeLett
 
 test "a missing father is named, and marked on the males' side for as long as he'd have lived"
     with Lettering = FakeLettering {} {
-  set_time_limit(120s)
+  set_time_limit(120s)  // Each label of each frame is sent to the fake.
   tab = open_still(one_male, 4, [1])
   point_at_row(tab, 1, 1)
   expect tab.texts(card) == ["20 missing at age 1"]
@@ -100,7 +100,7 @@ fn opening_tags(tab: BrowserTab) -> List<(Text, Int)> {
 
 test "a notch opened in its winter, and an echo at the calves' birth"
     with Lettering = FakeLettering {} {
-  set_time_limit(120s)
+  set_time_limit(120s)  // Each label of each frame is sent to the fake.
   tab = open_still(Preset.settled.plan(), 7, [2])
   for (age, text, row) in [
     (5, "opened in year 2", -1), (7, "opened in year 2", 1), (2, "opened in year 5", -1),
@@ -113,7 +113,7 @@ test "a notch opened in its winter, and an echo at the calves' birth"
 
 test "a notch that closed and opened again is dated from the second time"
     with Lettering = FakeLettering {} {
-  set_time_limit(120s)
+  set_time_limit(120s)  // Each label of each frame is sent to the fake.
 
   // Winter 1 took one of this generation, but by year 2 it would have died anyway.
   tab = open_still(Preset.settled.plan(), 6, [1, 6])
@@ -126,7 +126,7 @@ test "a notch that closed and opened again is dated from the second time"
 
 test "a notch that opened among the females is marked there, though males have died since"
     with Lettering = FakeLettering {} {
-  set_time_limit(120s)
+  set_time_limit(120s)  // Each label of each frame is sent to the fake.
 
   // Winter 1 took a cow of this generation, and winter 2 a bull.
   tab = open_still(Preset.settled.plan(), 2, [1, 2])
@@ -137,7 +137,7 @@ test "a notch that opened among the females is marked there, though males have d
 
 test "with age 12 traced, the tag covers nothing that's written, on a laptop or a phone"
     with Lettering = FakeLettering {} {
-  set_time_limit(120s)
+  set_time_limit(120s)  // Each label of each frame is sent to the fake.
   tab = open_still(Preset.settled.plan(), 6, [1, 6])
   tab.click(notch_button(12))
   for (width, height, lines) in [(1280, 800, 1), (390, 844, 2)] {

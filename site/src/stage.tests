@@ -51,7 +51,7 @@ test "a red calf stands in each living calf's place, and a pale one in each miss
 }
 
 test "all that lies over the pyramid ends above any herd's counts, in a lesson too" {
-  set_time_limit(120s)
+  set_time_limit(120s)  // It lays the page out 33 times.
   tab = new_tab(has_touch_screen: each(false, true))
   tab.click("Winter 1")
   tab.type("Year", "1")
@@ -111,7 +111,7 @@ fn expect_clear_count(tab: BrowserTab, line: Writing, heading: Str) {
 
 test "on a phone, the oldest males' count is clear, and a tap on it follows its notch"
     with Lettering = FakeLettering {} {
-  set_time_limit(120s)
+  set_time_limit(120s)  // Each label of each frame is sent to the fake.
   tab = new_tab(has_touch_screen: true)
   tab.resize(390, 844)
   tab.tap("Winter 1")
@@ -123,7 +123,7 @@ test "on a phone, the oldest males' count is clear, and a tap on it follows its 
 
 test "the largest herd's oldest counts are clear and take their own taps, as does Let them graze"
     with Lettering = FakeLettering {} {
-  set_time_limit(5m)
+  set_time_limit(5m)  // Each frame has nearly 2,000 bison, and every label goes to the fake.
   tab = new_tab(has_touch_screen: true)
   if each(false, true) {
     var lesson = the_echo

@@ -27,7 +27,7 @@ fn play_until_paused(tab: BrowserTab, button: Str = "Play") {
 }
 
 test "Play pauses at each stop, and then runs on to the last year" {
-  set_time_limit(180s)
+  set_time_limit(180s)  // It plays all forty years.
   tab = open_with(two_winters)
   for (shown, heading) in [
     ("Year 1 = 223 [1 6]", ""),
@@ -41,7 +41,6 @@ test "Play pauses at each stop, and then runs on to the last year" {
 }
 
 test "playing stops in the first and last years too, and after a winter that the lesson has" {
-  set_time_limit(120s)
   stops = [
     Stop { year: 0, caption: "First." },
     Stop { year: 1, age: 0, caption: "Snow." },
@@ -59,7 +58,6 @@ test "playing stops in the first and last years too, and after a winter that the
 }
 
 test "a changed lesson's stops are put away, until it matches again" {
-  set_time_limit(120s)
   tab = open_with(two_winters)
   for _ in 0..2 { tab.click("Next stop") }
   tab.click("Make it mild: winter 1")
@@ -77,7 +75,6 @@ test "a changed lesson's stops are put away, until it matches again" {
 }
 
 test "the longest name and caption fit, on the same screen as a notch's card" {
-  set_time_limit(120s)
   stops = [Stop { year: 12, age: 6, caption: "Herd, cow.".repeat(20) }]
   tab = open_with(Lesson { ..two_winters, name: "W".repeat(40), stops })
   for (width, height) in [(1280, 800), (390, 844)] {

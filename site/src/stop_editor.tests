@@ -10,7 +10,7 @@ import ./teaching {
 with test_tabs
 
 test "stops are added from what's on show, and are there at once in a new tab" {
-  set_time_limit(120s)
+  set_time_limit(120s)  // It writes three stops, and walks them in a second tab.
   tab = open_with(lesson_of("Two winters", [1, 6]))
   for stop in two_winters.stops { add_stop(tab, stop) }
   expect stored(tab) == [two_winters]
@@ -22,7 +22,6 @@ test "stops are added from what's on show, and are there at once in a new tab" {
 }
 
 test "rewording a stop keeps its notch, and removing one numbers the rest again" {
-  set_time_limit(120s)
   tab = open_with(two_winters)
   tab.type("Year", "4")
   tab.click(notch_button(3))
@@ -66,7 +65,7 @@ test "the years wait while a caption is written" {
 }
 
 test "two tabs that write captions at once keep each other's stops" {
-  set_time_limit(120s)
+  set_time_limit(120s)  // It writes captions in two tabs.
   (one, other) = (open_with(lesson_of("Aspen", [1])), new_tab())
   open_lesson(other, "Aspen")
   for (mine, theirs) in [(2, 3), (5, 5)] {

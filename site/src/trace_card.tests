@@ -105,7 +105,6 @@ test "a notch that neither winter's removal would fill is blamed on neither" {
 }
 
 test "a hovered card keeps its caveat and hint in sight, and counts the winters that aren't" {
-  set_time_limit(120s)
   tab = open_still(Preset.settled.plan(), 14, [1, 2, 3, 9])
   for (width, height, in_sight, notice) in [
     (1280, 800, 2, "2 winters are out of sight."),
