@@ -1,13 +1,15 @@
-// Which winters a notch is blamed on. Each is tried by running the years again without it.
+// Which winters a notch is blamed on.
 import ./census { last_year }
-import ./history { History, Spot, Winter, Winters, project }
+import ./history { History, Spot, Winter, Winters }
 import ./losses { fewer_winters_leave_more, gain_without, no_loss_comes_early }
+import ./reruns { Reruns }
 
 // Without this winter, the age group would have `gain` more animals.
 pub data Cause { key winter: Winter, gain: Int }
 
 // Returns the winters to blame.
-pub fn causes(history: History, spot: Spot) -> List<Cause> {
+pub fn causes(reruns: Reruns, spot: Spot) -> List<Cause> {
+  spec history = reruns.history
   claim never panics
 
   // A winter is blamed only if removing it makes the age group larger, by the number that's given.
@@ -31,9 +33,7 @@ pub fn causes(history: History, spot: Spot) -> List<Cause> {
 
   var found = List<Cause>()
   for winter in 1..=last_year {
-    if history.winters.weather(winter) is :mild { continue }
-    spared = project(history.plan, history.winters.without(winter))
-    gain = spared[spot.year].herd.groups[spot.age].size() - history.group(spot).size()
+    gain = reruns.gain(winter, spot)
     if gain > 0 { found.push(Cause { winter, gain }) }
   }
 
@@ -50,8 +50,11 @@ pub proof fn winters_never_help(history: History, spot: Spot) {
 
 // A visitor is never told that a winter took more animals than are missing, or that it took them
 // before it came.
-pub proof fn blame_is_fair(history: History, spot: Spot, cause: Cause) {
-  require causes(history, spot).has(cause)
+pub proof fn blame_is_fair(reruns: Reruns, spot: Spot, cause: Cause) {
+  spec history = reruns.history
+
+  require causes(reruns, spot).has(cause)
+
   claim cause.gain <= history.missing(spot)
   claim cause.winter <= spot.year
 

@@ -5,8 +5,8 @@ import ./history { History, Plan, Winter, Winters }
 import ./layout { columns_for }
 import ./lesson { Lesson }
 import ./library
-import ./notches { Reruns }
 import ./presets { Preset }
+import ./reruns { Reruns }
 import ./setup { Setup }
 import ./visit { Source, Visit }
 

@@ -4,13 +4,13 @@ import ./clock
 import ./exhibit
 import ./focus
 import ./history { History, Spot }
-import ./notches { Notch }
+import ./notches { Notch, notches_in }
 
 data Note { title: Text, body: Text }
 
 pub view FieldNotes() {
   live note = note_for(exhibit.history, clock.year)
-  live notches = exhibit.reruns.notches_in(clock.year)
+  live notches = notches_in(exhibit.reruns, clock.year)
   live missing = @notches.sum(notch => notch.missing)
 
   <article class="field-notes">

@@ -22,7 +22,7 @@ pub live followed = if @followed_birth_year is some(born) {
 }
 
 live spot = if @hovered is not none { @hovered } else { @followed }
-pub live traced = @spot.map(found => trace_back(exhibit.history, found))
+pub live traced = @spot.map(found => trace_back(exhibit.reruns, found))
 
 fn spot_under(place: Pointer) -> Spot? {
   match place {

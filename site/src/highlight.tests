@@ -3,6 +3,7 @@ import ./history { Plan, Winter, Winters }
 import ./labels { ages, captions, count_of }
 import ./layout { columns_for }
 import ./presets { Preset }
+import ./reruns { Reruns }
 import ./tracing { trace_back }
 
 fn overlap(one: Area, other: Area) -> Bool {
@@ -12,10 +13,11 @@ fn overlap(one: Area, other: Area) -> Bool {
 
 // Traces each of the year's notches on a small phone, a larger one and a laptop.
 fn check_tags(history: History, season: Season) {
+  reruns = Reruns(history)
   for age in 0..age_count {
     spot = Spot { year: season.year, age }
     if history.missing(spot) == 0 { continue }
-    traced = trace_back(history, spot)
+    traced = trace_back(reruns, spot)
     for (width, height) in [(320.0, 384.0), (390.0, 410.0), (944.0, 598.0)] {
       layout = Layout { width, height, columns: columns_for(history) }
       heading = Area { left: 0.0, top: 0.0, right: width, bottom: 45.0 }
@@ -65,7 +67,7 @@ test "tags cover nothing that's written for the largest herd, or a small one tha
 test "a tag's line ends in its gap, wherever the tag has had to go" {
   history = History(Preset.settled.plan(), Winters { harsh: [1] })
   layout = Layout { width: 390.0, height: 410.0, columns: 24 }
-  traced = trace_back(history, Spot { year: 6, age: 2 })
+  traced = trace_back(Reruns(history), Spot { year: 6, age: 2 })
   [parents, opened] = highlight(layout, history, Season { year: 6 }, traced, []).tags
     else panic("an echo has two tags")
   expect parents.lines.map(line => line.text).join(" ") == "their missing parents"

@@ -5,7 +5,7 @@ import ./samples { founders }
 const settled = Preset.settled.plan()
 
 fn notches_of(plan: Plan, harsh: [Winter], year: Year) -> List<Notch> {
-  Reruns(History(plan, Winters { harsh })).notches_in(year)
+  notches_in(Reruns(History(plan, Winters { harsh })), year)
 }
 
 test "there's no notch in a mild history, or before the first harsh winter" {
@@ -22,8 +22,8 @@ test "an echo names its winter, and not the year when the calves were due" {
 test "the costliest winter is named, or the earliest of a tie, however they were picked" {
   history = History(settled, Winters { harsh: [1, 6] })
   (tied, uneven) = (Spot { year: 12, age: 2 }, Spot { year: 12, age: 6 })
-  expect causes(history, tied).map(cause => cause.gain) == [10, 10]
-  expect causes(history, uneven).map(cause => cause.gain) == [1, 16]
+  expect causes(Reruns(history), tied).map(cause => cause.gain) == [10, 10]
+  expect causes(Reruns(history), uneven).map(cause => cause.gain) == [1, 16]
 
   notches = notches_of(settled, [1, 6], 12)
   expect notches.has(Notch { spot: tied, missing: 16, winter: 1 })
@@ -41,9 +41,9 @@ test "each notch names the winter that its card puts first" (
   harsh: [Winter; 4],
   year: Year,
 ) {
-  history = History(plan, Winters { harsh })
-  for notch in Reruns(history).notches_in(year) {
-    on_card = causes(history, notch.spot).sorted_by(cause => -cause.gain)
+  reruns = Reruns(History(plan, Winters { harsh }))
+  for notch in notches_in(reruns, year) {
+    on_card = causes(reruns, notch.spot).sorted_by(cause => -cause.gain)
     expect notch.winter == on_card.first()?.winter
   }
 }

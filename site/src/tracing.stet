@@ -1,13 +1,14 @@
 // How a blamed winter reached an age group: at first hand, or through parents who were missing.
 import ./blame { Cause, causes }
 import ./called_for { has_grown_bull }
-import ./census { Census, Year, has_sire, last_year, youngest_sire }
-import ./herd { Age, Sex, age_count, most_in_a_row, oldest_age }
-import ./history { History, Spot, Winter, generation_in, project }
+import ./census { Year, has_sire, last_year, youngest_sire }
+import ./herd { Age, Sex, age_count, oldest_age }
+import ./history { History, Spot, Winter, generation_in }
 import ./losses {
   actual_herd, gain_without, lost_births, lost_mothers, lost_mothers_below, lost_to, spared_herd,
 }
 import ./rates { Percent }
+import ./reruns { Loss, Reruns }
 
 pub type Harm = killed(age: Int) | unborn | too_few_mothers(missing: Int) | no_father
 
@@ -86,8 +87,9 @@ spec fn has_true_parents(history: History, born: Int, thread: Thread) -> Bool {
     and (parents.sex == :cow) == has_grown_bull(actual_herd(history, born - 1))
 }
 
-pub fn trace_back(history: History, spot: Spot) -> Trace {
-  spec blamed = causes(history, spot)
+pub fn trace_back(reruns: Reruns, spot: Spot) -> Trace {
+  spec history = reruns.history
+  spec blamed = causes(reruns, spot)
   claim never panics
   claim terminates
   claim result.spot == spot and result.threads.size == blamed.size
@@ -108,23 +110,23 @@ pub fn trace_back(history: History, spot: Spot) -> Trace {
   // Just the echoes have missing parents, and the winter did take some of that age and sex.
   claim every thread in result.threads { has_true_parents(history, spot.year - spot.age, thread) }
 
-  threads = causes(history, spot).map(cause => thread_for(history, cause, spot))
+  threads = causes(reruns, spot).map(cause => thread_for(reruns, cause, spot))
   Trace { spot, life: life_until(spot), threads }
 }
 
-fn thread_for(history: History, cause: Cause, spot: Spot) -> Thread {
-  proved require gain_without(history, cause.winter, spot) > 0
+fn thread_for(reruns: Reruns, cause: Cause, spot: Spot) -> Thread {
+  spec history = reruns.history
+  proved require is_blamed(history, cause.winter, spot)
   claim result.winter == cause.winter and result.gain == cause.gain
   claim is_true_trail(history, cause.winter, spot, result.trail)
   claim is_true_account(history, cause.winter, spot.birth_year(), result.harm)
   claim has_true_parents(history, spot.birth_year(), result)
 
-  spared = project(history.plan, history.winters.without(cause.winter))
   Thread {
     winter: cause.winter,
     gain: cause.gain,
-    harm: harm_done(history, spared, cause.winter, spot),
-    trail: trail_to(history, spared, cause.winter, spot),
+    harm: harm_done(reruns, cause.winter, spot),
+    trail: trail_to(reruns, cause.winter, spot),
   }
 }
 
@@ -154,14 +156,13 @@ fn life_until(spot: Spot) -> List<Spot> {
   life
 }
 
-// In the functions below, `spared` is the history without the winter that's blamed.
-spec fn is_spared(history: History, spared: [Census], winter: Winter) -> Bool {
-  spared.size == last_year + 1
-    and every year in 0..=last_year { spared[year].herd == spared_herd(history, winter, year) }
+spec fn is_blamed(history: History, winter: Winter, spot: Spot) -> Bool {
+  history.winters.weather(winter) == :harsh and gain_without(history, winter, spot) > 0
 }
 
-fn harm_done(history: History, spared: [Census], winter: Winter, spot: Spot) -> Harm {
-  proved require is_spared(history, spared, winter) and gain_without(history, winter, spot) > 0
+fn harm_done(reruns: Reruns, winter: Winter, spot: Spot) -> Harm {
+  spec history = reruns.history
+  proved require is_blamed(history, winter, spot)
   claim is_true_account(history, winter, spot.birth_year(), result)
 
   born = spot.birth_year()
@@ -175,12 +176,13 @@ fn harm_done(history: History, spared: [Census], winter: Winter, spot: Spot) -> 
   if born < winter { return :killed(winter - 1 - born) }
   if born == winter { return :unborn }
   proof losses.lost_calves_had_lost_parents(history, winter, born)
-  if not has_sire(history.actual[born - 1].herd) { return :no_father }
-  :too_few_mothers(missing_mothers(history, spared, winter, born).sum(gap => gap.count))
+  if not has_sire(reruns.history.actual[born - 1].herd) { return :no_father }
+  :too_few_mothers(missing_mothers(reruns, winter, born).sum(gap => gap.count))
 }
 
-fn trail_to(history: History, spared: [Census], winter: Winter, start: Spot) -> List<Spot> {
-  proved require is_spared(history, spared, winter) and gain_without(history, winter, start) > 0
+fn trail_to(reruns: Reruns, winter: Winter, start: Spot) -> List<Spot> {
+  spec history = reruns.history
+  proved require is_blamed(history, winter, start)
   claim is_true_trail(history, winter, start, result)
   claim (result.size > 2) == (start.birth_year() > winter)
 
@@ -194,7 +196,7 @@ fn trail_to(history: History, spared: [Census], winter: Winter, start: Spot) -> 
 
     calves = Spot { year: spot.birth_year(), age: 0 }
     proof losses.loss_goes_back(history, winter, spot, calves)
-    spot = most_missed_parents(history, spared, winter, calves.year)
+    spot = most_missed_parents(reruns, winter, calves.year)
     trail.extend([calves, spot])
   }
 
@@ -206,15 +208,11 @@ fn trail_to(history: History, spared: [Census], winter: Winter, start: Spot) -> 
 }
 
 // `chance` is how likely each of the lost animals was to be a parent. Any bull would have done.
-data Gap {
-  spot: Spot,
-  count: Int where -most_in_a_row <= it <= most_in_a_row,
-  chance: Percent = 100,
-}
+data Gap { spot: Spot, count: Loss, chance: Percent = 100 }
 
-fn most_missed_parents(history: History, spared: [Census], winter: Winter, born: Year) -> Spot {
-  proved require is_spared(history, spared, winter)
-  proved require winter < born and gain_without(history, winter, Spot { year: born, age: 0 }) > 0
+fn most_missed_parents(reruns: Reruns, winter: Winter, born: Year) -> Spot {
+  spec history = reruns.history
+  proved require winter < born and is_blamed(history, winter, Spot { year: born, age: 0 })
   claim never panics
   claim are_lost_parents(history, winter, result, born)
   claim gain_without(history, winter, result) > 0
@@ -222,10 +220,10 @@ fn most_missed_parents(history: History, spared: [Census], winter: Winter, born:
   proof losses.lost_calves_had_lost_parents(history, winter, born)
   proof losses.no_loss_is_negative(history, winter, born)
   proof losses.no_loss_is_negative(history, winter, born - 1)
-  gaps = if has_sire(history.actual[born - 1].herd) {
-    missing_mothers(history, spared, winter, born)
+  gaps = if has_sire(reruns.history.actual[born - 1].herd) {
+    missing_mothers(reruns, winter, born)
   } else {
-    missing_fathers(history, spared, born - 1)
+    missing_fathers(reruns, winter, born - 1)
   }
 
   // The winter took some of these parents, so the worst gap is a real one, and there's no panic.
@@ -235,8 +233,9 @@ fn most_missed_parents(history: History, spared: [Census], winter: Winter, born:
   worst.spot
 }
 
-fn missing_mothers(history: History, spared: [Census], winter: Winter, year: Year) -> List<Gap> {
-  proved require is_spared(history, spared, winter)
+fn missing_mothers(reruns: Reruns, winter: Winter, year: Year) -> List<Gap> {
+  spec history = reruns.history
+  proved require history.winters.weather(winter) == :harsh
   claim every gap in result {
     gap.spot.year == year
       and gap.count == lost_mothers(history, winter, gap.spot)
@@ -253,23 +252,23 @@ fn missing_mothers(history: History, spared: [Census], winter: Winter, year: Yea
 
   var gaps = List<Gap>()
   for age in 0..age_count {
-    chance = history.plan.rates.chance_to_calve(age)
+    chance = reruns.history.plan.rates.chance_to_calve(age)
     if chance == 0 { continue }
     spot = Spot { year, age }
-    count = spared[year].herd.groups[age].cows - history.group(spot).cows
-    gaps.push(Gap { spot, count, chance })
+    gaps.push(Gap { spot, count: reruns.loss(winter, spot, :cow), chance })
   }
 
   gaps
 }
 
-fn missing_fathers(history: History, spared: [Census], year: Year) -> List<Gap> {
-  proved require year < spared.size
+fn missing_fathers(reruns: Reruns, winter: Winter, year: Year) -> List<Gap> {
+  spec history = reruns.history
+  proved require history.winters.weather(winter) == :harsh
   claim every gap in result {
     gap.spot.year == year
       and gap.spot.age >= youngest_sire
       and gap.chance == 100
-      and gap.count == spared[year].herd.groups[gap.spot.age].bulls - history.group(gap.spot).bulls
+      and gap.count == lost_to(history, winter, gap.spot, :bull)
   }
 
   claim every age in youngest_sire..age_count {
@@ -279,7 +278,7 @@ fn missing_fathers(history: History, spared: [Census], year: Year) -> List<Gap> 
   var gaps = List<Gap>()
   for age in youngest_sire..age_count {
     spot = Spot { year, age }
-    gaps.push(Gap { spot, count: spared[year].herd.groups[age].bulls - history.group(spot).bulls })
+    gaps.push(Gap { spot, count: reruns.loss(winter, spot, :bull) })
   }
 
   gaps

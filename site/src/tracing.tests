@@ -4,7 +4,7 @@ import ./rates { Rates }
 import ./samples { founders, herd_of, simple_rates }
 
 fn threads_at(plan: Plan, winter: Winter, year: Year, age: Age) -> List<(Harm, List<(Int, Int)>)> {
-  found = trace_back(History(plan, Winters { harsh: [winter] }), Spot { year, age })
+  found = trace_back(Reruns(History(plan, Winters { harsh: [winter] })), Spot { year, age })
   found.threads.map(
     thread => (thread.harm, thread.trail.map(spot => (Int(spot.year), Int(spot.age))))
   )
@@ -45,12 +45,13 @@ test "if no bull was left, the trail leads through the generation that lost the 
 }
 
 fn check_trails(history: History, year: Year) {
+  reruns = Reruns(history)
   for age in 0..age_count {
-    for thread in trace_back(history, Spot { year, age }).threads {
+    for thread in trace_back(reruns, Spot { year, age }).threads {
       expect thread.trail.last()?.year == thread.winter
       if thread.harm is :too_few_mothers(missing) { expect missing > 0 }
       for spot in thread.trail {
-        expect causes(history, spot).any(cause => cause.winter == thread.winter)
+        expect causes(reruns, spot).any(cause => cause.winter == thread.winter)
       }
     }
   }
