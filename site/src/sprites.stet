@@ -9,15 +9,18 @@ import ./figures { Figure, Pose }
 const cell_scale = 1.1
 const feet = 75.0 / 110.0
 
-// `cell` is in the screen's own pixels, of which there are `pixel_ratio` to a CSS pixel.
-pub type Sprites { sheet: OffscreenCanvas, cell: Int, pixel_ratio: F64 }
+// A figure's width is in CSS pixels, and the screen has `pixel_ratio` of its own to each of those.
+pub data SpriteSize { figure_width: F64, pixel_ratio: F64 }
 
-// This paints over whatever was on the sheet.
-pub fn Sprites.new(sheet: OffscreenCanvas, figure_width: F64, pixel_ratio: F64) -> Sprites {
-  cell = (figure_width * cell_scale * pixel_ratio).to_int_clamped(1, 400)
+// `cell` is in the screen's own pixels.
+pub type Sprites { sheet: OffscreenCanvas, pub readonly size: SpriteSize, cell: Int }
+
+// This sizes the sheet, and paints over whatever was on it.
+pub fn Sprites.new(sheet: OffscreenCanvas, size: SpriteSize) -> Sprites {
+  cell = (size.figure_width * cell_scale * size.pixel_ratio).to_int_clamped(1, 400)
   sheet.width = cell * Stage.all.size * 4
   sheet.height = cell * Pose.all.size * 2
-  sprites = Sprites { sheet, cell, pixel_ratio }
+  sprites = Sprites { sheet, size, cell }
   pen = sheet.get_context("2d") else panic("the sheet has a 2D context")
   for figure in every_look() { sprites.fill_cell(pen, figure) }
   sprites
@@ -25,16 +28,18 @@ pub fn Sprites.new(sheet: OffscreenCanvas, figure_width: F64, pixel_ratio: F64) 
 
 pub fn Sprites.draw(self, pen: CanvasRenderingContext2D, figure: Figure) {
   (left, top) = @corner(figure)
-  size = F64(@cell) / @pixel_ratio
-  x = @snap(figure.x - size / 2.0)
-  y = @snap(figure.y - size * feet)
+  side = F64(@cell) / @size.pixel_ratio
+  x = @snap(figure.x - side / 2.0)
+  y = @snap(figure.y - side * feet)
   pen.global_alpha = figure.opacity
-  pen.draw_image(@sheet, left, top, @cell, @cell, x, y, size, size)
+  pen.draw_image(@sheet, left, top, @cell, @cell, x, y, side, side)
   pen.global_alpha = 1
 }
 
 // A copy that's between pixels would be blurred.
-fn Sprites.snap(self, position: F64) -> F64 { (position * @pixel_ratio).round() / @pixel_ratio }
+fn Sprites.snap(self, position: F64) -> F64 {
+  (position * @size.pixel_ratio).round() / @size.pixel_ratio
+}
 
 fn Sprites.corner(self, figure: Figure) -> (Int, Int) {
   column = Int(figure.stage) * 4 + Int(figure.sex) * 2 + Int(figure.is_ghost)

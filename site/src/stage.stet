@@ -12,15 +12,38 @@ import ./prairie { draw_prairie, draw_snowfall }
 import ./pyramid { draw_bar, draw_labels }
 import ./scene
 import ./spotlight { dim_all_but, draw_marks }
-import ./sprites { Sprites }
+import ./sprites { SpriteSize, Sprites }
 import ./surface { fit, keep_own_taps }
-
-// A restart of the browser's graphics wipes every canvas. The others are painted in each frame.
-var is_sheet_wiped = false
 
 pub view Stage() {
   live weather = exhibit.winters.weather(clock.year)
   live subtitle = if clock.year == 0 { "The first count" } else { "After a {@weather.name} winter" }
+
+  // This is none while the sheet has no bison on it.
+  var sprites: Sprites? = none
+
+  fn animate(canvas: HTMLCanvasElement) {
+    keep_own_taps(canvas)
+    pen = canvas.get_context("2d") else return
+
+    // A restart of the browser's graphics wipes every canvas. The others are painted in each frame.
+    sheet = OffscreenCanvas(0, 0)
+    sheet.on_contextrestored(_ => @sprites = none)
+    loop {
+      _ = await Window.next_frame()
+      surface = fit(pen)
+      layout = Layout { width: surface.width, height: surface.height, columns: exhibit.columns }
+      size = SpriteSize { figure_width: layout.figure_width(), pixel_ratio: surface.pixel_ratio }
+      draw(pen, layout, sprites_at(size, sheet), clock.seconds)
+    }
+  }
+
+  fn sprites_at(size: SpriteSize, sheet: OffscreenCanvas) -> Sprites {
+    if @sprites is some(painted) and painted.size == size { return painted }
+    fresh = Sprites(sheet, size)
+    @sprites = fresh
+    fresh
+  }
 
   <section class="stage">
     <canvas
@@ -44,27 +67,6 @@ fn place_under(event: PointerEvent) -> Pointer {
   layout = Layout { width: event.width, height: event.height, columns: exhibit.columns }
   count_reach = layout.room_for_counts() / layout.spacing()
   :on_pyramid(layout.level_at(event.y), layout.reach_at(event.x), count_reach)
-}
-
-fn animate(canvas: HTMLCanvasElement) {
-  keep_own_taps(canvas)
-  pen = canvas.get_context("2d") else return
-  var sprite_size = (1.0, 1.0)
-  sheet = OffscreenCanvas(1, 1)
-  sheet.on_contextrestored(_ => @is_sheet_wiped = true)
-  var sprites = Sprites(sheet, 1.0, 1.0)
-  loop {
-    _ = await Window.next_frame()
-    surface = fit(pen)
-    layout = Layout { width: surface.width, height: surface.height, columns: exhibit.columns }
-    if @is_sheet_wiped or sprite_size != (layout.figure_width(), surface.pixel_ratio) {
-      @is_sheet_wiped = false
-      sprite_size = (layout.figure_width(), surface.pixel_ratio)
-      sprites = Sprites(sheet, layout.figure_width(), surface.pixel_ratio)
-    }
-
-    draw(pen, layout, sprites, clock.seconds)
-  }
 }
 
 fn draw(pen: CanvasRenderingContext2D, layout: Layout, sprites: Sprites, seconds: F64) {
