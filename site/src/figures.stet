@@ -30,7 +30,7 @@ pub fn figures(bars: [Bar], layout: Layout, gathered: F64, seconds: F64) -> List
         found.push(walk_in(figure, identity(bar, place), layout, gathered, seconds))
       }
 
-      opacity = presence(bar, place, is_ghost: true) * chart_opacity(gathered)
+      opacity = presence(bar, place, is_ghost: true) * pyramid_opacity(gathered)
       if opacity > 0.0 {
         found.push(Figure { ..figure, pose: :standing, is_ghost: true, opacity })
       }
@@ -43,7 +43,7 @@ pub fn figures(bars: [Bar], layout: Layout, gathered: F64, seconds: F64) -> List
 }
 
 // The bars and the ghosts appear as the herd arrives.
-pub fn chart_opacity(gathered: F64) -> F64 { ease(gathered, 0.45, 0.95) }
+pub fn pyramid_opacity(gathered: F64) -> F64 { ease(gathered, 0.45, 0.95) }
 
 fn presence(bar: Bar, place: Int, is_ghost: Bool = false) -> F64 {
   (was_there, is_there) = (bar.before.fills(place, is_ghost), bar.after.fills(place, is_ghost))

@@ -1,4 +1,4 @@
-// Draws the chart that the animals stand in: its bars, ages and counts.
+// Draws the pyramid that the animals stand in: its bars, ages and counts.
 import browser
 import ./herd { Sex }
 import ./labels { ages, axis_area, captions, count_of }

@@ -3,15 +3,15 @@ import browser
 import ./area { Area }
 import ./clock
 import ./exhibit
-import ./figures { chart_opacity, figures }
+import ./figures { pyramid_opacity, figures }
 import ./focus { Pointer }
-import ./highlight { Highlight, highlight }
+import ./highlight_layout { Highlight, lay_out_highlight }
+import ./highlight_paint { dim_all_but, draw_highlight }
 import ./labels { written_areas }
 import ./layout { Layout }
 import ./prairie { draw_prairie, draw_snowfall }
 import ./pyramid { draw_bar, draw_labels }
 import ./scene
-import ./spotlight { dim_all_but, draw_marks }
 import ./sprites { SpriteSize, Sprites }
 import ./surface { fit, keep_own_taps }
 
@@ -73,25 +73,28 @@ fn draw(pen: CanvasRenderingContext2D, layout: Layout, sprites: Sprites, seconds
   bars = scene.bars(exhibit.history, clock.season)
   snow = clock.season.snow(exhibit.winters)
   draw_prairie(pen, layout, snow, seconds)
-  pen.global_alpha = chart_opacity(clock.gathered)
+  pen.global_alpha = pyramid_opacity(clock.gathered)
   for bar in bars { draw_bar(pen, layout, bar) }
   pen.global_alpha = 1
   for figure in figures(bars, layout, clock.gathered, seconds) { sprites.draw(pen, figure) }
 
   // The ages and counts go on after the dimming, so that they can all still be read.
   highlighted = highlight_now(pen.canvas, layout)
-  if highlighted is some(marked) { dim_all_but(pen, layout, marked.lit_levels) }
-  pen.global_alpha = chart_opacity(clock.gathered)
+  if highlighted is some(highlight) { dim_all_but(pen, layout, highlight.lit_levels) }
+  pen.global_alpha = pyramid_opacity(clock.gathered)
   draw_labels(pen, layout, bars)
   pen.global_alpha = 1
-  if highlighted is some(marked) { draw_marks(pen, layout, marked, written_areas(layout, bars)) }
+  if highlighted is some(highlight) {
+    draw_highlight(pen, layout, highlight, written_areas(layout, bars))
+  }
+
   draw_snowfall(pen, layout, snow, seconds)
 }
 
 fn highlight_now(canvas: HTMLCanvasElement, layout: Layout) -> Highlight? {
   traced = try focus.traced
   if traced.spot.year != clock.year or not clock.is_in_rows { return none }
-  highlight(layout, exhibit.history, clock.season, traced, overlays(canvas))
+  lay_out_highlight(layout, exhibit.history, clock.season, traced, overlays(canvas))
 }
 
 // Where the heading and the button lie over the canvas.

@@ -1,10 +1,10 @@
-// Where a traced notch's marks go on the pyramid: its lit rows, its trail and its tags.
+// Lays out a notch's past on the pyramid, as a highlight: its lit rows, its trail and its tags.
 import ./area { Area, Point, distance, nearest_clear }
 import ./herd { Sex }
 import ./history { History, Spot }
 import ./labels { written_areas }
 import ./layout { Layout }
-import ./marks { footprints, missing_parents }
+import ./notch_past { footprints, missing_parents }
 import ./scene { Bar, Season }
 import ./surface { Label, frost, ink, paper }
 import ./tracing { Trace }
@@ -21,7 +21,7 @@ pub data Highlight { lit_levels: List<F64>, trail: List<Point>, tags: List<Tag> 
 data Note { lines: List<Text>, color: Text, target: Point, rise: F64 }
 
 // `overlays` are the parts of the page that lie over the canvas.
-pub fn highlight(
+pub fn lay_out_highlight(
   layout: Layout,
   history: History,
   season: Season,

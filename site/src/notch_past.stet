@@ -1,4 +1,5 @@
-// What the pyramid points out about a notch that's being traced.
+// A traced notch's past, in years and ages: where it opened, where it has been since, and which
+// parents it lacks.
 import ./blame { winters_never_help }
 import ./census { Year, equal_groups_stay_equal }
 import ./herd { Sex }

@@ -27,7 +27,7 @@ fn check_tags(history: History, season: Season) {
       )
       written.push(heading)
 
-      tags = highlight(layout, history, season, traced, [heading]).tags
+      tags = lay_out_highlight(layout, history, season, traced, [heading]).tags
       expect tags.size == if missing_parents(history, traced) is none { 1 } else { 2 }
       for tag in tags {
         expect 0.0 <= tag.area.left and tag.area.right <= width and tag.area.bottom <= height
@@ -68,7 +68,7 @@ test "a tag's line ends in its gap, wherever the tag has had to go" {
   history = History(Preset.settled.plan(), Winters { harsh: [1] })
   layout = Layout { width: 390.0, height: 410.0, columns: 24 }
   traced = trace_back(Reruns(history), Spot { year: 6, age: 2 })
-  [parents, opened] = highlight(layout, history, Season { year: 6 }, traced, []).tags
+  [parents, opened] = lay_out_highlight(layout, history, Season { year: 6 }, traced, []).tags
     else panic("an echo has two tags")
   expect parents.lines.map(line => line.text).join(" ") == "their missing parents"
   expect opened.lines.map(line => line.text).join(" ") == "opened in year 4"
