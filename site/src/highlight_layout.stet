@@ -3,7 +3,7 @@ import ./area { Area, Point, distance, nearest_clear }
 import ./herd { Sex }
 import ./history { History, Spot }
 import ./labels { written_areas }
-import ./layout { Layout }
+import ./layout { Layout, bar_gap }
 import ./notch_past { footprints, missing_parents }
 import ./scene { Bar, Season }
 import ./surface { Label, frost, ink, paper }
@@ -107,10 +107,10 @@ fn place_tag(note: Note, lines: [Text], size: Int, side: Area, taken: [Area]) ->
 
 fn area_of(layout: Layout, bar: Bar) -> Area {
   (start, end) = (layout.edge(bar.sex, 0.0), layout.edge(bar.sex, bar.mild_length()))
-  bottom = layout.ground(bar.level()) + 3.0
+  bottom = layout.ledge_bottom(bar.level())
   Area {
     left: min(start, end),
-    top: bottom - layout.row_height() + 2.0,
+    top: bottom - layout.row_height() + bar_gap,
     right: max(start, end),
     bottom,
   }

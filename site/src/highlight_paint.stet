@@ -10,7 +10,7 @@ pub fn dim_all_but(pen: CanvasRenderingContext2D, layout: Layout, levels: [F64])
   pen.begin_path()
   pen.rect(0, 0, layout.width, layout.height)
   for level in levels {
-    pen.rect(0, layout.ground(level) + 4.0, layout.width, -layout.row_height())
+    pen.rect(0, layout.row_bottom(level), layout.width, -layout.row_height())
   }
 
   pen.fill(:evenodd)

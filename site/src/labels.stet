@@ -9,9 +9,9 @@ import ./surface { Label, frost, paper }
 pub fn axis_area(layout: Layout) -> Area {
   Area {
     left: layout.center() - 10.0,
-    top: layout.ground(F64(age_count)) + 4.0,
+    top: layout.row_bottom(F64(age_count)),
     right: layout.center() + 10.0,
-    bottom: layout.ground(0.0) + 3.0,
+    bottom: layout.ledge_bottom(0.0),
   }
 }
 

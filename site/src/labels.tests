@@ -26,8 +26,18 @@ test "every count is on the canvas, past its own bar and clear of the next count
 }
 
 // How much of the canvas's top is left for the stage's heading and its button. It ends at a gap's
-// count in the oldest row or, on the shortest canvases, at a bare number there.
-pub fn headroom(height: F64) -> F64 { min(height * 0.0975 + 0.49, height * 0.1225 - 6.01) }
+// count in the oldest row or, on the shortest canvases, at a bare number there. It's worked out
+// apart from the layout's code, so that a change to that shows up here.
+pub fn headroom(height: F64) -> F64 {
+  // The calves stand 89% of the way down, and a count's middle is 0.35 of a row above its line.
+  row = 0.05 * height
+  middle = 0.89 * height - (15.0 + 0.35) * row
+
+  // A gap's count is a pixel shorter than its row, and a bare number is 12 pixels tall.
+  tallest = max(row - 1.0, 12.0)
+  rounding_error = 0.01
+  middle - tallest / 2.0 - rounding_error
+}
 
 test "no count reaches into the headroom, even between summers" (
   plan: Plan,

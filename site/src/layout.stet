@@ -5,6 +5,12 @@ import ./history { History }
 // The ages are written in an aisle between the cows and the bulls.
 pub const half_aisle = 17.0
 
+// A bar stands on a ledge, which is drawn just under its row's line.
+pub const ledge_depth = 3.0
+
+// This is left clear between a bar's top and the ledge above it.
+pub const bar_gap = 2.0
+
 // `columns` is how many animals each side of a row has room for.
 pub data Layout { width: F64, height: F64, columns: Int }
 
@@ -25,8 +31,15 @@ pub fn Layout.row_height(self) -> F64 { @height * 0.8 / F64(age_count) }
 // The line that an age group stands on. `level` is its age, or between two as it climbs.
 pub fn Layout.ground(self, level: F64) -> F64 { @height * 0.89 - level * @row_height() }
 
-// How many rows up `y` is. A row includes the ledge that's drawn just under its line.
-pub fn Layout.level_at(self, y: F64) -> F64 { (@ground(0.0) + 4.0 - y) / @row_height() }
+pub fn Layout.ledge_bottom(self, level: F64) -> F64 { @ground(level) + ledge_depth }
+
+// A row takes in its ledge, and meets the row below halfway across the gap.
+pub fn Layout.row_bottom(self, level: F64) -> F64 { @ground(level) + (ledge_depth + bar_gap / 2.0) }
+
+pub fn Layout.bar_height(self) -> F64 { @row_height() - (ledge_depth + bar_gap) }
+
+// How many rows up `y` is.
+pub fn Layout.level_at(self, y: F64) -> F64 { (@row_bottom(0.0) - y) / @row_height() }
 
 // How many animals stand between the aisle and `x`.
 pub fn Layout.reach_at(self, x: F64) -> F64 { ((x - @center()).abs() - half_aisle) / @spacing() }

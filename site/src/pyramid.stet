@@ -2,7 +2,7 @@
 import browser
 import ./herd { Sex }
 import ./labels { ages, axis_area, captions, count_of }
-import ./layout { Layout }
+import ./layout { Layout, ledge_depth }
 import ./scene { Bar }
 import ./surface { fill_box, fill_rounded, frost, write }
 
@@ -22,12 +22,12 @@ pub fn draw_labels(pen: CanvasRenderingContext2D, layout: Layout, bars: [Bar]) {
 }
 
 pub fn draw_bar(pen: CanvasRenderingContext2D, layout: Layout, bar: Bar) {
-  (ground, height) = (layout.ground(bar.level()), layout.row_height() - 5.0)
+  (ground, height) = (layout.ground(bar.level()), layout.bar_height())
   start = layout.edge(bar.sex, 0.0)
   end = layout.edge(bar.sex, bar.length())
   mild_end = layout.edge(bar.sex, bar.mild_length())
   fill_box(pen, start, ground, end - start, -height, "rgb(255 248 225 / 0.45)")
-  fill_box(pen, start, ground, end - start, 3.0, ledge_color(bar.sex))
+  fill_box(pen, start, ground, end - start, ledge_depth, ledge_color(bar.sex))
   fill_box(pen, end, ground, mild_end - end, -height, "#bcdcf3")
-  fill_box(pen, end, ground, mild_end - end, 3.0, frost)
+  fill_box(pen, end, ground, mild_end - end, ledge_depth, frost)
 }
