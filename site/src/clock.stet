@@ -1,9 +1,6 @@
-// The page's passing time.
+// The page's passing time: the year on show, and the herd's walk in from the prairie.
 import ./census { Year }
-import ./exhibit
-import ./focus
-import ./history { Spot, Winter }
-import ./lesson { Stop }
+import ./history { Winters }
 import ./playhead { Playhead }
 import ./scene { Season }
 
@@ -27,40 +24,24 @@ pub live gathered = if @is_still { F64(Int(not @is_grazing)) } else { @walked }
 pub live is_in_rows = @gathered > 0.7
 pub live seconds = if @is_still { 0.0 } else { @elapsed }
 
-task run {
+// Calls `work` for ever, with the seconds that have passed since the frame before.
+pub fn on_each_frame(work: fn(F64)) {
   var last_frame = await Window.next_frame()
   loop {
     @is_still = Window.matches_media("(prefers-reduced-motion: reduce)")
     now = await Window.next_frame()
 
     // A hidden tab gets no frames, and shouldn't skip ahead when it's shown again.
-    passed = min(now - last_frame, 250.0) / 1000.0
+    work(min(now - last_frame, 250.0) / 1000.0)
     last_frame = now
-    @elapsed += passed
-    stride = passed / seconds_to_gather
-    @walked = if @is_grazing { max(@walked - stride, 0.0) } else { min(@walked + stride, 1.0) }
-    before = @playhead.year
-    @playhead.tick(passed, exhibit.winters)
-    pause_at_stop(before)
   }
 }
 
-// Playing sets out from a stop, and pauses at any other that it comes to.
-fn pause_at_stop(came_from: Year) {
-  if @year == came_from { return }
-  stop = exhibit.unchanged_lesson?.stop_in(@year) else return
-  @playhead.pause()
-  follow_notch_of(stop)
-}
-
-fn follow_notch_of(stop: Stop) {
-  focus.dismiss()
-  if stop.age is some(age) { focus.follow(Spot { year: stop.year, age }) }
-}
-
-pub fn go_to_stop(stop: Stop) {
-  @playhead.jump_to(stop.year)
-  follow_notch_of(stop)
+pub fn tick(passed: F64, winters: Winters) {
+  @elapsed += passed
+  stride = passed / seconds_to_gather
+  @walked = if @is_grazing { max(@walked - stride, 0.0) } else { min(@walked + stride, 1.0) }
+  @playhead.tick(passed, winters)
 }
 
 pub fn begin_again() {
@@ -71,21 +52,18 @@ pub fn begin_again() {
 
 pub fn graze_or_gather() { @is_grazing = not @is_grazing }
 
-pub fn play_or_pause() {
-  before = @playhead.year
-  if @is_playing { @playhead.pause() } else { @playhead.play() }
-  pause_at_stop(before)
-}
+pub fn call_herd_in() { @is_grazing = false }
 
-// Makes the coming winter harsh, and plays on through it.
-pub fn send_winter() {
-  before = @playhead.year
-  exhibit.add_winter(Winter.of(before + 1) else return)
-  @is_grazing = false
+pub fn play() { @playhead.play() }
+
+pub fn play_next_year() {
   @playhead.play()
   @playhead.step()
-  pause_at_stop(before)
 }
+
+pub fn pause() { @playhead.pause() }
+
+pub fn come_to_rest() { @playhead.come_to_rest() }
 
 pub fn next_year() {
   @playhead.pause()

@@ -5,10 +5,11 @@ import ./census { last_year }
 import ./clock
 import ./exhibit
 import ./focus
+import ./playback
 
 pub view WinterControls() {
   <div class="winter-controls">
-    <button class="primary" disabled={clock.year == last_year} on.click={clock.send_winter()}>
+    <button class="primary" disabled={clock.year == last_year} on.click={playback.send_winter()}>
       <Icon name={icons.snowflake}/>
       "Send a harsh winter"
     </button>

@@ -2,6 +2,7 @@
 import widgets/shortcuts { Command }
 import ./clock
 import ./focus
+import ./playback
 
 pub type Action = play | send_winter | next_year | previous_year | let_go
 
@@ -18,8 +19,8 @@ var listener = shortcuts.Listener()
 pub fn press(event: KeyEvent) {
   chosen = @listener.press(event, commands) else return
   match chosen {
-    :play => clock.play_or_pause()
-    :send_winter => clock.send_winter()
+    :play => playback.play_or_pause()
+    :send_winter => playback.send_winter()
     :next_year => clock.next_year()
     :previous_year => clock.previous_year()
     :let_go => focus.dismiss()

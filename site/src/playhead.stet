@@ -33,10 +33,15 @@ pub fn Playhead.step(edit self) {
   @seconds_rested = 0.0
 }
 
-pub fn Playhead.jump_to(edit self, year: Year) {
-  @year = year
+// Pauses, and has the picture hurry to the year on show.
+pub fn Playhead.come_to_rest(edit self) {
   @is_playing = false
   @is_hurrying = true
+}
+
+pub fn Playhead.jump_to(edit self, year: Year) {
+  @year = year
+  @come_to_rest()
 }
 
 pub fn Playhead.tick(edit self, seconds: F64, winters: Winters) {

@@ -6,6 +6,7 @@ import ./exhibit
 import ./focus
 import ./herd { Age }
 import ./lesson { Lesson, in_words, most_stops }
+import ./playback
 import ./shelf { Refusal, StopPlace }
 import ./stop_editor { StopEditor }
 
@@ -22,7 +23,7 @@ pub view StopBar() {
       return toasts.show("{Refusal.too_many_stops}", kind: :warning)
     }
 
-    clock.jump_to(clock.year)  // This holds the year still.
+    clock.come_to_rest()
     place = StopPlace { name: open.name, shown: exhibit.shown, year: clock.year, seen }
     @editing = (place, if seen is some(stop) { stop.age } else { focus.followed?.age })
   }
@@ -41,14 +42,14 @@ pub view StopBar() {
       <button
         class="small"
         disabled={@previous is none}
-        on.click={clock.go_to_stop(@previous else return)}
+        on.click={playback.go_to_stop(@previous else return)}
       >
         <Icon name={icons.chevron_left}/>"Previous stop"
       </button>
       <button
         class="small next"
         disabled={@next is none}
-        on.click={clock.go_to_stop(@next else return)}
+        on.click={playback.go_to_stop(@next else return)}
       >
         "Next stop"<Icon name={icons.chevron_right}/>
       </button>

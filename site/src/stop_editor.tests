@@ -1,6 +1,6 @@
 import test_tabs { css, role, wait }
 import ./lesson { Lesson, Stop }
-import ./looking { notch_button }
+import ./looking { notch_button, pyramid }
 import ./opening { new_tab }
 import ./samples { lesson_of, two_winters }
 import ./teaching {
@@ -62,6 +62,18 @@ test "the years wait while a caption is written" {
   year = tab.texts(css(".stage h2"))
   wait(5s)
   expect tab.texts(css(".stage h2")) == year
+}
+
+test "a harsh winter that's under way hurries to its summer when a stop is added" {
+  tab = new_tab(is_moving: true)
+  tab.click("Winter 1")
+  save_as(tab, "Aspen")
+  tab.click("Send a harsh winter")
+  wait(1s)
+  expect tab.color_at(pyramid, 5.0, 5.0).g < 170  // The sky is full of snow.
+  for button in ["Add a stop", "Cancel"] { tab.click(button) }
+  wait(500ms)
+  expect tab.color_at(pyramid, 5.0, 5.0).g > 200
 }
 
 test "two tabs that write captions at once keep each other's stops" {

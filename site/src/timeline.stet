@@ -5,6 +5,7 @@ import ./chart { Chart }
 import ./clock
 import ./exhibit
 import ./focus
+import ./playback
 
 pub view Timeline() {
   <section class="timeline" aria-label="Timeline">
@@ -63,7 +64,7 @@ view WinterSwitches() {
 
 view Transport() {
   <div class="transport">
-    <button class="play" on.click={clock.play_or_pause()}>
+    <button class="play" on.click={playback.play_or_pause()}>
       if clock.is_playing {
         <Icon name={icons.pause}/>
         "Pause"
