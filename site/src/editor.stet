@@ -6,10 +6,10 @@ import form_state
 import widgets/dialog
 import ./census { last_year, most_calves, youngest_sire }
 import ./entries { Entries, entries_for }
-import ./herd { Group, age_count, most_in_a_row, oldest_age }
+import ./herd { Count, Group, age_count, most_in_a_row, oldest_age }
 import ./history { Plan, Winters, first_year_at_ceiling, project }
 import ./presets { Preset }
-import ./rates { Stage, Survival }
+import ./rates { CalfLimit, Percent, Stage, Survival }
 
 pub view Editor(current: Plan, draft_name: Str, on.save: Plan, on.close) {
   // With a draft, a field that's out of range is told so in its type's own sentence.
@@ -33,6 +33,8 @@ pub view Editor(current: Plan, draft_name: Str, on.save: Plan, on.close) {
       key="herd"
       on.submit={
         save(form)
+
+        // Without this, the entries would come back as unsent when the form next opens.
         form.reset()
       }
     >
@@ -72,6 +74,7 @@ pub view Editor(current: Plan, draft_name: Str, on.save: Plan, on.close) {
         <button
           type="button"
           on.click={
+            // Closing alone would keep the entries, as Escape does.
             form.reset()
             on.close()
           }
@@ -103,35 +106,23 @@ fn outlook(entered: Plan?) -> Text {
 }
 
 view HerdFields(edit groups: Draft<List<Group>>) {
-  live widest = max(
-    @groups.map(group => Int(max(group.cows.value() else 0, group.bulls.value() else 0))).max()
-      else 0,
-    1,
-  )
+  // A box that has no valid count has no bar.
+  live cows = @groups.map(group => Int(group.cows.value() else 0))
+  live bulls = @groups.map(group => Int(group.bulls.value() else 0))
+
+  // The bars are scaled to the largest count, or to 1 in an empty herd.
+  live widest = max((@cows + @bulls).max() else 0, 1)
 
   <section class="ages">
     <h3 class="cows">"Females"</h3>
     <h3>"Age"</h3>
     <h3 class="bulls">"Males"</h3>
     for age in reverse 0..age_count {
-      group = @groups[age]
-      <div class="bar cows" style.width="{(group.cows.value() else 0) * 100 / @widest}%"></div>
-      <input
-        inputmode="numeric"
-        required
-        aria-label="Females aged {age}"
-        class.wrong={@groups[age].cows.value() is none}
-        value={edit @groups[age].cows}
-      />
+      <div class="bar cows" style.width="{@cows[age] * 100 / @widest}%"></div>
+      <CountBox aria-label="Females aged {age}" number={edit @groups[age].cows}/>
       <span>"{age}"</span>
-      <input
-        inputmode="numeric"
-        required
-        aria-label="Males aged {age}"
-        class.wrong={@groups[age].bulls.value() is none}
-        value={edit @groups[age].bulls}
-      />
-      <div class="bar bulls" style.width="{(group.bulls.value() else 0) * 100 / @widest}%"></div>
+      <CountBox aria-label="Males aged {age}" number={edit @groups[age].bulls}/>
+      <div class="bar bulls" style.width="{@bulls[age] * 100 / @widest}%"></div>
     }
   </section>
 }
@@ -146,26 +137,14 @@ view SurvivalFields(edit survival: Draft<List<Survival>>) {
       <small>"Of those, a harsh winter kills"</small>
       for i, stage in Stage.all key i {
         <span>{stage.title} <small>"age {stage.ages}"</small></span>
-        <input
-          inputmode="numeric"
-          required
+        <PercentBox
           aria-label="{stage.title}: females who survive"
-          class.wrong={@survival[i].cows.value() is none}
-          value={edit @survival[i].cows}
+          number={edit @survival[i].cows}
         />
-        <input
-          inputmode="numeric"
-          required
-          aria-label="{stage.title}: males who survive"
-          class.wrong={@survival[i].bulls.value() is none}
-          value={edit @survival[i].bulls}
-        />
-        <input
-          inputmode="numeric"
-          required
+        <PercentBox aria-label="{stage.title}: males who survive" number={edit @survival[i].bulls}/>
+        <PercentBox
           aria-label="{stage.title}: a harsh winter kills"
-          class.wrong={@survival[i].harsh_toll.value() is none}
-          value={edit @survival[i].harsh_toll}
+          number={edit @survival[i].harsh_toll}
         />
       }
     </div>
@@ -177,43 +156,40 @@ view BirthFields(edit entries: Draft<Entries>) {
     <h3>"Births"</h3>
     <label>
       "Percent of adult cows who calve"
-      <input
-        inputmode="numeric"
-        required
-        class.wrong={@entries.adult_births.value() is none}
-        value={edit @entries.adult_births}
-      />
+      <PercentBox number={edit @entries.adult_births}/>
     </label>
     <label>
       "Percent of elder cows who calve"
-      <input
-        inputmode="numeric"
-        required
-        class.wrong={@entries.elder_births.value() is none}
-        value={edit @entries.elder_births}
-      />
+      <PercentBox number={edit @entries.elder_births}/>
     </label>
     <label>
       "Calves the grass feeds with ease"
-      <input
-        inputmode="numeric"
-        required
-        aria-describedby="grass-note"
-        class.wrong={@entries.calf_limit.value() is none}
-        value={edit @entries.calf_limit}
-      />
+      <CalvesBox aria-describedby="grass-note" number={edit @entries.calf_limit}/>
     </label>
     <small id="grass-note">
       "Of the calves that the birth rates call for beyond that number, one in four is born."
     </small>
     <label>
       "Percent of births lost to a harsh winter"
-      <input
-        inputmode="numeric"
-        required
-        class.wrong={@entries.births_lost_when_harsh.value() is none}
-        value={edit @entries.births_lost_when_harsh}
-      />
+      <PercentBox number={edit @entries.births_lost_when_harsh}/>
     </label>
   </section>
+}
+
+// A view can't be generic over a draft, so each range of numbers has a box of its own.
+view CountBox(edit number: Draft<Count>, ...NumberBox) {
+  <NumberBox entered={@number.value()} value={edit @number} .../>
+}
+
+view PercentBox(edit number: Draft<Percent>, ...NumberBox) {
+  <NumberBox entered={@number.value()} value={edit @number} .../>
+}
+
+view CalvesBox(edit number: Draft<CalfLimit>, ...NumberBox) {
+  <NumberBox entered={@number.value()} value={edit @number} .../>
+}
+
+// It's red unless what's entered is a number in its range.
+view NumberBox(entered: Int?, ...input) {
+  <input inputmode="numeric" required class.wrong={entered is none} .../>
 }
