@@ -36,7 +36,7 @@ pub spec fn elder_cows(herd: Herd) -> Int { herd.groups[11..=15].sum(group => gr
 // it feeds with ease, and 25% of the rest.
 pub spec fn allowed_by_grass(herd: Herd, rates: Rates) -> Int {
   conceived = adult_cows(herd) * rates.adult_births + elder_cows(herd) * rates.elder_births
-  with_ease = rates.calf_limit * 100
+  with_ease = rates.easily_fed_calves * 100
   if conceived <= with_ease {
     conceived * 100
   } else {

@@ -137,7 +137,7 @@ fn fed_calves(mothers: Herd, rates: Rates) -> Size {
   claim result == allowed_by_grass(mothers, rates)
 
   expected = expected_calves(mothers, rates) * 100
-  with_ease = min(expected, rates.calf_limit * 10_000)
+  with_ease = min(expected, rates.easily_fed_calves * 10_000)
   with_ease + (expected - with_ease) / 4
 }
 

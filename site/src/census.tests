@@ -1,4 +1,4 @@
-import ./rates { CalfLimit, Survival }
+import ./rates { CalfCount, Survival }
 import ./samples { crowded_rates, herd_of, simple_rates }
 
 const varied_rates = Rates {
@@ -11,7 +11,7 @@ const varied_rates = Rates {
   adult_births: 50,
   elder_births: 20,
   births_lost_when_harsh: 50,
-  calf_limit: 120,
+  easily_fed_calves: 120,
 }
 
 const mixed_herd = herd_of([(0, 20, 20), (2, 20, 20), (3, 20, 20), (11, 20, 20), (15, 3, 1)])
@@ -43,8 +43,8 @@ test "no calves are born without a bull of two or more" {
   expect next_census(herd_of([(5, 20, 0), (2, 0, 1)]), simple_rates, 1, :mild).births.size() == 10
 }
 
-fn crowded_births(cows: Count, grass: CalfLimit, weather: Weather) -> Int {
-  rates = Rates { ..crowded_rates, calf_limit: grass }
+fn crowded_births(cows: Count, grass: CalfCount, weather: Weather) -> Int {
+  rates = Rates { ..crowded_rates, easily_fed_calves: grass }
   next_census(herd_of([(3, cows, 1)]), rates, 1, weather).births.size()
 }
 

@@ -9,7 +9,7 @@ import ./entries { Entries, entries_for }
 import ./herd { Count, Group, age_count, most_in_a_row, oldest_age }
 import ./history { Plan, Winters, first_year_at_ceiling, project }
 import ./presets { Preset }
-import ./rates { CalfLimit, Percent, Stage, Survival }
+import ./rates { CalfCount, Percent, Stage, Survival }
 
 pub view Editor(current: Plan, draft_name: Str, on.save: Plan, on.close) {
   // With a draft, a field that's out of range is told so in its type's own sentence.
@@ -185,7 +185,7 @@ view PercentBox(edit number: Draft<Percent>, ...NumberBox) {
   <NumberBox entered={@number.value()} value={edit @number} .../>
 }
 
-view CalvesBox(edit number: Draft<CalfLimit>, ...NumberBox) {
+view CalvesBox(edit number: Draft<CalfCount>, ...NumberBox) {
   <NumberBox entered={@number.value()} value={edit @number} .../>
 }
 

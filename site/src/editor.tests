@@ -91,7 +91,7 @@ test "every box is saved in its own place" {
     adult_births: 1,
     elder_births: 2,
     births_lost_when_harsh: 3,
-    calf_limit: 4,
+    easily_fed_calves: 4,
   }
 
   expect json.decode<Plan>(tab.stored(:local, "plan") else "") == Plan { herd, rates }

@@ -2,7 +2,7 @@
 // this has lists.
 import ./herd { Group, Herd, age_count }
 import ./history { Plan }
-import ./rates { CalfLimit, Percent, Rates, Survival }
+import ./rates { CalfCount, Percent, Rates, Survival }
 
 pub data Entries {
   groups: List<Group>,
@@ -10,7 +10,9 @@ pub data Entries {
   adult_births: Percent,
   elder_births: Percent,
   births_lost_when_harsh: Percent,
-  calf_limit: CalfLimit,
+  // This is the rates' `easily_fed_calves`, and is no limit. Unsent entries are stored by these
+  // fields' own names, so renaming it would lose them.
+  calf_limit: CalfCount,
 } where groups.size == age_count and survival.size == 4
 
 pub fn entries_for(plan: Plan) -> Entries {
@@ -23,7 +25,7 @@ pub fn entries_for(plan: Plan) -> Entries {
     adult_births: plan.rates.adult_births,
     elder_births: plan.rates.elder_births,
     births_lost_when_harsh: plan.rates.births_lost_when_harsh,
-    calf_limit: plan.rates.calf_limit,
+    calf_limit: plan.rates.easily_fed_calves,
   }
 }
 
@@ -35,7 +37,7 @@ pub fn Entries.plan(self) -> Plan {
     adult_births: @adult_births,
     elder_births: @elder_births,
     births_lost_when_harsh: @births_lost_when_harsh,
-    calf_limit: @calf_limit,
+    easily_fed_calves: @calf_limit,
   }
 
   Plan { herd, rates }

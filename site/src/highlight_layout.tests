@@ -58,7 +58,7 @@ test "tags cover nothing that's written for the largest herd, or a small one tha
   herd = Herd { groups: [Group { cows: count, bulls: count }; age_count] }
   var rates = Preset.released.plan().rates
   rates.adult_births = 100
-  rates.calf_limit = 120
+  rates.easily_fed_calves = 120
   for year in [1, 4, 12] {
     check_tags(History(Plan { herd, rates }, Winters { harsh: [1, 2, 3, 4] }), Season { year })
   }

@@ -43,7 +43,7 @@ test "the ceiling is only reported where it cuts the births, and never for a sta
 
   // Exactly 120 calves aren't cut. A quarter of one more is, unless there's no bull.
   var plan = Plan { herd: herd_of([(8, 60, 1), (9, 60, 0)]), rates: teeming_plan.rates }
-  plan.rates.calf_limit = 120
+  plan.rates.easily_fed_calves = 120
   plan.rates.survival[0].cows = 0
   expect project(plan, Winters {})[1].births.size() == 120 and first_year_at_ceiling(plan) is none
   plan.herd.groups[7].cows = 1

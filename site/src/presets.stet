@@ -19,7 +19,7 @@ const usual_rates = Rates {
   adult_births: 51,
   elder_births: 20,
   births_lost_when_harsh: 80,
-  calf_limit: 44,
+  easily_fed_calves: 44,
 }
 
 pub fn Preset.plan(self) -> Plan {

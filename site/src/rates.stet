@@ -3,7 +3,7 @@ import json { Json }
 import ./herd { Age, Sex, most_in_a_row }
 
 pub type Percent = Int where 0 <= it <= 100, "Enter a whole number from 0 to 100."
-pub type CalfLimit = Int where 0 <= it <= 2 * most_in_a_row, "Enter a whole number from 0 to 120."
+pub type CalfCount = Int where 0 <= it <= 2 * most_in_a_row, "Enter a whole number from 0 to 120."
 pub type Weather = mild | harsh
 
 pub table Stage | title: Str | ages: Str {
@@ -24,14 +24,16 @@ pub table stage_of(age: Age) -> Stage {
 // `harsh_toll` of those as well.
 pub data Survival is Json { cows: Percent, bulls: Percent, harsh_toll: Percent }
 
-pub data Rates is Json {
+pub data Rates {
   survival: [Survival; 4],  // There's one for each stage.
   adult_births: Percent,
   elder_births: Percent,
   births_lost_when_harsh: Percent,
-  // The calves that the grass feeds with ease. Saved herds and unsent entries have it by this name.
-  calf_limit: CalfLimit,
+  easily_fed_calves: CalfCount,  // Beyond this many, the grass lets only one in four be born.
 }
+
+// That number was once a hard limit, and saved herds and links still have it by that name.
+pub Rates is Json { easily_fed_calves as "calf_limit" }
 
 // The chance of living through a winter, in ten-thousandths.
 pub fn Rates.chance_to_live(self, age: Age, sex: Sex, weather: Weather) -> Int {

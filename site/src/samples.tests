@@ -25,7 +25,7 @@ pub const simple_rates = Rates {
   adult_births: 50,
   elder_births: 0,
   births_lost_when_harsh: 100,
-  calf_limit: 120,
+  easily_fed_calves: 120,
 }
 
 // Its 40 young cows have 20 calves a year, until their first daughters calve too, in year 4.
@@ -39,7 +39,7 @@ pub const crowded_rates = Rates {
   ..simple_rates,
   adult_births: 100,
   births_lost_when_harsh: 50,
-  calf_limit: 20,
+  easily_fed_calves: 20,
 }
 
 // It has 40 cows to calve in years 1 and 2, and 60 in year 3.
@@ -48,7 +48,7 @@ pub const crowded_plan = Plan { herd: herd_of([(0, 20, 0), (3, 40, 1)]), rates: 
 // It has 100 cows to calve in years 1 and 2. The grass would allow year 3's 160 cows 127 calves.
 pub const teeming_plan = Plan {
   herd: herd_of([(0, 60, 0), (2, 60, 1), (3, 40, 0)]),
-  rates: Rates { ..crowded_rates, calf_limit: 116 },
+  rates: Rates { ..crowded_rates, easily_fed_calves: 116 },
 }
 
 pub fn settled_with(harsh: [Winter]) -> Setup {

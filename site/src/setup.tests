@@ -7,7 +7,7 @@ test "a setup matches only if its herd, rates and winters all do, in whatever or
 
   var other_herd = copy saved, other_rates = copy saved
   other_herd.plan.herd.groups[15].bulls = 0
-  other_rates.plan.rates.calf_limit = 45
+  other_rates.plan.rates.easily_fed_calves = 45
   expect not other_herd.matches(saved) and not other_rates.matches(saved)
 }
 
