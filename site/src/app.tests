@@ -3,9 +3,27 @@ import test_tabs { css, wait }
 import ./history { Plan }
 import ./opening { open_at, open_exhibit }
 import ./samples { largest_herd, simple_rates }
-import ./looking { card, ledge_point, pyramid }
+import ./looking { card, ledge_point, notch_button, pyramid }
 
 with test_tabs
+
+test "README.md's example sends a winter, finds its echo and traces it back" {
+  tab = open_exhibit()
+  for button in ["Send a harsh winter", "Pause"] { tab.click(button) }
+  expect tab.texts(css(".ledger dd")) == ["317", "+ 9", "− 103", "= 223"]
+  expect tab.texts(notch_button(0)) == ["Age 0 −37 winter 1"]
+
+  tab.type("Year", "4")
+  expect tab.texts(css(".calves-born")) == ["Calves born: 34 Mild herd: 46"]
+  expect tab.is_visible("An echo in the births")
+
+  expect tab.texts(notch_button(0)) == ["Age 0 −12 winter 1"]
+  tab.click(notch_button(0))
+  expect tab.texts(card) == ["12 missing at age 0"]
+  expect tab.texts(css(".blame p")) == [
+    "This is its echo. It left 34 fewer cows to give birth in year 4. Without it, there would be 12 more here.",
+  ]
+}
 
 test "on a phone the page fits, and a tap traces a notch until it's tapped again" {
   tab = open_at(1, [1])
